@@ -1,0 +1,91 @@
+// The election as the clerk describes it, and the checks that it has to pass.
+import json { Json }
+import unicode
+import ./wording { Name, Wording }
+
+// Something that the clerk has to mend in a file.
+pub data Mistake { message: Text }
+
+// A district's id names a folder, so it has to mean the same on every kind of disk.
+pub type Id = Text
+  where not it.is_empty() and it.bytes.all(b => b is 'a'..='z' | '0'..='9' | '-'),
+    "must be made of a to z, digits and hyphens"
+
+pub data Contest {
+  id: Id,
+  title: Wording,
+  instruction: Wording,
+  question: Wording? = none,
+  candidates: List<Name> = [],
+  answers: List<Wording> = [],
+} where candidates.is_empty() != answers.is_empty(), "needs candidates or answers, but not both"
+
+pub data District { id: Id, name: Wording, contests: List<Id> }
+
+pub data Election {
+  title: Wording,
+  instructions: Wording,
+  contests: List<Contest>,
+  districts: List<District>,
+}
+
+pub Election is Json
+
+// Returns what a voter can mark, in the clerk's order.
+pub fn Contest.choices(self) -> List<Name> {
+  @candidates + @answers.map(answer => Name.both(answer))
+}
+
+// Returns the positions in `contests` of those that the district votes on, in order.
+pub fn Election.contests_of(self, district: District) -> List<Int> {
+  claim every at in result { 0 <= at < @contests.size }
+  claim every at, contest in @contests { result.has(at) == district.contests.has(contest.id) }
+  claim every i in 1..result.size { result[i - 1] < result[i] }
+
+  var found = List<Int>()
+  for at, contest in @contests {
+    if district.contests.has(contest.id) { found.push(at) }
+  }
+
+  found
+}
+
+pub fn parse(source: [u8]) -> Election {
+  election = json.decode_strict<Election>(source) catch e { fail Mistake { message: "{e}" } }
+  if election.districts.is_empty() { fail Mistake { message: "there are no districts" } }
+  refuse_repeats("contests", election.contests.map(contest => Text(contest.id)))
+  refuse_repeats("districts", election.districts.map(district => Text(district.id)))
+  for district in election.districts { check_district(election, district) }
+  for contest in election.contests { check_contest(election, contest) }
+  election
+}
+
+fn check_district(election: Election, district: District) {
+  place = "district {district.id}"
+  if district.contests.is_empty() { fail Mistake { message: "{place}: it has no contests" } }
+  refuse_repeats(place, district.contests.map(id => Text(id)))
+  for id in district.contests {
+    if not election.contests.any(contest => contest.id == id) {
+      fail Mistake { message: "{place}: there's no contest {id}" }
+    }
+  }
+}
+
+fn check_contest(election: Election, contest: Contest) {
+  place = "contest {contest.id}"
+  refuse_repeats(place, contest.choices().map(name => name.parts().join(" / ")))
+  if not election.districts.any(district => district.contests.has(contest.id)) {
+    fail Mistake { message: "{place}: no district votes on it" }
+  }
+}
+
+// Two names that look the same on paper are a repeat, however their accents were typed. Case still
+// counts, since some languages spell different sounds with it.
+fn refuse_repeats(place: Str, names: [Text]) {
+  var seen = Set<Text>()
+  for name in names {
+    if not seen.add(unicode.nfc(unicode.trim(name))) {
+      fail Mistake { message: "{place}: \"{name}\" is listed twice" }
+    }
+  }
+}

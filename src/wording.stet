@@ -1,0 +1,59 @@
+// The text that the board has approved. It's refused or kept as it is, and never tidied.
+import json { Json }
+import unicode
+
+pub type Words = Text
+  where not unicode.trim(it).is_empty(), "can't be blank",
+    it.chars.all(c => can_print(c)), "has a control character or a damaged one",
+    not has_stray_accent(it), "has an accent mark with no letter before it"
+
+pub data Wording { nation: Words, english: Words }
+
+pub Wording is Json
+
+// A person's name is often the same in both languages, and is then printed once.
+pub type Name = same(Words) | both(Wording)
+
+pub Name is Json { tag = :untagged }
+
+// Returns what's printed, in order.
+pub fn Name.parts(self) -> List<Text> {
+  match self {
+    :same(words) => [words]
+    :both(wording) => [wording.nation, wording.english]
+  }
+}
+
+// An SVG file can't carry most of these, and U+FFFD is what an editor leaves in place of a letter
+// that it couldn't read. Private-use characters are allowed, since some nations' fonts need them.
+fn can_print(c: Char) -> Bool {
+  if c == '\n' { return true }
+  if c is '\u{fffd}'..='\u{ffff}' { return false }
+  unicode.category(c) is not :control | :line_separator | :paragraph_separator
+}
+
+fn is_accent(c: Char) -> Bool {
+  unicode.category(c) is :nonspacing_mark | :spacing_mark | :enclosing_mark
+}
+
+// Lines only break at spaces, so refusing these means that no line begins with an accent.
+fn has_stray_accent(text: Str) -> Bool {
+  var is_word_start = true
+  for c in text.chars {
+    if is_word_start and is_accent(c) { return true }
+    is_word_start = c is ' ' | '\n'
+  }
+
+  false
+}
+
+test "accents, other scripts and line breaks are accepted" {
+  text = each("a\u{328}\u{301}", "\u{105}\u{301}", "ᏣᎳᎩ", "ʔa\n\nb", "\u{e000}", " a  b ")
+  expect Words.of(text) == text
+}
+
+test "blank or damaged text is refused" {
+  text =
+    each("", " \u{a0}\n", "a\tb", "a\r\nb", "a\u{fffd}", "a\u{ffff}", "a\u{2028}b", "a \u{301}")
+  expect Words.of(text) is none
+}
