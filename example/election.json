@@ -7,6 +7,7 @@
     "nation": "Kʼéwa nį́hosi tsé łáʼo wémbi ną́ąkwe šiʼ. Hóʼta wíčhoni kʼéwa dę́ʼ.\n\nTłʼóhe ną́ʼsi, éyo łéyoni ʼáwęhsa kwíʼna.",
     "english": "To vote, fill in the oval to the left of your choice. Use black or blue ink.\n\nIf you make a mistake, ask a poll worker for a new ballot."
   },
+  "rotation": { "pace": "equal_batches", "direction": "first_to_last" },
   "contests": [
     {
       "id": "chair",
@@ -59,21 +60,25 @@
     {
       "id": "river",
       "name": { "nation": "Tóʼwę Kéyahi", "english": "River District" },
+      "ballots": 360,
       "contests": ["chair", "secretary", "council-river", "water"]
     },
     {
       "id": "lake",
       "name": { "nation": "Síʼkwa Kéyahi", "english": "Lake District" },
+      "ballots": 240,
       "contests": ["chair", "secretary", "council-river", "water"]
     },
     {
       "id": "hills",
       "name": { "nation": "Dzį́łahe Kéyahi", "english": "Hills District" },
+      "ballots": 180,
       "contests": ["chair", "secretary", "council-hills", "water"]
     },
     {
       "id": "away",
       "name": { "nation": "Nę́ʼzahi", "english": "Voters Living Away" },
+      "ballots": 400,
       "contests": ["chair", "secretary"]
     }
   ]

@@ -1,6 +1,7 @@
 // The election as the clerk describes it, and the checks that it has to pass.
 import json { Json }
 import unicode
+import ./rotation
 import ./wording { Name, Wording }
 
 // Something that the clerk has to mend in a file.
@@ -20,11 +21,15 @@ pub data Contest {
   answers: List<Wording> = [],
 } where candidates.is_empty() != answers.is_empty(), "needs candidates or answers, but not both"
 
-pub data District { id: Id, name: Wording, contests: List<Id> }
+// More than this is a slip of the keyboard.
+pub type Ballots = Int where 1 <= it <= 1_000_000
+
+pub data District { id: Id, name: Wording, contests: List<Id>, ballots: Ballots }
 
 pub data Election {
   title: Wording,
   instructions: Wording,
+  rotation: rotation.Rule,
   contests: List<Contest>,
   districts: List<District>,
 }

@@ -37,6 +37,7 @@ test "a mistake in the file's shape says where it is" {
   expect mistake_after(`"id": "hills"`, `"id": "../hills"`).contains("districts[2].id")
   expect mistake_after(`"english": "Chairperson"`, `"english": " "`).contains("can't be blank")
   expect mistake_after(`, "english": "Chairperson"`, "").contains("contests[0].title.english")
+  expect mistake_after(`"ballots": 240`, `"ballots": 0`).contains("districts[1].ballots")
   expect mistake_after(`"question"`, `"qestion"`).contains("qestion")
   expect mistake_after(`"answers"`, `"candidates": ["A"], "answers"`).contains("but not both")
 }

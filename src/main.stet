@@ -3,6 +3,8 @@ import cli
 import io
 import system
 import ./election { Mistake }
+import ./print_order
+import ./versions
 
 // Lays out two-language ballots for each voting district.
 data Options {
@@ -13,10 +15,8 @@ Options is cli.Cli { election as "ELECTION" }
 
 fn run(options: Options) {
   parsed = election.parse(io.read(options.election.path()))
-  for district in parsed.districts {
-    ids = parsed.contests_of(district).map(at => Text(parsed.contests[at].id))
-    io.write_stdout("{district.id}: {ids.join(", ")}\n")
-  }
+  plan = versions.plan(parsed)
+  io.write_stdout(print_order.text(parsed, plan))
 }
 
 fn main() -> u8 {

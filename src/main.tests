@@ -7,9 +7,9 @@ fn with_tool(scene: fn()) {
   scenarios.run(main, autostart: false, files: [("election.json", example)], scene)
 }
 
-test "it lists each district's contests" with scenarios {
+test "it prints the print order" with scenarios {
   with_tool(() => {
-    expect run_command("election.json").stdout.ends_with("away: chair, secretary\n")
+    expect run_command("election.json").stdout.contains("14 versions, 1,180 ballots\n")
   })
 }
 

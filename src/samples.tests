@@ -1,0 +1,54 @@
+// Elections for the tests.
+import ./election { Contest, District, Election }
+import ./rotation { Rule }
+import ./wording { Name, Wording }
+
+pub const example_json: [u8] = embed "../example/election.json"
+
+pub fn example() -> Election { election.parse(example_json) }
+
+pub fn both(text: Str) -> Wording { Wording { nation: "{text}\u{328}\u{301}", english: text } }
+
+// With no candidates, a contest is a question.
+pub type Candidates = Int where 0 <= it <= 7
+pub type FewBallots = Int where 1 <= it <= 40
+
+// Bit n of `contests` says whether the district votes on contest n.
+pub data Voters { contests: u8, ballots: FewBallots } where 1 <= contests < 32
+
+pub fn generated(rule: Rule, contests: [Candidates; 5], districts: [Voters]) -> Election {
+  Election {
+    ..example(),
+    rotation: rule,
+    contests: List.filled_by(5, at => contest(at, contests[at])),
+    districts: List.filled_by(districts.size, at => district(at, districts[at])),
+  }
+}
+
+pub fn contest(at: Int, candidates: Size) -> Contest {
+  Contest {
+    id: "c{at}",
+    title: both("Title {at}a"),
+    instruction: both("Vote in {at}a"),
+    question: if candidates == 0 {
+      both("Shall the words of this question fill some lines or not")
+    } else {
+      none
+    },
+    candidates: List.filled_by(candidates, n => {
+      if n % 3 == 1 { Name.both(both("Name {at} {n}a")) } else { Name.same("Name {at} {n}") }
+    }),
+    answers: if candidates == 0 { [both("Yes"), both("No")] } else { [] },
+  }
+}
+
+fn district(at: Int, voters: Voters) -> District {
+  District {
+    id: "d{at}",
+    name: both("District {at}a"),
+    contests: [4, 3, 2, 1, 0]
+      .filter(n => (voters.contests >> n) & 1 == 1)
+      .map(n => election.Id("c{n}")),
+    ballots: voters.ballots,
+  }
+}

@@ -1,0 +1,121 @@
+// Works out the distinct ballot versions, and how many of each every district needs.
+import ./election { Contest, Election }
+import ./rotation { is_fair_share }
+
+// A contest, by its position in the election, and the choice that's listed first in it.
+pub data Listing { contest: Int, first: Int }
+
+pub type Version = List<Listing>
+
+// How many copies of each version a district needs, in the order of their first use.
+pub type Stack = Map<Version, Int>
+
+pub data Plan {
+  versions: Set<Version>,  // Districts share a version if its contests and orders are the same.
+  stacks: List<Stack>,     // There's one for each district.
+}
+
+pub fn plan(election: Election) -> Plan {
+  var versions = Set<Version>(), stacks = List<Stack>()
+  for district in 0..election.districts.size {
+    stack = stack_for(election, district)
+    versions.extend(stack.keys())
+    stacks.push(stack)
+  }
+
+  Plan { versions, stacks }
+}
+
+// Returns the number that's printed on a version's ballots and on its overlay.
+pub fn Plan.number(self, version: Version) -> Int {
+  1 + (@versions.position(version) else panic("a version comes from this plan"))
+}
+
+spec fn times_first(stack: Stack, slot: Int, candidate: Int) -> Int {
+  stack.entry_list().sum(entry => {
+    if entry.key.get(slot) is some(listing) and listing.first == candidate {
+      entry.value
+    } else {
+      0
+    }
+  })
+}
+
+fn stack_for(election: Election, district: Int) -> Stack {
+  require 0 <= district < election.districts.size
+  spec ballots = election.districts[district].ballots
+  spec eligible = election.contests_of(election.districts[district])
+  claim result.values().sum() == ballots
+
+  // Each ballot carries exactly its district's contests.
+  claim every version, _ in result { version.map(listing => listing.contest) == eligible }
+  claim if election.rotation.pace != :each_district {
+    every slot, contest in eligible {
+      every candidate in 0..election.contests[contest].candidates.size {
+        is_fair_share(
+          times_first(result, slot, candidate),
+          ballots,
+          election.contests[contest].candidates.size,
+        )
+      }
+    }
+  }
+
+  contests = election.contests_of(election.districts[district])
+  firsts = contests.map(contest => firsts_for(election, district, contest))
+  gather(contests, firsts, election.districts[district].ballots)
+}
+
+// Returns who is first in a contest on each of a district's ballots.
+fn firsts_for(election: Election, district: Int, contest: Int) -> List<Int> {
+  require 0 <= district < election.districts.size, 0 <= contest < election.contests.size
+
+  ballots = election.districts[district].ballots
+  Contest { id, candidates, .. } = election.contests[contest]
+
+  // A question's answers never move.
+  if candidates.is_empty() { return List.filled(ballots, 0) }
+
+  direction = election.rotation.direction
+  match election.rotation.pace {
+    :each_ballot => rotation.firsts_in_turn(direction, ballots, candidates.size)
+    :equal_batches => rotation.firsts_in_batches(direction, ballots, candidates.size)
+    :each_district => {
+      earlier = election.districts[..district].count(other => other.contests.has(id))
+      List.filled(
+        ballots,
+        rotation.firsts_in_turn(direction, earlier + 1, candidates.size)[earlier],
+      )
+    }
+  }
+}
+
+// Counts the ballots that are alike. `firsts` has a list for each of `contests`.
+fn gather(contests: [Int], firsts: [List<Int>], ballots: Size) -> Stack {
+  require firsts.size == contests.size, firsts.all(each_ballot => each_ballot.size == ballots)
+  claim result.values().sum() == ballots
+  claim every version, _ in result { version.map(listing => listing.contest) == contests }
+  claim every slot in 0..contests.size {
+    every candidate: Int {
+      times_first(result, slot, candidate) == firsts[slot].count_of(candidate)
+    }
+  }
+
+  var stack: Stack = Map()
+  for ballot in 0..ballots {
+    invariant stack.values().sum() == ballot
+    invariant every slot in 0..contests.size {
+      every candidate: Int {
+        times_first(stack, slot, candidate) == firsts[slot][..ballot].count_of(candidate)
+      }
+    }
+
+    version = List.filled_by(contests.size, slot => {
+      Listing { contest: contests[slot], first: firsts[slot][ballot] }
+    })
+
+    stack.get_or_insert(version, 0) += 1
+  }
+
+  stack
+}
