@@ -17,6 +17,9 @@ fn run(options: Options) {
   parsed = election.parse(io.read(options.election.path()))
   plan = versions.plan(parsed)
   io.write_stdout(print_order.text(parsed, plan))
+  for warning in print_order.warnings(parsed, plan) {
+    io.print_error("ballots: warning: {warning}")
+  }
 }
 
 fn main() -> u8 {

@@ -9,7 +9,25 @@ fn with_tool(scene: fn()) {
 
 test "it prints the print order" with scenarios {
   with_tool(() => {
-    expect run_command("election.json").stdout.contains("14 versions, 1,180 ballots\n")
+    result = run_command("election.json")
+    expect result.stdout.contains("14 versions, 1,180 ballots\n")
+    expect result.exit_code == 0 and result.stderr == ""
+  })
+}
+
+test "a rotation that isn't whole gets a warning" with scenarios {
+  with_tool(() => {
+    write_file("odd.json", example.replace(`"ballots": 400`, `"ballots": 402`))
+    result = run_command("odd.json")
+    expect result.exit_code == 0
+    expect result.stderr
+      == "ballots: warning: contest chair: the candidates aren't first on "
+        + "equally many ballots (296, 295, 296, 295)\n"
+
+    // Only one district has this contest, so the rule never moves its names.
+    write_file("fixed.json", example.replace("equal_batches", "each_district"))
+    expect run_command("fixed.json").stderr
+      .contains("council-hills: the candidates aren't first on equally many ballots (180, 0)")
   })
 }
 

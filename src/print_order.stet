@@ -28,3 +28,19 @@ pub fn text(election: Election, plan: Plan) -> Text {
 
   out
 }
+
+// Names each contest in which the board's rule and numbers don't make whole rotations.
+pub fn warnings(election: Election, plan: Plan) -> List<Text> {
+  var found = List<Text>()
+  for at, contest in election.contests {
+    if contest.candidates.is_empty() { continue }
+    counts = plan.first_places(election, at)
+    if counts.all(count => count == counts[0]) { continue }
+    shown = counts.map(count => "{count}").join(", ")
+    found.push(
+      "contest {contest.id}: the candidates aren't first on equally many ballots ({shown})"
+    )
+  }
+
+  found
+}

@@ -31,6 +31,20 @@ pub fn Plan.number(self, version: Version) -> Int {
   1 + (@versions.position(version) else panic("a version comes from this plan"))
 }
 
+// Returns how many ballots list each of a contest's choices first, over all the districts.
+pub fn Plan.first_places(self, election: Election, contest: Int) -> List<Int> {
+  var counts = List.filled(election.contests[contest].choices().size, 0)
+  for stack in @stacks {
+    for version, copies in stack {
+      for listing in version {
+        if listing.contest == contest { counts[listing.first] += copies }
+      }
+    }
+  }
+
+  counts
+}
+
 spec fn times_first(stack: Stack, slot: Int, candidate: Int) -> Int {
   stack.entry_list().sum(entry => {
     if entry.key.get(slot) is some(listing) and listing.first == candidate {

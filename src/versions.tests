@@ -77,3 +77,14 @@ test "districts with the same contests share their versions" {
   expect numbers == [[1, 2, 3, 4, 5, 6], [1, 2, 3, 4, 5, 6], [7, 8, 9, 10], [11, 12, 13, 14]]
   expect planned.stacks[0].values() == [90, 30, 60, 60, 30, 90]
 }
+
+test "a full rotation by district puts everyone first equally often" {
+  rule = Rule { pace: :each_district, direction: each(rotation.Direction.all) }
+
+  // Every second district has contest 1, so the others mustn't move its names.
+  districts =
+    List.filled_by(6, at => Voters { contests: if at % 2 == 0 { 1 } else { 3 }, ballots: 10 })
+  sample = samples.generated(rule, [2, 3, 1, 1, 1], districts)
+  expect plan(sample).first_places(sample, 0) == [30, 30]
+  expect plan(sample).first_places(sample, 1) == [10, 10, 10]
+}
