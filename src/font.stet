@@ -1,0 +1,76 @@
+// The character widths that the clerk supplies. A width is never guessed.
+import json { Json }
+import ./election { Mistake }
+
+// In the font's own units, of which `units_per_em` make up the type size.
+pub type Width = Int where 0 <= it <= 100_000
+
+type Character = Text where it.char_count() == 1, "must be one character (list an accent by itself)"
+
+// The name goes into a style, between quotes.
+type Family = Text
+  where not it.is_blank() and not it.has_controls() and not it.has('\'') and not it.has('\\'),
+    "must be a font's name, with no apostrophe or backslash"
+
+data FontFile {
+  family: Family,
+  units_per_em: Width,
+  regular: Map<Character, Width>,
+  bold: Map<Character, Width>,
+} where units_per_em >= 1, "units_per_em can't be 0"
+
+FontFile is Json
+
+pub type Weight = regular | bold
+
+pub data Face { weight: Weight, widths: Map<Char, Width> }
+
+pub data Font { family: Text, units_per_em: Width, regular: Face, bold: Face }
+  where units_per_em >= 1
+
+pub fn parse(source: [u8]) -> Font {
+  file = json.decode_strict<FontFile>(source) catch e { fail Mistake { message: "{e}" } }
+  Font {
+    family: file.family,
+    units_per_em: file.units_per_em,
+    regular: face(:regular, file.regular),
+    bold: face(:bold, file.bold),
+  }
+}
+
+fn face(weight: Weight, listed: Map<Character, Width>) -> Face {
+  var widths = Map<Char, Width>()
+  for character, width in listed { widths[character.char_list()[0]] = width }
+  Face { weight, widths }
+}
+
+// Returns the characters of `text` that have no width.
+pub fn Face.missing(self, text: Str) -> List<Char> {
+  Set.of(text.char_list().filter(c => c != '\n' and not @widths.has(c))).into_list()
+}
+
+pub fn Face.width(self, text: Str) -> Int {
+  var total = 0
+  for c in text.chars {
+    total += @widths.get(c) else panic("text is checked by `missing` first")
+  }
+
+  total
+}
+
+// As in U+0301, which names a character even where it can't be seen.
+pub fn code_point(c: Char) -> Text { "U+{Int(c).hex(4).upper_ascii()}" }
+
+const small = `{"family": "F", "units_per_em": 10, "regular": {"a": 5, "\u0301": 0}, "bold": {}}`
+
+test "an accent has its own width, and an accented letter isn't taken apart" {
+  regular = parse(small).regular
+  expect regular.width("a\u{301}a") == 10
+  expect regular.missing("a\u{e1}\n\u{e1}b").map(c => code_point(c)) == ["U+00E1", "U+0062"]
+}
+
+test "a font file that can't be right is refused" {
+  (from, to) =
+    each((`"a"`, `"a\u0301"`), (`"\u0301"`, `"a"`), ("5", "-5"), ("10", "0"), (`"F"`, `"F'"`))
+  expect parse(small.replace(from, to)) fails Mistake { .. }
+}
