@@ -7,6 +7,8 @@
     "nation": "Kʼéwa nį́hosi tsé łáʼo wémbi ną́ąkwe šiʼ. Hóʼta wíčhoni kʼéwa dę́ʼ.\n\nTłʼóhe ną́ʼsi, éyo łéyoni ʼáwęhsa kwíʼna.",
     "english": "To vote, fill in the oval to the left of your choice. Use black or blue ink.\n\nIf you make a mistake, ask a poll worker for a new ballot."
   },
+  "continued": { "nation": "Nį́hosi ną́ʼsi łéyoni wémbi", "english": "Voting continues on the next page" },
+  "page": { "paper": "letter", "columns": 2, "type_size": 11 },
   "rotation": { "pace": "equal_batches", "direction": "first_to_last" },
   "contests": [
     {

@@ -1,6 +1,7 @@
 // The election as the clerk describes it, and the checks that it has to pass.
 import json { Json }
 import unicode
+import ./grid { Grid }
 import ./rotation
 import ./wording { Name, Wording }
 
@@ -29,6 +30,8 @@ pub data District { id: Id, name: Wording, contests: List<Id>, ballots: Ballots 
 pub data Election {
   title: Wording,
   instructions: Wording,
+  continued: Wording,  // This is at the foot of every page but the last.
+  page: Grid = Grid {},
   rotation: rotation.Rule,
   contests: List<Contest>,
   districts: List<District>,

@@ -1,10 +1,13 @@
 // Elections for the tests.
 import ./election { Contest, District, Election }
+import ./font { Font }
 import ./rotation { Rule }
 import ./wording { Name, Wording }
 
 pub const example_json: [u8] = embed "../example/election.json"
+pub const font_json: [u8] = embed "../example/font.json"
 
+pub fn example_font() -> Font { font.parse(font_json) }
 pub fn example() -> Election { election.parse(example_json) }
 
 pub fn both(text: Str) -> Wording { Wording { nation: "{text}\u{328}\u{301}", english: text } }

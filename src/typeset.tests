@@ -1,0 +1,44 @@
+import ./samples
+
+fn texts(section: Section) -> List<Text> { section.lines.map(line => line.text) }
+
+test "a contest has both languages, the nation's first" {
+  set = typeset(samples.example(), samples.example_font())
+  chair = set.contests[0]
+  expect texts(chair.lead[0]) == ["Nátʼąhni Wékʼo", "Chairperson", "Łáʼo nį́hosi", "Vote for one"]
+  expect texts(chair.choices[0]) == ["Ruth Alder"]
+  expect texts(chair.choices[1]) == ["Tsį́ʼwe Šóhna", "Daniel Crossing"]
+  expect set.contests[4].lead.map(section => section.role) == [:heading, :passage, :passage]
+}
+
+// On letter paper in 11-point type, the example's columns have 38 rows.
+fn with_lines_in_name(count: Int) -> Election {
+  var sample = samples.example()
+  sample.contests[1].candidates = [Name.same("A\n".repeat(count - 1) + "A")]
+  sample.page = Grid {}
+  sample
+}
+
+test "a contest may fill a column, but one more row is refused" {
+  set = typeset(with_lines_in_name(31), samples.example_font())
+  expect rows_of(set.contests[1].lead + set.contests[1].choices) == set.body.rows
+  expect typeset(with_lines_in_name(32), samples.example_font()) fails Mistake {
+    message: "contest secretary: it needs 39 rows and a column has 38: use longer paper, fewer columns or smaller type",
+  }
+}
+
+test "a header that leaves no room is refused" {
+  var sample = samples.example()
+  sample.districts[3].name.english = "A\n".repeat(60)
+  expect typeset(sample, samples.example_font()) fails Mistake {
+    message: `the title, district name and "continued" wording fill the whole page`,
+  }
+}
+
+test "a character with no width is reported with its place" {
+  var sample = samples.example()
+  sample.contests[4].answers[0].nation = "Ꮎ"
+  expect typeset(sample, samples.example_font()) fails Mistake {
+    message: "contest water: the bold font has no width for U+13BE (Ꮎ)",
+  }
+}
