@@ -1,0 +1,106 @@
+// Flows a version's contests into columns. Its ballots and its overlay are all drawn from the one
+// layout, so they can't disagree about where a name is.
+import ./grid { Columns }
+import ./rotation
+import ./typeset { Block, Body, Section, Typeset, rows_of }
+import ./versions { Version }
+
+// A contest as this version lists it. The instructions have no `contest`.
+pub data Panel { contest: Int?, sections: List<Section> }
+
+// All three count from 0.
+pub data Cell { page: Int, column: Int, row: Int }
+
+pub data Placed { panel: Panel, at: Cell }
+
+pub data Layout { pages: Int, placed: List<Placed> }
+
+// Returns the row after the panel's last.
+pub fn Placed.end(self) -> Int { @at.row + rows_of(@panel.sections) }
+
+// Returns the row of a section's first line, where a choice has its oval.
+pub fn Placed.text_row(self, section: Int) -> Int {
+  require 0 <= section < @panel.sections.size
+
+  // A section's lines are inside its panel, and below those of the section before.
+  claim @at.row < result and result + @panel.sections[section].lines.size < @end()
+  claim result == @at.row + 1 + section + @panel.sections[..section].sum(above => above.lines.size)
+
+  @at.row + rows_of(@panel.sections[..section])
+}
+
+pub fn lay_out(set: Typeset, version: Version) -> Layout {
+  claim result.placed.size == 1 + version.size
+  claim every at, listing in version { result.placed[1 + at].panel.contest == listing.contest }
+
+  var panels: List<Panel> = [Panel { contest: none, sections: set.instructions.lead }]
+  for listing in version {
+    sections = rotated(set.contests[listing.contest], listing.first)
+    panels.push(Panel { contest: listing.contest, sections })
+  }
+
+  flow(panels, set.body, set.grid.columns)
+}
+
+fn rotated(block: Block, first: Int) -> List<Section> {
+  require 0 <= first < block.choices.size
+  claim result.size == block.lead.size + block.choices.size
+  claim result[..block.lead.size] == block.lead and result[block.lead.size] == block.choices[first]
+  claim every choice in block.choices { result[block.lead.size..].has(choice) }
+
+  block.lead + rotation.order(first, block.choices.size).map(choice => block.choices[choice])
+}
+
+spec fn is_in_one_column(placed: Placed, body: Body, columns: Int) -> Bool {
+  0 <= placed.at.column < columns
+    and body.first_row <= placed.at.row
+    and placed.at.row + height(placed.panel) <= body.first_row + body.rows
+}
+
+spec fn height(panel: Panel) -> Int { 1 + panel.sections.sum(section => 1 + section.lines.size) }
+
+// True if a reader has finished `placed` before coming to `cell`.
+spec fn ends_before(placed: Placed, cell: Cell) -> Bool {
+  placed.at.page < cell.page
+    or placed.at.page == cell.page and placed.at.column < cell.column
+    or placed.at.page == cell.page
+      and placed.at.column == cell.column
+      and placed.at.row + height(placed.panel) <= cell.row
+}
+
+// A panel that doesn't fit in the rest of a column starts the next one.
+fn flow(panels: [Panel], body: Body, columns: Columns) -> Layout {
+  require panels.all(panel => rows_of(panel.sections) <= body.rows)
+  claim result.placed.map(placed => placed.panel) == panels
+  claim every placed in result.placed {
+    0 <= placed.at.page < result.pages and is_in_one_column(placed, body, columns)
+  }
+
+  // The panels are in reading order, so none is printed over another.
+  claim every later in 0..result.placed.size {
+    every earlier in 0..later { ends_before(result.placed[earlier], result.placed[later].at) }
+  }
+
+  var placed = List<Placed>(), next = Cell { page: 0, column: 0, row: body.first_row }
+  for done, panel in panels {
+    invariant placed.map(each => each.panel) == panels[..done]
+    invariant next.page >= 0 and 0 <= next.column < columns and next.row >= body.first_row
+    invariant every each in placed {
+      each.at.page >= 0 and is_in_one_column(each, body, columns) and ends_before(each, next)
+    }
+
+    rows = rows_of(panel.sections)
+    if next.row + rows > body.first_row + body.rows {
+      next = if next.column + 1 < columns {
+        Cell { page: next.page, column: next.column + 1, row: body.first_row }
+      } else {
+        Cell { page: next.page + 1, column: 0, row: body.first_row }
+      }
+    }
+
+    placed.push(Placed { panel, at: next })
+    next.row += rows
+  }
+
+  Layout { pages: next.page + 1, placed }
+}
