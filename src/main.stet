@@ -1,21 +1,63 @@
 // The command. Only this module reads or writes files.
 import cli
+import error
+import file_trees
 import io
 import system
-import ./election { Mistake }
+import ./election { Election, Mistake }
+import ./font
+import ./outputs
 import ./print_order
-import ./versions
+import ./typeset { Typeset }
+import ./versions { Plan }
 
-// Lays out two-language ballots for each voting district.
+// Lays out two-language ballots for each voting district, and prints how many of each to print.
 data Options {
   election: cli.File,  // the wording, contests, districts and rotation rule, as JSON
+  font: cli.File,      // the character widths, as JSON
+  out: cli.File?,      // save the files in this folder, which has to be new or empty
 }
 
-Options is cli.Cli { election as "ELECTION" }
+Options is cli.Cli {
+  election as "ELECTION", font as "FONT", out as "-o --out FOLDER"
+}
+
+fn in_file(file: cli.File, mistake: Mistake) -> Mistake {
+  Mistake { message: "{file}: {mistake.message}" }
+}
+
+// The folder appears whole or not at all. One that has files in it is refused, since a ballot
+// that's left from an earlier run could be printed with the wrong overlay.
+fn save(folder: Path, parsed: Election, set: Typeset, plan: Plan) {
+  options = system.TreeOptions {
+    max_total_bytes: Size.largest(),
+    max_entries: Size.largest(),
+    mode: 0o666,
+    allow_empty_target: true,
+  }
+
+  file_trees.save_tree_with(folder, options, (edit tree) => {
+    outputs.each_file(
+      parsed,
+      set,
+      plan,
+      (name, contents) => tree.add_file(name, add => add(contents)),
+    )
+  })
+}
 
 fn run(options: Options) {
-  parsed = election.parse(io.read(options.election.path()))
+  parsed = election.parse(io.read(options.election.path())) catch Mistake(mistake) {
+    fail in_file(options.election, mistake)
+  }
+
+  widths = font.parse(io.read(options.font.path())) catch Mistake(mistake) {
+    fail in_file(options.font, mistake)
+  }
+
+  set = typeset.typeset(parsed, widths)
   plan = versions.plan(parsed)
+  if options.out is some(folder) { save(folder.path(), parsed, set, plan) }
   io.write_stdout(print_order.text(parsed, plan))
   for warning in print_order.warnings(parsed, plan) {
     io.print_error("ballots: warning: {warning}")
@@ -28,6 +70,10 @@ fn main() -> u8 {
     return match e {
       Mistake(mistake) => io.report(1, "ballots: {system.unquoted_line(mistake.message)}")
       io.Error(reason) => io.report(2, "ballots: {reason}")
+      error.Error(reason) if reason.code == "exists" => {
+        io.report(2, "ballots: {reason}: name a new or empty folder")
+      }
+      error.Error(reason) => io.report(2, "ballots: {reason}")
     }
   }
 

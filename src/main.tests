@@ -1,15 +1,20 @@
 // These tests run the real main on a simulated machine.
-import server/scenarios { CommandResult, run_command, write_file }
-
-const example: [u8] = embed "../example/election.json"
+import server/scenarios { CommandResult, check_all_or_nothing, read_file, run_command, write_file }
+import ./samples { example_json, font_json }
 
 fn with_tool(scene: fn()) {
-  scenarios.run(main, autostart: false, files: [("election.json", example)], scene)
+  files: List<(Str, [u8])> = [("election.json", example_json), ("font.json", font_json)]
+  scenarios.run(main, autostart: false, files: files, scene)
+}
+
+fn run_edited(from: Str, to: Str, options: Str = "") -> CommandResult {
+  write_file("edited.json", example_json.replace(from, to))
+  run_command("edited.json font.json {options}")
 }
 
 test "it prints the print order" with scenarios {
   with_tool(() => {
-    result = run_command("election.json")
+    result = run_command("election.json font.json")
     expect result.stdout.contains("14 versions, 1,180 ballots\n")
     expect result.exit_code == 0 and result.stderr == ""
   })
@@ -17,26 +22,66 @@ test "it prints the print order" with scenarios {
 
 test "a rotation that isn't whole gets a warning" with scenarios {
   with_tool(() => {
-    write_file("odd.json", example.replace(`"ballots": 400`, `"ballots": 402`))
-    result = run_command("odd.json")
+    result = run_edited(`"ballots": 400`, `"ballots": 402`)
     expect result.exit_code == 0
     expect result.stderr
       == "ballots: warning: contest chair: the candidates aren't first on "
         + "equally many ballots (296, 295, 296, 295)\n"
 
     // Only one district has this contest, so the rule never moves its names.
-    write_file("fixed.json", example.replace("equal_batches", "each_district"))
-    expect run_command("fixed.json").stderr
+    expect run_edited("equal_batches", "each_district").stderr
       .contains("council-hills: the candidates aren't first on equally many ballots (180, 0)")
   })
 }
 
 test "a mistake in a file exits with 1, and a missing file with 2" with scenarios {
   with_tool(() => {
-    write_file("bad.json", example.replace(`"id": "hills"`, `"id": "river"`))
-    expect run_command("bad.json")
-      == CommandResult { exit_code: 1, stderr: "ballots: districts: \"river\" is listed twice\n" }
-    expect run_command("x")
+    expect run_edited(`"id": "hills"`, `"id": "river"`) == CommandResult {
+      exit_code: 1,
+      stderr: "ballots: edited.json: districts: \"river\" is listed twice\n",
+    }
+
+    expect run_command("x font.json")
       == CommandResult { exit_code: 2, stderr: "ballots: \"x\": no such file or folder\n" }
+  })
+}
+
+test "nothing is saved if any wording can't be set" with scenarios {
+  with_tool(() => {
+    expect run_edited("Irene Stone", "Ir\u{e8}ne Stone", "-o out") == CommandResult {
+      exit_code: 1,
+      stderr: "ballots: contest council-hills: the bold font has no width for U+00E8 (\u{e8})\n",
+    }
+
+    expect read_file("out/print-order.txt") is none
+  })
+}
+
+test "a second run can't mix its files with the first's" with scenarios {
+  with_tool(() => {
+    first = run_command("election.json font.json -o out")
+    expect first.exit_code == 0 and read_file("out/ballots/away/version-014-page-1.svg") is not none
+    expect run_edited("equal_batches", "each_ballot", "-o out") == CommandResult {
+      exit_code: 2,
+      stderr: "ballots: \"out\": it already exists: name a new or empty folder\n",
+    }
+
+    expect read_file("out/print-order.txt") == first.stdout
+  })
+}
+
+const smallest = """
+  \{
+    "title": @, "instructions": @, "continued": @,
+    "rotation": \{"pace": "each_ballot", "direction": "first_to_last"},
+    "contests": [\{"id": "c", "title": @, "instruction": @, "candidates": ["A", "B"]}],
+    "districts": [\{"id": "d", "name": @, "ballots": 2, "contests": ["c"]}]
+  }
+  """.replace("@", `{"nation": "a", "english": "b"}`)
+
+test "whatever fails, the folder is whole or isn't there" with scenarios {
+  with_tool(() => {
+    write_file("small.json", smallest)
+    check_all_or_nothing("small.json font.json -o out")
   })
 }

@@ -1,0 +1,22 @@
+// Makes the files of an election, one at a time, so that they needn't all be in memory.
+import ./ballot
+import ./election { Election }
+import ./layout
+import ./print_order
+import ./sheet { Label }
+import ./typeset { Typeset }
+import ./versions { Plan }
+
+// Passes each file's path and contents to `save`.
+pub fn each_file<E>(election: Election, set: Typeset, plan: Plan, save: fn(Str, Str) fails E) {
+  save("print-order.txt", print_order.text(election, plan))
+  for at, district in election.districts {
+    for version, _ in plan.stacks[at] {
+      laid_out = layout.lay_out(set, version)
+      for page in 1..=laid_out.pages {
+        label = Label { version: plan.number(version), page, pages: laid_out.pages }
+        save("ballots/{district.id}/{label.file_name()}", ballot.draw(set, at, laid_out, label))
+      }
+    }
+  }
+}

@@ -1,0 +1,125 @@
+// These tests read the finished files back, and compare them with what the clerk supplied.
+import ./election { Contest }
+import ./grid { Grid }
+import ./readback { Frame, Group, Page, joined }
+import ./rotation { Rule }
+import ./samples { Candidates, Voters }
+import ./typeset
+import ./versions
+import ./wording { Name, Wording }
+
+fn files_of(sample: Election) -> Map<Text, Text> {
+  var files = Map<Text, Text>()
+  set = typeset.typeset(sample, samples.example_font())
+  each_file(sample, set, versions.plan(sample), (name, contents) => {
+    expect files.put(name, contents) is none
+  })
+
+  files
+}
+
+fn pages_in(files: Map<Text, Text>, folder: Str, version: Int) -> List<Page> {
+  var pages = List<Page>()
+  while files.get("{folder}/version-{version.zero_pad(3)}-page-{pages.size + 1}.svg") is some(svg) {
+    pages.push(readback.page(svg))
+  }
+
+  pages
+}
+
+fn said(words: Wording) -> Text { "{words.nation} {words.english}".replace("\n\n", " ") }
+
+fn names_from(contest: Contest, first: Int) -> List<Text> {
+  names = contest.candidates.map(name => name.parts().join(" "))
+    + contest.answers.map(answer => said(answer))
+  names[first..] + names[..first]
+}
+
+fn expect_contest(group: Group, contest: Contest, first: Int) {
+  var words: List<Text> = [said(contest.title), said(contest.instruction)]
+  if contest.question is some(question) { words.push(said(question)) }
+  expect joined(group.texts) == (words + names_from(contest, first)).join(" ")
+  expect group.names() == names_from(contest, first)
+}
+
+fn are_apart(a: Frame, b: Frame) -> Bool { a.right < b.left or a.bottom < b.top }
+
+fn expect_tidy(page: Page, format: Grid) {
+  row = format.type_size * 140
+  for at, group in page.groups {
+    frame = group.frame
+    expect 4_800 <= frame.left and frame.right <= format.paper.width - 4_800
+    expect frame.bottom <= format.paper.height - 4_800
+    expect page.groups[..at].all(earlier => are_apart(earlier.frame, frame))
+    expect page.loose_texts.all(text => text.y < frame.top or text.y - row > frame.bottom)
+    for line, text in group.texts {
+      expect frame.left < text.x and text.x + text.width < frame.right
+      expect frame.top < text.y - row and text.y < frame.bottom
+      expect line == 0 or group.texts[line - 1].y + row <= text.y
+    }
+
+    for (x, y) in group.ovals {
+      expect x == frame.left + format.type_size * 280 and (y - 4_800) % row == row / 2
+    }
+  }
+}
+
+fn expect_right_ballots(sample: Election) {
+  files = files_of(sample)
+  plan = versions.plan(sample)
+  var page_count = 0
+  for at, district in sample.districts {
+    contests = sample.contests.filter(contest => district.contests.has(contest.id))
+    for version, _ in plan.stacks[at] {
+      pages = pages_in(files, "ballots/{district.id}", plan.number(version))
+      page_count += pages.size
+      groups = pages.flat_map(page => page.groups)
+      expect groups.size == 1 + contests.size
+      expect joined(groups[0].texts) == said(sample.instructions)
+      for slot, contest in contests {
+        expect_contest(groups[1 + slot], contest, version[slot].first)
+      }
+
+      for done, page in pages {
+        expect_tidy(page, sample.page)
+        foot = if done + 1 < pages.size { "{said(sample.continued)} " } else { "" }
+        label = "{plan.number(version)} ({done + 1}/{pages.size})"
+        expect joined(page.loose_texts)
+          == "{said(sample.title)} {said(district.name)} {foot}{label}"
+      }
+    }
+  }
+
+  expect files.count((name, _) => name.starts_with("ballots/")) == page_count
+}
+
+table Format | page: Grid {
+  usual      | Grid {}
+  narrow     | Grid { paper: :a4, columns: 3, type_size: 10 }
+  large      | Grid { paper: :letter, columns: 1, type_size: 14 }
+  small      | Grid { paper: :tabloid, columns: 4, type_size: 6 }
+}
+
+test "the example's ballots read back as the clerk wrote them" {
+  expect_right_ballots(Election { ..samples.example(), page: each(Format.all).page })
+}
+
+test "any election's ballots read back" (
+  rule: Rule,
+  sizes: [Candidates; 5],
+  districts: [Voters; 2],
+  format: Format,
+) {
+  expect_right_ballots(Election { ..samples.generated(rule, sizes, districts), page: format.page })
+}
+
+test "markup, double spaces and either way of typing an accent come through unchanged" {
+  var sample = samples.example()
+  sample.contests[1].candidates = [
+    "<b>A&amp;  \"B'",
+    "\u{e9} \u{105}\u{301}",
+    "e\u{301} a\u{301}\u{328}",
+    "]]>",
+  ].map(name => Name.same(name))
+  expect_right_ballots(sample)
+}

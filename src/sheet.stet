@@ -1,0 +1,103 @@
+// What ballots and overlays both draw. The SVG's units are the grid's.
+import markup
+import ./grid { Grid, margin }
+import ./layout { Placed }
+import ./lines { Line }
+import ./typeset { Typeset }
+
+// Says which page of which version a sheet is. Both numbers count from 1.
+pub data Label { version: Int, page: Int, pages: Int }
+
+// It has only figures, since every word on a ballot has to be approved.
+pub fn Label.text(self) -> Text { "{@version} ({@page}/{@pages})" }
+
+pub fn Label.file_name(self) -> Text { "version-{@version.zero_pad(3)}-page-{@page}.svg" }
+
+type Points = Decimal(2)
+
+// Kerning and ligatures are off, because the clerk's widths know nothing of them.
+pub fn document(set: Typeset, ink: Literal, parts: [Html]) -> Text {
+  paper = set.grid.paper
+  svg: Html = """
+    <svg xmlns="http://www.w3.org/2000/svg" xml:space="preserve"
+      width="{Points.units(paper.width)}pt" height="{Points.units(paper.height)}pt"
+      viewBox="0 0 {paper.width} {paper.height}"
+      font-family="'{set.font.family}', sans-serif" fill="{ink}" text-rendering="geometricPrecision"
+      style="font-kerning: none; font-variant-ligatures: none">
+    {parts}{corner_marks(set.grid, ink)}</svg>
+    """
+  "<?xml version=\"1.0\" encoding=\"UTF-8\"?>\n{svg.xml()}\n"
+}
+
+// An overlay is lined up by these crosses. One has a ring, to show which way is up.
+fn corner_marks(page: Grid, ink: Literal) -> Html {
+  inset = 3_000
+  var crosses = ""
+  for x in [inset, page.paper.width - inset] {
+    for y in [inset, page.paper.height - inset] {
+      crosses.add("M{x - 800} {y}h1600M{x} {y - 800}v1600")
+    }
+  }
+
+  """
+    <path d="{crosses}" stroke="{ink}" stroke-width="50"/>
+    <circle cx="{inset}" cy="{inset}" r="500" fill="none" stroke="{ink}" stroke-width="50"/>
+
+    """
+}
+
+// Returns where the baseline is, in a line of type whose top is at `top`.
+pub fn baseline(top: Int, em: Int) -> Int { top + em * 105 / 100 }
+
+// Draws lines one below another. `textLength` holds each to its measured width, so that a printer
+// that lacks the font can't push it into the next column.
+pub fn text(set: Typeset, lines: [Line], left: Int, top: Int, em: Int) -> Html {
+  var drawn: Html = ""
+  for at, line in lines {
+    if line.text.is_empty() { continue }
+    y = baseline(top + at * grid.line_height(em), em)
+    weight = match line.weight {
+      :regular => 400
+      :bold => 700
+    }
+
+    drawn.add("""
+      <text x="{left}" y="{y}" font-size="{em}" font-weight="{weight}" textLength="{line.width * em / set.font.units_per_em}" lengthAdjust="spacingAndGlyphs">{line.text}</text>
+
+      """)
+  }
+
+  drawn
+}
+
+pub fn section_text(set: Typeset, placed: Placed, at: Int) -> Html {
+  section = placed.panel.sections[at]
+  indent = if section.role is :choice(_) { set.grid.choice_indent() } else { set.grid.padding() }
+  left = set.grid.column_left(placed.at.column) + indent
+  text(set, section.lines, left, set.grid.row_top(placed.text_row(at)), set.grid.em())
+}
+
+// Draws the box around a panel.
+pub fn frame(page: Grid, placed: Placed, ink: Literal) -> Html {
+  top = page.row_middle(placed.at.row)
+  """
+    <rect x="{page.column_left(placed.at.column)}" y="{top}" width="{page.column_width()}" height="{page.row_middle(placed.end() - 1) - top}" fill="none" stroke="{ink}" stroke-width="100"/>
+
+    """
+}
+
+// Draws an oval on the grid, `extra` larger all round than the one that a voter fills in.
+pub fn oval(page: Grid, placed: Placed, at: Int, extra: Int, ink: Literal) -> Html {
+  """
+    <ellipse cx="{page.oval_x(placed.at.column)}" cy="{page.row_middle(placed.text_row(at))}" rx="{page.em() * 85 / 100 + extra}" ry="{page.em() / 2 + extra}" fill="none" stroke="{ink}" stroke-width="90"/>
+
+    """
+}
+
+// Draws a sheet's label in the bottom margin. It starts or ends at the middle of the page.
+pub fn label_text(page: Grid, label: Str, anchor: Literal) -> Html {
+  """
+    <text x="{page.paper.width / 2}" y="{page.paper.height - margin / 2}" font-size="1300" font-weight="700" text-anchor="{anchor}">{label}</text>
+
+    """
+}
