@@ -2,6 +2,7 @@
 import ./ballot
 import ./election { Election }
 import ./layout
+import ./overlay
 import ./print_order
 import ./sheet { Label }
 import ./typeset { Typeset }
@@ -10,11 +11,13 @@ import ./versions { Plan }
 // Passes each file's path and contents to `save`.
 pub fn each_file<E>(election: Election, set: Typeset, plan: Plan, save: fn(Str, Str) fails E) {
   save("print-order.txt", print_order.text(election, plan))
-  for at, district in election.districts {
-    for version, _ in plan.stacks[at] {
-      laid_out = layout.lay_out(set, version)
-      for page in 1..=laid_out.pages {
-        label = Label { version: plan.number(version), page, pages: laid_out.pages }
+  for version in plan.versions {
+    laid_out = layout.lay_out(set, version)
+    for page in 1..=laid_out.pages {
+      label = Label { version: plan.number(version), page, pages: laid_out.pages }
+      save("overlays/{label.file_name()}", overlay.draw(set, laid_out, label))
+      for at, district in election.districts {
+        if not plan.stacks[at].has(version) { continue }
         save("ballots/{district.id}/{label.file_name()}", ballot.draw(set, at, laid_out, label))
       }
     }

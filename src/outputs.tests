@@ -64,7 +64,33 @@ fn expect_tidy(page: Page, format: Grid) {
   }
 }
 
-fn expect_right_ballots(sample: Election) {
+// Lays each page of the overlay on the ballot's, and reads the tally number beside every oval.
+fn expect_matching(overlays: [Page], ballot: [Page], contests: [Contest]) {
+  expect overlays.size == ballot.size
+  var slot = 0
+  for page, film in overlays {
+    // The first group of the first page is the instructions.
+    under = ballot[page].groups[Int(page == 0)..]
+    expect film.groups.size == under.size
+    expect film.loose_texts.last()?.text == " = {ballot[page].loose_texts.last()?.text else ""}"
+    for at, group in film.groups {
+      expect group.frame == under[at].frame and group.ovals == under[at].ovals
+      expect group.names() == under[at].names()
+      for place, (x, y) in group.ovals {
+        [number] = group.texts.filter(text => text.x < x and y < text.y < y + 1_000) else {
+          panic("each oval has one number")
+        }
+
+        tally = number.text.to_int() else panic("it's a number")
+        expect names_from(contests[slot], 0)[tally - 1] == under[at].names()[place]
+      }
+
+      slot += 1
+    }
+  }
+}
+
+fn expect_right_files(sample: Election) {
   files = files_of(sample)
   plan = versions.plan(sample)
   var page_count = 0
@@ -73,6 +99,7 @@ fn expect_right_ballots(sample: Election) {
     for version, _ in plan.stacks[at] {
       pages = pages_in(files, "ballots/{district.id}", plan.number(version))
       page_count += pages.size
+      expect_matching(pages_in(files, "overlays", plan.number(version)), pages, contests)
       groups = pages.flat_map(page => page.groups)
       expect groups.size == 1 + contests.size
       expect joined(groups[0].texts) == said(sample.instructions)
@@ -100,17 +127,17 @@ table Format | page: Grid {
   small      | Grid { paper: :tabloid, columns: 4, type_size: 6 }
 }
 
-test "the example's ballots read back as the clerk wrote them" {
-  expect_right_ballots(Election { ..samples.example(), page: each(Format.all).page })
+test "the example's ballots and overlays read back as the clerk wrote them" {
+  expect_right_files(Election { ..samples.example(), page: each(Format.all).page })
 }
 
-test "any election's ballots read back" (
+test "any election's ballots and overlays read back" (
   rule: Rule,
   sizes: [Candidates; 5],
   districts: [Voters; 2],
   format: Format,
 ) {
-  expect_right_ballots(Election { ..samples.generated(rule, sizes, districts), page: format.page })
+  expect_right_files(Election { ..samples.generated(rule, sizes, districts), page: format.page })
 }
 
 test "markup, double spaces and either way of typing an accent come through unchanged" {
@@ -121,5 +148,17 @@ test "markup, double spaces and either way of typing an accent come through unch
     "e\u{301} a\u{301}\u{328}",
     "]]>",
   ].map(name => Name.same(name))
-  expect_right_ballots(sample)
+  expect_right_files(sample)
+}
+
+test "there's one overlay for each version, and nothing on it is filled in" {
+  overlays = files_of(samples.example()).filter((name, _) => name.starts_with("overlays/"))
+  expect overlays.size == 14
+  for _, svg in overlays {
+    for line in svg.lines() {
+      if ["<rect", "<ellipse", "<circle"].any(shape => line.contains(shape)) {
+        expect line.contains(`fill="none"`)
+      }
+    }
+  }
 }

@@ -1,0 +1,52 @@
+// Draws one page of a version's counting overlay, to be printed on clear film. It repeats each name
+// exactly where the ballot has it, so the wrong overlay shows at once as a jumble.
+import markup
+import ./grid { Grid, margin }
+import ./layout { Layout, Placed }
+import ./sheet { Label }
+import ./typeset { Typeset }
+
+// Neither the ballot nor a voter's pen is red.
+const ink: Literal = "#c4161c"
+
+pub fn draw(set: Typeset, laid_out: Layout, label: Label) -> Text {
+  var parts: List<Html> = [sheet.text(set, set.title, margin, margin, typeset.title_em(set.grid))]
+  for placed in laid_out.placed {
+    if placed.at.page + 1 == label.page and placed.panel.contest is not none {
+      parts.push(contest(set, placed))
+    }
+  }
+
+  // This follows the ballot's own label, so that the two read as an equation.
+  parts.push(sheet.label_text(set.grid, " = {label.text()}", "start"))
+  sheet.document(set, ink, parts)
+}
+
+fn contest(set: Typeset, placed: Placed) -> Html {
+  var drawn: Html = ""
+  for at, section in placed.panel.sections {
+    match section.role {
+      :heading => {}
+      :passage => continue
+      :choice(choice) => {
+        // The ring is outside the ballot's oval, so it hides none of a mark.
+        drawn.add(sheet.oval(set.grid, placed, at, set.grid.em() / 4, ink))
+        drawn.add(tally_number(set.grid, placed, at, choice))
+      }
+    }
+
+    drawn.add(sheet.section_text(set, placed, at))
+  }
+
+  "<g>\n{drawn}{sheet.frame(set.grid, placed, ink)}</g>\n"
+}
+
+// A candidate has the same number on every version, so counters can call numbers in any order.
+fn tally_number(page: Grid, placed: Placed, at: Int, choice: Int) -> Html {
+  x = page.column_left(placed.at.column) + page.em() * 9 / 10
+  y = sheet.baseline(page.row_top(placed.text_row(at)), page.em())
+  """
+    <text x="{x}" y="{y}" font-size="{page.em() * 9 / 10}" font-weight="700" text-anchor="middle">{choice + 1}</text>
+
+    """
+}
