@@ -23,6 +23,7 @@ pub fn page(svg: Str) -> Page {
         found.groups.push(Group { frame: Frame { left: 0, top: 0, right: 0, bottom: 0 } })
       }
       :start(tag) if tag.name == "text" => {
+        expect tag.get("textlength") is none or tag.get("xml:space") == "preserve"
         open = Printed {
           x: number(tag, "x"),
           y: number(tag, "y"),

@@ -19,7 +19,7 @@ type Points = Decimal(2)
 pub fn document(set: Typeset, ink: Literal, parts: [Html]) -> Text {
   paper = set.grid.paper
   svg: Html = """
-    <svg xmlns="http://www.w3.org/2000/svg" xml:space="preserve"
+    <svg xmlns="http://www.w3.org/2000/svg"
       width="{Points.units(paper.width)}pt" height="{Points.units(paper.height)}pt"
       viewBox="0 0 {paper.width} {paper.height}"
       font-family="'{set.font.family}', sans-serif" fill="{ink}" text-rendering="geometricPrecision"
@@ -50,7 +50,8 @@ fn corner_marks(page: Grid, ink: Literal) -> Html {
 pub fn baseline(top: Int, em: Int) -> Int { top + em * 105 / 100 }
 
 // Draws lines one below another. `textLength` holds each to its measured width, so that a printer
-// that lacks the font can't push it into the next column.
+// that lacks the font can't push it into the next column. Chromium ignores an `xml:space` that
+// isn't on the text itself.
 pub fn text(set: Typeset, lines: [Line], left: Int, top: Int, em: Int) -> Html {
   var drawn: Html = ""
   for at, line in lines {
@@ -62,7 +63,7 @@ pub fn text(set: Typeset, lines: [Line], left: Int, top: Int, em: Int) -> Html {
     }
 
     drawn.add("""
-      <text x="{left}" y="{y}" font-size="{em}" font-weight="{weight}" textLength="{line.width * em / set.font.units_per_em}" lengthAdjust="spacingAndGlyphs">{line.text}</text>
+      <text x="{left}" y="{y}" font-size="{em}" font-weight="{weight}" textLength="{line.width * em / set.font.units_per_em}" lengthAdjust="spacingAndGlyphs" xml:space="preserve">{line.text}</text>
 
       """)
   }
@@ -97,7 +98,7 @@ pub fn oval(page: Grid, placed: Placed, at: Int, extra: Int, ink: Literal) -> Ht
 // Draws a sheet's label in the bottom margin. It starts or ends at the middle of the page.
 pub fn label_text(page: Grid, label: Str, anchor: Literal) -> Html {
   """
-    <text x="{page.paper.width / 2}" y="{page.paper.height - margin / 2}" font-size="1300" font-weight="700" text-anchor="{anchor}">{label}</text>
+    <text x="{page.paper.width / 2}" y="{page.paper.height - margin / 2}" font-size="1300" font-weight="700" text-anchor="{anchor}" xml:space="preserve">{label}</text>
 
     """
 }
