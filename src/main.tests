@@ -67,6 +67,7 @@ test "a second run can't mix its files with the first's" with scenarios {
     }
 
     expect read_file("out/print-order.txt") == first.stdout
+    expect read_file("out/proofreading.txt") is some(list) and list.contains("version 14: away")
   })
 }
 

@@ -4,6 +4,7 @@ import ./election { Election }
 import ./layout
 import ./overlay
 import ./print_order
+import ./proofreading
 import ./sheet { Label }
 import ./typeset { Typeset }
 import ./versions { Plan }
@@ -11,6 +12,7 @@ import ./versions { Plan }
 // Passes each file's path and contents to `save`.
 pub fn each_file<E>(election: Election, set: Typeset, plan: Plan, save: fn(Str, Str) fails E) {
   save("print-order.txt", print_order.text(election, plan))
+  save("proofreading.txt", proofreading.text(election, set, plan))
   for version in plan.versions {
     laid_out = layout.lay_out(set, version)
     for page in 1..=laid_out.pages {

@@ -35,7 +35,7 @@ pub fn warnings(election: Election, plan: Plan) -> List<Text> {
   for at, contest in election.contests {
     if contest.candidates.is_empty() { continue }
     counts = plan.first_places(election, at)
-    if counts.all(count => count == counts[0]) { continue }
+    if versions.are_equal(counts) { continue }
     shown = counts.map(count => "{count}").join(", ")
     found.push(
       "contest {contest.id}: the candidates aren't first on equally many ballots ({shown})"

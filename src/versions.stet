@@ -45,6 +45,8 @@ pub fn Plan.first_places(self, election: Election, contest: Int) -> List<Int> {
   counts
 }
 
+pub fn are_equal(counts: [Int]) -> Bool { counts.min() == counts.max() }
+
 spec fn times_first(stack: Stack, slot: Int, candidate: Int) -> Int {
   stack.entry_list().sum(entry => {
     if entry.key.get(slot) is some(listing) and listing.first == candidate {

@@ -1,0 +1,138 @@
+// The list that two people read aloud against the approved wording and the printed ballots.
+import unicode
+import ./election { Contest, Election }
+import ./font
+import ./layout { Placed }
+import ./typeset { Typeset }
+import ./versions { Plan, Version }
+import ./wording { Name, Wording }
+
+// Something to tick off, with its text in each language.
+data Entry { label: Text, parts: List<Text> }
+
+pub fn text(election: Election, set: Typeset, plan: Plan) -> Text {
+  entries = all_wording(election)
+  var out = "PROOFREADING LIST\n\n1. WORDING\n"
+  for entry in entries {
+    out.add("\n[ ] {entry.label}\n")
+    for part in entry.parts { out.add("      {part.replace("\n", "\n      ")}\n") }
+  }
+
+  out.add("\n2. WORDS WITH ACCENTS OR SPECIAL CHARACTERS\n\n{spellings(entries)}")
+  out.add("\n3. CONTESTS IN EACH DISTRICT\n{eligibility(election)}")
+  out.add("\n4. BALLOTS THAT LIST EACH CANDIDATE FIRST\n{first_places(election, plan)}")
+  out.add(
+    "\n5. VERSIONS\nEach oval's row is counted by the marks in the side margins, from the top.\n"
+  )
+  for version in plan.versions { out.add(version_text(election, set, plan, version)) }
+  out
+}
+
+fn entry_for(label: Str, wording: Wording) -> Entry {
+  Entry { label, parts: [wording.nation, wording.english] }
+}
+
+fn all_wording(election: Election) -> List<Entry> {
+  var entries: List<Entry> = [
+    entry_for("title", election.title),
+    entry_for("instructions", election.instructions),
+    entry_for("continued", election.continued),
+  ]
+  for district in election.districts {
+    entries.push(entry_for("district {district.id}", district.name))
+  }
+
+  for contest in election.contests {
+    entries.push(entry_for("{contest.id}: title", contest.title))
+    entries.push(entry_for("{contest.id}: instruction", contest.instruction))
+    if contest.question is some(question) {
+      entries.push(entry_for("{contest.id}: question", question))
+    }
+
+    for at, name in contest.choices() {
+      entries.push(Entry { label: "{contest.id}: tally number {at + 1}", parts: name.parts() })
+    }
+  }
+
+  entries
+}
+
+// A glottal stop and an apostrophe look alike, so each character outside ASCII is given by number.
+// Sorting without the accents puts two spellings of one word next to each other.
+fn spellings(entries: [Entry]) -> Text {
+  var words = Set<Text>()
+  for part in entries.flat_map(entry => entry.parts) {
+    for word in part.words() {
+      if not word.bytes.is_ascii() { words.add(word.trim_chars(punctuation)) }
+    }
+  }
+
+  var out = ""
+  for word in words.into_list().sorted_by(word => plain_letters(word)) {
+    spelled = word.char_list().map(c => if Int(c) < 128 { "{c}" } else { font.code_point(c) })
+    out.add("[ ] {unicode.pad_end(word, 16)} {spelled.join(" ")}\n")
+  }
+
+  out
+}
+
+const punctuation = ascii_set(".,;!?()\"")
+
+fn plain_letters(word: Str) -> List<u8> {
+  unicode.nfd(word).lower_ascii().bytes.filter(byte => byte.is_letter())
+}
+
+fn one_line(name: Name) -> Text { name.parts().join(" / ").replace("\n", " ") }
+
+fn heading(contest: Contest) -> Text { "{contest.id}: {one_line(:both(contest.title))}" }
+
+fn eligibility(election: Election) -> Text {
+  var out = ""
+  for district in election.districts {
+    out.add("\n[ ] {district.id}: {one_line(:both(district.name))}\n")
+    for at in election.contests_of(district) { out.add("      {heading(election.contests[at])}\n") }
+  }
+
+  out
+}
+
+fn first_places(election: Election, plan: Plan) -> Text {
+  var out = ""
+  for at, contest in election.contests {
+    if contest.candidates.is_empty() { continue }
+    counts = plan.first_places(election, at)
+    verdict = if versions.are_equal(counts) { "equal" } else { "NOT EQUAL" }
+    out.add("\n[ ] {heading(contest)} ({verdict})\n")
+    for choice, name in contest.candidates {
+      out.add("{counts[choice].with_commas().pad_start(12)}  {one_line(name)}\n")
+    }
+  }
+
+  out
+}
+
+fn version_text(election: Election, set: Typeset, plan: Plan, version: Version) -> Text {
+  var districts = List<Text>()
+  for at, district in election.districts {
+    if plan.stacks[at].has(version) { districts.push(district.id) }
+  }
+
+  var out = "\n[ ] version {plan.number(version)}: {districts.join(", ")}\n"
+  for placed in layout.lay_out(set, version).placed {
+    if placed.panel.contest is some(at) { out.add(ovals_text(election.contests[at], set, placed)) }
+  }
+
+  out
+}
+
+fn ovals_text(contest: Contest, set: Typeset, placed: Placed) -> Text {
+  names = contest.choices()
+  var out = "      {contest.id}, page {placed.at.page + 1}, column {placed.at.column + 1}\n"
+  for at, section in placed.panel.sections {
+    :choice(choice) = section.role else continue
+    row = placed.text_row(at) - set.body.first_row + 1
+    out.add("        row {"{row}".pad_start(2)}  tally {choice + 1}  {one_line(names[choice])}\n")
+  }
+
+  out
+}

@@ -1,0 +1,60 @@
+import ./samples
+
+fn list_for(sample: Election) -> Text {
+  text(sample, typeset.typeset(sample, samples.example_font()), versions.plan(sample))
+}
+
+test "every wording in the file is listed" {
+  list = list_for(samples.example())
+  source = samples.example_json.utf8() else panic("the example is text")
+  for language in [`"nation": "`, `"english": "`] {
+    for rest in source.split_text(language).list()[1..] {
+      for line in rest.cut('"').0.split_text(`\n`) { expect list.contains("\n      {line}\n") }
+    }
+  }
+
+  expect list.contains("[ ] chair: tally number 3\n      Renée Marsh\n")
+}
+
+test "words that look alike are spelled out side by side" {
+  entries = [
+    Entry {
+      label: "",
+      parts: ["t\u{2bc}\u{e1}, plain z\u{e9}", "t\u{2019}a\u{301} t\u{2bc}\u{e1}"],
+    },
+  ]
+  expect spellings(entries).lines().map(line => line.words().list()[3..].join(" "))
+    == ["t U+02BC U+00E1", "t U+2019 a U+0301", "z U+00E9"]
+}
+
+test "it shows who votes on what, and how often each candidate is first" {
+  var sample = samples.example()
+  expect list_for(sample).contains("""
+    [ ] away: Nę́ʼzahi / Voters Living Away
+          chair: Nátʼąhni Wékʼo / Chairperson
+          secretary: Ąʼkwéhsi dóo Béšoni / Secretary-Treasurer
+
+    4.
+    """)
+  expect list_for(sample).contains("Hills (equal)\n          90  Irene Stone\n          90  Walter")
+  sample.districts[2].ballots = 3
+  expect list_for(sample)
+    .contains("Hills (NOT EQUAL)\n           2  Irene Stone\n           1  Walter")
+}
+
+// The rows here were counted on a picture of the ballot.
+test "it says where each name's oval is" {
+  expect list_for(samples.example()).contains("""
+    [ ] version 2: river, lake
+          chair, page 1, column 1
+            row 19  tally 2  Tsį́ʼwe Šóhna / Daniel Crossing
+            row 22  tally 3  Renée Marsh
+            row 24  tally 4  Thomas O’Dell Jr.
+            row 26  tally 1  Ruth Alder
+          secretary, page 1, column 1
+            row 34  tally 1  Marie Fontaine
+            row 36  tally 2  Joseph Peña
+          council-river, page 1, column 2
+            row  7  tally 1  Lena Birch
+    """)
+}
