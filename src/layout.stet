@@ -32,6 +32,9 @@ pub fn Placed.text_row(self, section: Int) -> Int {
 pub fn lay_out(set: Typeset, version: Version) -> Layout {
   claim result.placed.size == 1 + version.size
   claim every at, listing in version { result.placed[1 + at].panel.contest == listing.contest }
+  claim every at, listing in version {
+    result.placed[1 + at].panel.sections == rotated(set.contests[listing.contest], listing.first)
+  }
 
   var panels: List<Panel> = [Panel { contest: none, sections: set.instructions.lead }]
   for listing in version {

@@ -16,6 +16,9 @@ pub data Plan {
 }
 
 pub fn plan(election: Election) -> Plan {
+  claim result.stacks.size == election.districts.size
+  claim every district, stack in result.stacks { identical(stack, stack_for(election, district)) }
+
   var versions = Set<Version>(), stacks = List<Stack>()
   for district in 0..election.districts.size {
     stack = stack_for(election, district)
