@@ -7,6 +7,7 @@
   contest at once can take thousands. So the clerk gives a number for each district.
 - **What if the board's numbers don't make whole rotations?** 100 ballots can't be shared equally
   by three candidates, and rotating by district never moves a contest that only one district has.
+  Districts of different sizes also make a rotation by district unequal in ballots.
   The board's rule and numbers are followed, and a warning names each such contest.
 - **Are there write-in lines?** The spec has none, so there are none.
 
@@ -17,3 +18,17 @@
 4. Every candidate is on the ballot once, and over a full rotation each is first equally often.
 5. Every oval is on the grid, and the overlay counts it for the name that's printed beside it.
 6. A folder of ballots is complete and comes from one run, or it isn't there.
+
+## Other rules
+- The nation's language always comes first, and both are the same size. Text runs left to right.
+- The program puts no words of its own on a ballot, only the version and page numbers.
+- A line breaks only at a space or where the clerk broke it. A word is never hyphenated.
+- Blank wording, control characters, U+FFFD and an accent with no letter before it are refused.
+- Candidates start in the clerk's order, and by ballot or by batch each district starts afresh.
+- The instructions open the first column. A contest that doesn't fit the rest of a column starts the
+  next, and contests are never reordered to fill a gap.
+- Districts share a version, and so an overlay, when their contests and orders are the same. Their
+  ballots differ only in the district's name.
+- An id is made of a to z, digits and hyphens. A district has 1 to 1,000,000 ballots.
+- A repeated id or choice, a district with no contests and a contest with no district are refused.
+- A warning about rotation doesn't stop the files from being saved, or change the exit code.

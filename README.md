@@ -1,3 +1,68 @@
 # Bilingual paper ballot layout
 
-Lays out two-language ballots for each voting district. SPEC.md has the brief, and NOTES.md the rules.
+Lays out ballots in a nation's own language and in English. From the clerk's two files it works out
+the distinct ballot versions, rotates the candidates by the board's rule, and flows whole contests
+into columns, with the ovals on a fixed grid.
+
+    stet build
+    tmp/main example/election.json example/font.json                    # checks, and prints the print order
+    tmp/main example/election.json example/font.json --out tmp/ballots  # saves the files too
+
+The example's first language and its people are made up. The folder has to be new or empty, and gets:
+
+| File | What it is |
+|-|-|
+| `ballots/DISTRICT/version-001-page-1.svg` | A ballot page. `1 (1/2)` at its foot means version 1, page 1 of 2. |
+| `overlays/version-001-page-1.svg` | Its counting overlay, for clear film. Line up the corner crosses. Each oval gets a ring and a tally number, which is the same for a candidate on every version. |
+| `print-order.txt` | How many of each version every district needs, and how to stack them. |
+| `proofreading.txt` | All the wording, accented words spelled out, each district's contests, how often each candidate is first, and where each oval is. |
+
+Print at 100%, on a computer that has the font. The exit code is 1 for a mistake in the clerk's
+files, and 2 for a wrong option or a file that can't be read or saved.
+
+## The clerk's files
+**The election** is like [example/election.json](example/election.json). Each wording is
+`{"nation": …, "english": …}`, and `\n` in it starts a new line.
+- `title`, `instructions` and `continued`, which is at the foot of every page but the last.
+- `contests`, in ballot order. Each has an `id`, a `title`, an `instruction`, perhaps a `question`,
+  and either `candidates`, which rotate, or `answers`, which don't. A candidate is one name or a wording.
+- `districts`. Each has an `id`, a `name`, the ids of its `contests`, and how many `ballots` to print.
+- `page`, which may be left out: `paper` (`letter`, `legal`, `tabloid` or `a4`), `columns` (1 to 4)
+  and `type_size` (6 to 24 points). The default is letter, 2 and 11.
+- `rotation`. Its `direction` is `first_to_last` or `last_to_first`, and its `pace` is one of these:
+
+| `pace` | The names move | A full rotation of n candidates |
+|-|-|-|
+| `equal_batches` | after each nth of a district's ballots, which makes few versions | a district's ballots, if n divides them |
+| `each_ballot` | after every ballot, which can make thousands of versions | n ballots |
+| `each_district` | after each district that votes on the contest | n districts |
+
+If a contest's candidates don't end up first on equally many ballots, a warning gives the counts.
+
+**The font** is like [example/font.json](example/font.json): its `family`, its `units_per_em`, and
+the width of each character in `regular` and in `bold`. A separate accent mark is a character too,
+usually of width 0. A character with no width, a word that's wider than its column and a contest
+that's taller than one are refused by name.
+
+## What's proved, and what's only tested
+Proved:
+- Every version that's planned for a district has exactly its contests, once each and in order, and
+  the copies add up to its number of ballots.
+- By ballot or by batch, each candidate is first equally often in each district if the ballots
+  divide evenly, and otherwise the counts differ by at most one. Rotating by district uses the same
+  proved sequence, but finding a district's turn in it is only tested.
+- Rotating a contest leaves none of its choices out, and adds none.
+- Every contest is placed whole within one column of one page, and no two share a row.
+- Breaking a paragraph into lines only turns spaces into breaks, and by the clerk's widths no line
+  is wider than the room that it's given.
+
+Only tested:
+- That the right wording goes into each contest, and everything about drawing. The tests read the
+  SVG files back, and check the wording byte for byte, that text is inside its box, that ovals are
+  on the grid, and that the overlay's rings and tally numbers match the ballot.
+- The direction of rotation and the sharing of versions, against a simple model.
+- The print order, the proofreading list and the refusal of bad files.
+- That the folder is whole or absent after a crash, a power cut or a failing disk.
+
+That each contest is short enough for a column is checked on every run. Nothing checks that the
+clerk's widths are the font's, or that the font draws stacked accents well, so proofread on paper.

@@ -22,7 +22,7 @@ const column_gap = 900
 
 pub fn Grid.em(self) -> Int { @type_size * 100 }
 
-// This leaves room for two accents above a letter and a hook below the one over it.
+// The lines are wide apart, since a letter may have accents both above and below it.
 pub fn line_height(em: Int) -> Int { em * 14 / 10 }
 
 pub fn Grid.row_height(self) -> Int { line_height(@em()) }
