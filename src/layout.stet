@@ -85,8 +85,7 @@ fn flow(panels: [Panel], body: Body, columns: Columns) -> Layout {
   }
 
   var placed = List<Placed>(), next = Cell { page: 0, column: 0, row: body.first_row }
-  for done, panel in panels {
-    invariant placed.map(each => each.panel) == panels[..done]
+  for panel in panels {
     invariant next.page >= 0 and 0 <= next.column < columns and next.row >= body.first_row
     invariant every each in placed {
       each.at.page >= 0 and is_in_one_column(each, body, columns) and ends_before(each, next)

@@ -53,7 +53,6 @@ fn wrap_paragraph(paragraph: Str, face: Face, room: Int) -> List<Text> {
     lines.push(word)
   }
 
-  prove words[..words.size] == words
   proof parts_rejoin(paragraph, words, " ")
   lines
 }

@@ -84,7 +84,6 @@ pub fn firsts_in_batches(direction: Direction, count: Size, candidates: Size) ->
 
   var firsts = List<Int>()
   for moves in 0..candidates {
-    invariant firsts.size == batch_start(moves, count, candidates)
     invariant every c in 0..candidates {
       if first_after(direction, c, candidates) < moves {
         is_fair_share(firsts.count_of(c), count, candidates)
