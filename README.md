@@ -53,8 +53,8 @@ Proved:
   proved sequence, but finding a district's turn in it is only tested.
 - Rotating a contest leaves none of its choices out, and adds none.
 - Every contest is placed whole within one column of one page, and no two share a row.
-- Breaking a paragraph into lines only turns spaces into breaks, and by the clerk's widths no line
-  is wider than the room that it's given.
+- Breaking a paragraph into lines only turns spaces into breaks, and no line measures more than
+  the room that it's given. Measuring a line, and working out its room, are only tested.
 
 Only tested:
 - That the right wording goes into each contest, and everything about drawing. The tests read the
