@@ -1,6 +1,7 @@
 // These tests read the finished files back, and compare them with what the clerk supplied.
 import ./election { Contest }
 import ./grid { Grid }
+import ./inspection
 import ./readback { Frame, Group, Page, joined }
 import ./rotation { Rule }
 import ./samples { Candidates, Voters }
@@ -47,10 +48,10 @@ fn are_apart(a: Frame, b: Frame) -> Bool { a.right < b.left or a.bottom < b.top 
 fn expect_tidy(page: Page, format: Grid) {
   row = format.type_size * 140
   for at, group in page.groups {
-    frame = group.frame
+    frame = group.frame()
     expect 4_800 <= frame.left and frame.right <= format.paper.width - 4_800
     expect frame.bottom <= format.paper.height - 4_800
-    expect page.groups[..at].all(earlier => are_apart(earlier.frame, frame))
+    expect page.groups[..at].all(earlier => are_apart(earlier.frame(), frame))
     expect page.loose_texts.all(text => text.y < frame.top or text.y - row > frame.bottom)
     for line, text in group.texts {
       expect frame.left < text.x and text.x + text.width < frame.right
@@ -58,7 +59,7 @@ fn expect_tidy(page: Page, format: Grid) {
       expect line == 0 or group.texts[line - 1].y + row <= text.y
     }
 
-    for (x, y) in group.ovals {
+    for (x, y) in group.ovals() {
       expect x == frame.left + format.type_size * 280 and (y - 4_800) % row == row / 2
     }
   }
@@ -69,14 +70,16 @@ fn expect_matching(overlays: [Page], ballot: [Page], contests: [Contest]) {
   expect overlays.size == ballot.size
   var slot = 0
   for page, film in overlays {
+    inspection.expect_lined_up(film, ballot[page])
+
     // The first group of the first page is the instructions.
     under = ballot[page].groups[Int(page == 0)..]
     expect film.groups.size == under.size
     expect film.loose_texts.last()?.text == " = {ballot[page].loose_texts.last()?.text else ""}"
     for at, group in film.groups {
-      expect group.frame == under[at].frame and group.ovals == under[at].ovals
+      expect group.frame() == under[at].frame() and group.ovals() == under[at].ovals()
       expect group.names() == under[at].names()
-      for place, (x, y) in group.ovals {
+      for place, (x, y) in group.ovals() {
         [number] = group.texts.filter(text => text.x < x and y < text.y < y + 1_000) else {
           panic("each oval has one number")
         }
@@ -99,7 +102,9 @@ fn expect_right_files(sample: Election) {
     for version, _ in plan.stacks[at] {
       pages = pages_in(files, "ballots/{district.id}", plan.number(version))
       page_count += pages.size
-      expect_matching(pages_in(files, "overlays", plan.number(version)), pages, contests)
+      overlays = pages_in(files, "overlays", plan.number(version))
+      expect_matching(overlays, pages, contests)
+      for page in pages + overlays { inspection.expect_paper(page, sample.page.paper) }
       groups = pages.flat_map(page => page.groups)
       expect groups.size == 1 + contests.size
       expect joined(groups[0].texts) == said(sample.instructions)
@@ -124,6 +129,7 @@ table Format | page: Grid {
   usual      | Grid {}
   narrow     | Grid { paper: :a4, columns: 3, type_size: 10 }
   large      | Grid { paper: :letter, columns: 1, type_size: 14 }
+  long       | Grid { paper: :legal, columns: 2, type_size: 13 }
   small      | Grid { paper: :tabloid, columns: 4, type_size: 6 }
 }
 

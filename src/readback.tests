@@ -1,26 +1,68 @@
-// Reads an SVG file as a person would see it: by where things are drawn.
+// Reads an SVG file as a person would see it: by where things are drawn. It fails at any element or
+// attribute that it doesn't know, since a `transform` or an `opacity` could move or hide anything.
 import html
 
 pub data Printed { x: Int, y: Int, width: Int, text: Text }
 pub data Frame { left: Int, top: Int, right: Int, bottom: Int }
 
-// One of the file's groups, which is a contest or the instructions.
-pub data Group { frame: Frame, texts: List<Printed> = [], ovals: List<(Int, Int)> = [] }
+// Only a block is filled in.
+pub type Kind = block | outline | line | oval | circle
 
-pub data Page { groups: List<Group> = [], loose_texts: List<Printed> = [] }
+pub data Shape { kind: Kind, frame: Frame, color: Text, thickness: Int }
+
+// One of the file's groups, which is a contest or the instructions.
+pub data Group { texts: List<Printed> = [], shapes: List<Shape> = [] }
+
+// `width`, `height`, `view_box` and `family` are as the file spells them.
+pub data Page {
+  width: Text,
+  height: Text,
+  view_box: Text,
+  family: Text,
+  groups: List<Group> = [],
+  loose_texts: List<Printed> = [],
+  loose_shapes: List<Shape> = [],
+}
+
+table known_attributes(element: Str) -> Str {
+  "svg"     => "xmlns width height viewbox font-family fill text-rendering style"
+  "g"       => ""
+  "text"    => "x y font-size font-weight textlength lengthadjust text-anchor xml:space"
+  "rect"    => "x y width height fill stroke stroke-width"
+  "path"    => "d stroke stroke-width"
+  "ellipse" => "cx cy rx ry fill stroke stroke-width"
+  "circle"  => "cx cy r fill stroke stroke-width"
+  else      => panic("the tests can't see what a <{element}> draws")
+}
+
+fn attribute(tag: html.Tag, name: Str) -> Text { tag.get(name) else panic("it has no {name}") }
 
 fn number(tag: html.Tag, name: Str) -> Int {
   (tag.get(name) else "0").to_int() else panic("{name}")
 }
 
 pub fn page(svg: Str) -> Page {
-  var found = Page {}, is_in_group = false
+  var found = Page { width: "", height: "", view_box: "", family: "" }
+  var ink = "", is_in_group = false
   var open: Printed? = none
   for token in html.tokens(svg) {
+    if token is :start(tag) {
+      expect tag.attributes.all(((name, _)) => known_attributes(tag.name).words().has(name))
+    }
+
     match token {
+      :start(tag) if tag.name == "svg" => {
+        expect ink == ""
+        expect attribute(tag, "style") == "font-kerning: none; font-variant-ligatures: none"
+        ink = attribute(tag, "fill")
+        found.width = attribute(tag, "width")
+        found.height = attribute(tag, "height")
+        found.view_box = attribute(tag, "viewbox")
+        found.family = attribute(tag, "font-family")
+      }
       :start(tag) if tag.name == "g" => {
         is_in_group = true
-        found.groups.push(Group { frame: Frame { left: 0, top: 0, right: 0, bottom: 0 } })
+        found.groups.push(Group {})
       }
       :start(tag) if tag.name == "text" => {
         expect tag.get("textlength") is none or tag.get("xml:space") == "preserve"
@@ -31,7 +73,14 @@ pub fn page(svg: Str) -> Page {
           text: "",
         }
       }
-      :start(tag) if is_in_group => found.groups[found.groups.size - 1].add_shape(tag)
+      :start(tag) => {
+        shapes = found.shapes_of(tag, ink)
+        if is_in_group {
+          found.groups[found.groups.size - 1].shapes.append(shapes)
+        } else {
+          found.loose_shapes.append(shapes)
+        }
+      }
       :text(text) => if edit open is some(printed) { printed.text.add(text) }
       :end("g") => is_in_group = false
       :end("text") => {
@@ -49,26 +98,88 @@ pub fn page(svg: Str) -> Page {
   found
 }
 
-fn Group.add_shape(edit self, tag: html.Tag) {
-  if tag.name == "ellipse" { @ovals.push((number(tag, "cx"), number(tag, "cy"))) }
-  if tag.name == "rect" and tag.get("fill") == "none" {
-    (left, top) = (number(tag, "x"), number(tag, "y"))
-    @frame = Frame {
-      left,
-      top,
-      right: left + number(tag, "width"),
-      bottom: top + number(tag, "height"),
-    }
+pub fn Page.whole(self) -> Frame {
+  [left, top, right, bottom] = @view_box.words().filter_map(word => word.to_int()) else {
+    panic("a viewBox has four numbers")
   }
+
+  Frame { left, top, right, bottom }
+}
+
+fn Page.shapes_of(self, tag: html.Tag, ink: Str) -> List<Shape> {
+  fill = tag.get("fill") else ink
+  (color, thickness) = (tag.get("stroke") else fill, number(tag, "stroke-width"))
+  if tag.name == "path" {
+    return strokes(attribute(tag, "d")).map(((kind, frame)) => {
+      expect (kind == :line) == (tag.get("stroke") is not none)
+      Shape { kind, frame, color, thickness }
+    })
+  }
+
+  expect (fill == "none") == (tag.get("stroke") is not none)
+  if tag.name == "rect" {
+    frame = if tag.get("width") == "100%" and tag.get("height") == "100%" {
+      @whole()
+    } else {
+      (x, y) = (number(tag, "x"), number(tag, "y"))
+      Frame { left: x, top: y, right: x + number(tag, "width"), bottom: y + number(tag, "height") }
+    }
+
+    return [Shape { kind: if fill == "none" { :outline } else { :block }, frame, color, thickness }]
+  }
+
+  expect fill == "none"
+  (x, y, r) = (number(tag, "cx"), number(tag, "cy"), number(tag, "r"))
+  (rx, ry) = (r + number(tag, "rx"), r + number(tag, "ry"))
+  frame = Frame { left: x - rx, top: y - ry, right: x + rx, bottom: y + ry }
+  [Shape { kind: if tag.name == "circle" { :circle } else { :oval }, frame, color, thickness }]
+}
+
+// Reads a path that's made of straight lines, as in `M1 2h3`, and blocks, as in `M1 2h3v4h-3z`.
+fn strokes(path: Str) -> List<(Kind, Frame)> {
+  path.split('M').list()[1..].map(part => {
+    spaced = part.replace("h", " h ").replace("v", " v ").replace("z", " z")
+    words = spaced.words().list()
+    numbers = words.filter_map(word => word.to_int())
+    (kind, width, height) = match words[2..] {
+      ["h", _] => (Kind.line, numbers[2], 0)
+      ["v", _] => (Kind.line, 0, numbers[2])
+      ["h", _, "v", _, "h", _, "z"] if numbers[4] == -numbers[2] => {
+        (Kind.block, numbers[2], numbers[3])
+      }
+      else => panic("the tests can't see what M{part} draws")
+    }
+
+    (left, top) = (numbers[0], numbers[1])
+    (kind, Frame { left, top, right: left + width, bottom: top + height })
+  })
+}
+
+pub fn Frame.middle(self) -> (Int, Int) { ((@left + @right) / 2, (@top + @bottom) / 2) }
+
+pub fn frames_of(shapes: [Shape], kind: Kind) -> List<Frame> {
+  shapes.filter(shape => shape.kind == kind).map(shape => shape.frame)
+}
+
+// Returns the box around the group.
+pub fn Group.frame(self) -> Frame {
+  [frame] = frames_of(@shapes, :outline) else panic("a group has one box")
+  frame
+}
+
+// Returns the middle of each oval.
+pub fn Group.ovals(self) -> List<(Int, Int)> {
+  frames_of(@shapes, :oval).map(frame => frame.middle())
 }
 
 pub fn joined(texts: [Printed]) -> Text { texts.map(printed => printed.text).join(" ") }
 
 // Returns the words right of each oval, from its row down to the next oval's.
 pub fn Group.names(self) -> List<Text> {
-  List.filled_by(@ovals.size, at => {
-    (x, y) = @ovals[at]
-    below = if @ovals.get(at + 1) is some((_, next)) { next } else { @frame.bottom }
+  ovals = @ovals()
+  List.filled_by(ovals.size, at => {
+    (x, y) = ovals[at]
+    below = if ovals.get(at + 1) is some((_, next)) { next } else { @frame().bottom }
     joined(@texts.filter(printed => printed.x > x and y < printed.y < below))
   })
 }

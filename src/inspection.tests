@@ -1,0 +1,38 @@
+// What someone with a ruler checks on printed sheets. The lengths here are in hundredths of a
+// point, and none is taken from the code that draws.
+import ./grid { Paper }
+import ./readback { Page, frames_of }
+
+table size_of(paper: Paper) -> (Str, Str, Str) {
+  :letter  => ("612.00pt", "792.00pt", "0 0 61200 79200")
+  :legal   => ("612.00pt", "1008.00pt", "0 0 61200 100800")
+  :tabloid => ("792.00pt", "1224.00pt", "0 0 79200 122400")
+  :a4      => ("595.28pt", "841.89pt", "0 0 59528 84189")
+}
+
+// Printed at 100%, the sheet is as large as its paper, and has a cross near each corner.
+pub fn expect_paper(page: Page, paper: Paper) {
+  expect (page.width[..], page.height[..], page.view_box[..]) == size_of(paper)
+  (right, bottom) = (page.whole().right - 3_000, page.whole().bottom - 3_000)
+  corners = [(3_000, 3_000), (3_000, bottom), (right, 3_000), (right, bottom)]
+  lines = frames_of(page.loose_shapes, :line)
+  expect lines.size == 8
+  expect lines.filter(line => line.left < line.right).map(line => line.middle()).sorted() == corners
+  expect lines.filter(line => line.top < line.bottom).map(line => line.middle()).sorted() == corners
+
+  // Without the ring, film could be laid on upside down.
+  expect frames_of(page.loose_shapes, :circle).map(ring => ring.middle()) == corners[..1]
+}
+
+// When the film's crosses are on the ballot's, each ring goes around an oval without touching it.
+pub fn expect_lined_up(film: Page, ballot: Page) {
+  expect frames_of(film.loose_shapes, :line) == frames_of(ballot.loose_shapes, :line)
+  rings = film.groups.flat_map(group => group.shapes).filter(shape => shape.kind == :oval)
+  ovals = ballot.groups.flat_map(group => group.shapes).filter(shape => shape.kind == :oval)
+  expect rings.map(ring => ring.frame.middle()) == ovals.map(oval => oval.frame.middle())
+  for at, ring in rings {
+    oval = ovals[at]
+    gap = (ring.thickness + oval.thickness) / 2
+    expect ring.frame.left + gap < oval.frame.left and ring.frame.top + gap < oval.frame.top
+  }
+}
