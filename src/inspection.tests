@@ -2,6 +2,7 @@
 // point, and none is taken from the code that draws.
 import ./grid { Paper }
 import ./readback { Page, frames_of }
+import ./samples { Widths }
 
 table size_of(paper: Paper) -> (Str, Str, Str) {
   :letter  => ("612.00pt", "792.00pt", "0 0 61200 79200")
@@ -34,5 +35,18 @@ pub fn expect_lined_up(film: Page, ballot: Page) {
     oval = ovals[at]
     gap = (ring.thickness + oval.thickness) / 2
     expect ring.frame.left + gap < oval.frame.left and ring.frame.top + gap < oval.frame.top
+  }
+}
+
+// Wording is in the clerk's font, as wide as the clerk's widths make it, and inside the margins.
+pub fn expect_true_to_font(page: Page, widths: Widths) {
+  expect page.family == "'{widths.family}', sans-serif"
+  for printed in page.texts() {
+    drawn = printed.width else continue
+    expect printed.weight is 400 | 700
+    face = if printed.weight == 700 { widths.bold } else { widths.regular }
+    units = printed.text.char_list().sum(c => face.get("{c}") else panic("{c} has no width"))
+    expect drawn == units * printed.size / widths.units_per_em
+    expect page.whole().grown(-4_800).holds(printed.frame())
   }
 }

@@ -4,14 +4,14 @@ import ./grid { Grid }
 import ./inspection
 import ./readback { Frame, Group, Page, joined }
 import ./rotation { Rule }
-import ./samples { Candidates, Voters }
+import ./samples { Candidates, Voters, Widths }
 import ./typeset
 import ./versions
 import ./wording { Name, Wording }
 
-fn files_of(sample: Election) -> Map<Text, Text> {
+fn files_of(sample: Election, widths: Widths) -> Map<Text, Text> {
   var files = Map<Text, Text>()
-  set = typeset.typeset(sample, samples.example_font())
+  set = typeset.typeset(sample, widths.font())
   each_file(sample, set, versions.plan(sample), (name, contents) => {
     expect files.put(name, contents) is none
   })
@@ -54,7 +54,8 @@ fn expect_tidy(page: Page, format: Grid) {
     expect page.groups[..at].all(earlier => are_apart(earlier.frame(), frame))
     expect page.loose_texts.all(text => text.y < frame.top or text.y - row > frame.bottom)
     for line, text in group.texts {
-      expect frame.left < text.x and text.x + text.width < frame.right
+      expect frame.left < text.x and text.frame().right < frame.right
+      expect text.size == format.type_size * 100
       expect frame.top < text.y - row and text.y < frame.bottom
       expect line == 0 or group.texts[line - 1].y + row <= text.y
     }
@@ -93,8 +94,13 @@ fn expect_matching(overlays: [Page], ballot: [Page], contests: [Contest]) {
   }
 }
 
-fn expect_right_files(sample: Election) {
-  files = files_of(sample)
+// Returns the wording of one size that's outside the boxes.
+fn in_size(page: Page, size: Int) -> Text {
+  joined(page.loose_texts.filter(text => text.size == size and text.width is not none))
+}
+
+fn expect_right_files(sample: Election, widths: Widths = samples.example_widths()) {
+  files = files_of(sample, widths)
   plan = versions.plan(sample)
   var page_count = 0
   for at, district in sample.districts {
@@ -104,7 +110,11 @@ fn expect_right_files(sample: Election) {
       page_count += pages.size
       overlays = pages_in(files, "overlays", plan.number(version))
       expect_matching(overlays, pages, contests)
-      for page in pages + overlays { inspection.expect_paper(page, sample.page.paper) }
+      for page in pages + overlays {
+        inspection.expect_paper(page, sample.page.paper)
+        inspection.expect_true_to_font(page, widths)
+      }
+
       groups = pages.flat_map(page => page.groups)
       expect groups.size == 1 + contests.size
       expect joined(groups[0].texts) == said(sample.instructions)
@@ -118,6 +128,8 @@ fn expect_right_files(sample: Election) {
         label = "{plan.number(version)} ({done + 1}/{pages.size})"
         expect joined(page.loose_texts)
           == "{said(sample.title)} {said(district.name)} {foot}{label}"
+        expect in_size(page, sample.page.type_size * 140) == said(sample.title)
+        expect in_size(page, sample.page.type_size * 100) == "{said(district.name)} {foot}".trim()
       }
     }
   }
@@ -146,6 +158,34 @@ test "any election's ballots and overlays read back" (
   expect_right_files(Election { ..samples.generated(rule, sizes, districts), page: format.page })
 }
 
+// The words are as narrow as words can be, so a line would use any room that it wrongly got.
+fn filling(word: Str, count: Int) -> Wording {
+  Wording { nation: "{word}\u{301}" + " i".repeat(count), english: word + " l".repeat(count) }
+}
+
+test "wording that fills its lines stays inside its box and the margins, in any font" {
+  format = each(Format.all).page
+  line = (format.paper.width - 9_600) / (format.type_size * 50)
+  column = line / format.columns
+  var sample = samples.generated(
+    samples.example().rotation,
+    [0, 1, 2, 1, 1],
+    [Voters { contests: 31, ballots: 2 }, Voters { contests: 2, ballots: 1 }],
+  )
+  sample.page = format
+  sample.title = filling("Title", line)
+  sample.districts[1].name = filling("Name", line)
+  sample.continued = filling("More", line)
+  sample.instructions = filling("Mark", column)
+  sample.contests[0].question = filling("Shall", column)
+  sample.contests[0].answers = [samples.both("Yes")]
+  sample.contests[1].candidates[0] = :both(filling("A", column))
+  sample.contests[2].candidates[0] = :same(filling("B", column).nation)
+  sample.contests[3].title = filling("Chair", column)
+  sample.contests[4].instruction = filling("Vote", column)
+  expect_right_files(sample, each(samples.example_widths(), samples.other_widths()))
+}
+
 test "markup, double spaces and either way of typing an accent come through unchanged" {
   var sample = samples.example()
   sample.contests[1].candidates = [
@@ -158,7 +198,8 @@ test "markup, double spaces and either way of typing an accent come through unch
 }
 
 test "there's one overlay for each version, and nothing on it is filled in" {
-  overlays = files_of(samples.example()).filter((name, _) => name.starts_with("overlays/"))
+  overlays = files_of(samples.example(), samples.example_widths())
+    .filter((name, _) => name.starts_with("overlays/"))
   expect overlays.size == 14
   for _, svg in overlays {
     for line in svg.lines() {

@@ -2,7 +2,9 @@
 // attribute that it doesn't know, since a `transform` or an `opacity` could move or hide anything.
 import html
 
-pub data Printed { x: Int, y: Int, width: Int, text: Text }
+// `y` is the baseline. The program's own figures have no `width`, and wording has no `anchor`.
+pub data Printed { x: Int, y: Int, size: Int, weight: Int, width: Int?, anchor: Text?, text: Text }
+
 pub data Frame { left: Int, top: Int, right: Int, bottom: Int }
 
 // Only a block is filled in.
@@ -65,11 +67,17 @@ pub fn page(svg: Str) -> Page {
         found.groups.push(Group {})
       }
       :start(tag) if tag.name == "text" => {
-        expect tag.get("textlength") is none or tag.get("xml:space") == "preserve"
+        is_wording = tag.get("textlength") is not none
+        expect not is_wording or tag.get("xml:space") == "preserve"
+        expect not is_wording or tag.get("lengthadjust") == "spacingAndGlyphs"
+        expect is_wording == (tag.get("text-anchor") is none)
         open = Printed {
           x: number(tag, "x"),
           y: number(tag, "y"),
-          width: number(tag, "textlength"),
+          size: number(tag, "font-size"),
+          weight: number(tag, "font-weight"),
+          width: if is_wording { number(tag, "textlength") } else { none },
+          anchor: tag.get("text-anchor").map(anchor => Text(anchor)),
           text: "",
         }
       }
@@ -156,6 +164,31 @@ fn strokes(path: Str) -> List<(Kind, Frame)> {
 }
 
 pub fn Frame.middle(self) -> (Int, Int) { ((@left + @right) / 2, (@top + @bottom) / 2) }
+
+// Returns the space that a text takes, with room for accents above it and for tails below. A figure
+// is taken to be seven tenths as wide as its size, as in a wide font.
+pub fn Printed.frame(self) -> Frame {
+  width = @width else (@text.size * @size * 7 / 10)
+  left = match @anchor else "start" {
+    "start" => @x
+    "middle" => @x - width / 2
+    "end" => @x - width
+    else => panic("it's no anchor")
+  }
+
+  Frame { left, top: @y - @size, right: left + width, bottom: @y + @size * 3 / 10 }
+}
+
+pub fn Frame.holds(self, inner: Frame) -> Bool {
+  @left <= inner.left and inner.right <= @right and @top <= inner.top and inner.bottom <= @bottom
+}
+
+// Returns the frame made `by` larger on every side.
+pub fn Frame.grown(self, by: Int) -> Frame {
+  Frame { left: @left - by, top: @top - by, right: @right + by, bottom: @bottom + by }
+}
+
+pub fn Page.texts(self) -> List<Printed> { @loose_texts + @groups.flat_map(group => group.texts) }
 
 pub fn frames_of(shapes: [Shape], kind: Kind) -> List<Frame> {
   shapes.filter(shape => shape.kind == kind).map(shape => shape.frame)

@@ -1,4 +1,5 @@
 // Elections for the tests.
+import json { Json }
 import ./election { Contest, District, Election }
 import ./font { Font }
 import ./rotation { Rule }
@@ -9,6 +10,23 @@ pub const font_json: [u8] = embed "../example/font.json"
 
 pub fn example_font() -> Font { font.parse(font_json) }
 pub fn example() -> Election { election.parse(example_json) }
+
+// A font file, read without the program's help, so that a test can measure text for itself.
+pub data Widths { family: Text, units_per_em: Int, regular: Map<Text, Int>, bold: Map<Text, Int> }
+
+pub Widths is Json
+
+pub fn example_widths() -> Widths { json.decode<Widths>(font_json) }
+
+// This has the example's characters, in other units and with other widths.
+pub fn other_widths() -> Widths {
+  var widths = Widths { ..example_widths(), family: `Nation & "Friends"`, units_per_em: 1_000 }
+  for _, edit width in widths.regular { width = min(width, 450) }
+  for _, edit width in widths.bold { width = min(width, 550) }
+  widths
+}
+
+pub fn Widths.font(self) -> Font { font.parse(json.encode(self)) }
 
 pub fn both(text: Str) -> Wording { Wording { nation: "{text}\u{328}\u{301}", english: text } }
 
