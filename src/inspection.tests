@@ -1,7 +1,7 @@
 // What someone with a ruler checks on printed sheets. The lengths here are in hundredths of a
 // point, and none is taken from the code that draws.
 import ./grid { Paper }
-import ./readback { Page, frames_of }
+import ./readback { Page, Printed, frames_of }
 import ./samples { Widths }
 
 table size_of(paper: Paper) -> (Str, Str, Str) {
@@ -48,5 +48,57 @@ pub fn expect_true_to_font(page: Page, widths: Widths) {
     units = printed.text.char_list().sum(c => face.get("{c}") else panic("{c} has no width"))
     expect drawn == units * printed.size / widths.units_per_em
     expect page.whole().grown(-4_800).holds(printed.frame())
+  }
+}
+
+const white = "#fff"
+const gray = "#e4e4e4"
+
+// Nothing is printed over a word or an oval, and nothing is too faint or too near the edge to
+// print.
+pub fn expect_clear(page: Page, ink: Str) {
+  expect page.ink == ink
+  printable = page.whole().grown(-1_800)
+  texts = page.texts()
+  shapes = page.shapes()
+  for shape in shapes {
+    if shape.color == white {
+      expect shapes.all(other => other.layer >= shape.layer)
+      expect texts.all(text => text.layer > shape.layer)
+    } else if shape.color == gray {
+      expect shape.kind == :block and page.groups.any(group => group.frame().holds(shape.frame))
+      expect texts.all(text => text.layer > shape.layer or not shape.touches(text.frame()))
+    } else {
+      expect shape.color == ink and (shape.kind == :block or 25 <= shape.thickness <= 150)
+      expect printable.holds(shape.frame)
+    }
+
+    if shape.kind == :oval {
+      expect shapes.count(other => other.color != white and other.touches(shape.frame)) == 1
+    }
+  }
+
+  inked = shapes.filter(shape => shape.color == ink)
+  spaces = texts.map(text => text.frame())
+  for at, space in spaces {
+    expect texts[at].size >= 500 and printable.holds(space)
+    expect not inked.any(shape => shape.touches(space))
+    expect not spaces[..at].any(other => other.overlaps(space))
+  }
+}
+
+// The film hides nothing: its wording lies exactly on the ballot's, and its figures on blank paper.
+pub fn expect_see_through(film: Page, ballot: Page) {
+  expect frames_of(film.shapes(), :block) == []
+  under = ballot.texts().map(text => Printed { ..text, layer: 0 })
+  inked = ballot.shapes().filter(shape => shape.color != white)
+  for text in film.texts() {
+    if text.width is not none {
+      expect under.has(Printed { ..text, layer: 0 })
+    } else {
+      space = text.frame()
+      expect not under.any(other => other.frame().overlaps(space))
+      expect not inked.any(shape => shape.touches(space))
+    }
   }
 }

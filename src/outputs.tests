@@ -72,6 +72,9 @@ fn expect_matching(overlays: [Page], ballot: [Page], contests: [Contest]) {
   var slot = 0
   for page, film in overlays {
     inspection.expect_lined_up(film, ballot[page])
+    inspection.expect_see_through(film, ballot[page])
+    inspection.expect_clear(ballot[page], "#000")
+    inspection.expect_clear(film, "#c4161c")
 
     // The first group of the first page is the instructions.
     under = ballot[page].groups[Int(page == 0)..]

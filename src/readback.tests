@@ -3,14 +3,23 @@
 import html
 
 // `y` is the baseline. The program's own figures have no `width`, and wording has no `anchor`.
-pub data Printed { x: Int, y: Int, size: Int, weight: Int, width: Int?, anchor: Text?, text: Text }
+pub data Printed {
+  x: Int,
+  y: Int,
+  size: Int,
+  weight: Int,
+  width: Int?,
+  anchor: Text?,
+  text: Text,
+  layer: Int,  // What has a higher layer is painted later, and so on top.
+}
 
 pub data Frame { left: Int, top: Int, right: Int, bottom: Int }
 
 // Only a block is filled in.
 pub type Kind = block | outline | line | oval | circle
 
-pub data Shape { kind: Kind, frame: Frame, color: Text, thickness: Int }
+pub data Shape { kind: Kind, frame: Frame, color: Text, thickness: Int, layer: Int }
 
 // One of the file's groups, which is a contest or the instructions.
 pub data Group { texts: List<Printed> = [], shapes: List<Shape> = [] }
@@ -21,6 +30,7 @@ pub data Page {
   height: Text,
   view_box: Text,
   family: Text,
+  ink: Text,  // the color of all the text
   groups: List<Group> = [],
   loose_texts: List<Printed> = [],
   loose_shapes: List<Shape> = [],
@@ -44,19 +54,19 @@ fn number(tag: html.Tag, name: Str) -> Int {
 }
 
 pub fn page(svg: Str) -> Page {
-  var found = Page { width: "", height: "", view_box: "", family: "" }
-  var ink = "", is_in_group = false
+  var found = Page { width: "", height: "", view_box: "", family: "", ink: "" }
+  var is_in_group = false
   var open: Printed? = none
-  for token in html.tokens(svg) {
+  for layer, token in html.tokens(svg) {
     if token is :start(tag) {
       expect tag.attributes.all(((name, _)) => known_attributes(tag.name).words().has(name))
     }
 
     match token {
       :start(tag) if tag.name == "svg" => {
-        expect ink == ""
+        expect found.ink == ""
         expect attribute(tag, "style") == "font-kerning: none; font-variant-ligatures: none"
-        ink = attribute(tag, "fill")
+        found.ink = attribute(tag, "fill")
         found.width = attribute(tag, "width")
         found.height = attribute(tag, "height")
         found.view_box = attribute(tag, "viewbox")
@@ -79,10 +89,11 @@ pub fn page(svg: Str) -> Page {
           width: if is_wording { number(tag, "textlength") } else { none },
           anchor: tag.get("text-anchor").map(anchor => Text(anchor)),
           text: "",
+          layer,
         }
       }
       :start(tag) => {
-        shapes = found.shapes_of(tag, ink)
+        shapes = found.shapes_of(tag, layer)
         if is_in_group {
           found.groups[found.groups.size - 1].shapes.append(shapes)
         } else {
@@ -114,13 +125,13 @@ pub fn Page.whole(self) -> Frame {
   Frame { left, top, right, bottom }
 }
 
-fn Page.shapes_of(self, tag: html.Tag, ink: Str) -> List<Shape> {
-  fill = tag.get("fill") else ink
+fn Page.shapes_of(self, tag: html.Tag, layer: Int) -> List<Shape> {
+  fill = tag.get("fill") else @ink
   (color, thickness) = (tag.get("stroke") else fill, number(tag, "stroke-width"))
   if tag.name == "path" {
     return strokes(attribute(tag, "d")).map(((kind, frame)) => {
       expect (kind == :line) == (tag.get("stroke") is not none)
-      Shape { kind, frame, color, thickness }
+      Shape { kind, frame, color, thickness, layer }
     })
   }
 
@@ -133,14 +144,30 @@ fn Page.shapes_of(self, tag: html.Tag, ink: Str) -> List<Shape> {
       Frame { left: x, top: y, right: x + number(tag, "width"), bottom: y + number(tag, "height") }
     }
 
-    return [Shape { kind: if fill == "none" { :outline } else { :block }, frame, color, thickness }]
+    return [
+      Shape {
+        kind: if fill == "none" { :outline } else { :block },
+        frame,
+        color,
+        thickness,
+        layer,
+      },
+    ]
   }
 
   expect fill == "none"
   (x, y, r) = (number(tag, "cx"), number(tag, "cy"), number(tag, "r"))
   (rx, ry) = (r + number(tag, "rx"), r + number(tag, "ry"))
   frame = Frame { left: x - rx, top: y - ry, right: x + rx, bottom: y + ry }
-  [Shape { kind: if tag.name == "circle" { :circle } else { :oval }, frame, color, thickness }]
+  [
+    Shape {
+      kind: if tag.name == "circle" { :circle } else { :oval },
+      frame,
+      color,
+      thickness,
+      layer,
+    },
+  ]
 }
 
 // Reads a path that's made of straight lines, as in `M1 2h3`, and blocks, as in `M1 2h3v4h-3z`.
@@ -183,12 +210,24 @@ pub fn Frame.holds(self, inner: Frame) -> Bool {
   @left <= inner.left and inner.right <= @right and @top <= inner.top and inner.bottom <= @bottom
 }
 
+pub fn Frame.overlaps(self, other: Frame) -> Bool {
+  @left < other.right and other.left < @right and @top < other.bottom and other.top < @bottom
+}
+
+// True if any of the shape's ink may be in `space`.
+pub fn Shape.touches(self, space: Frame) -> Bool {
+  @frame.grown(@thickness / 2).overlaps(space)
+    and not (@kind == :outline and @frame.grown(-@thickness / 2).holds(space))
+}
+
 // Returns the frame made `by` larger on every side.
 pub fn Frame.grown(self, by: Int) -> Frame {
   Frame { left: @left - by, top: @top - by, right: @right + by, bottom: @bottom + by }
 }
 
 pub fn Page.texts(self) -> List<Printed> { @loose_texts + @groups.flat_map(group => group.texts) }
+
+pub fn Page.shapes(self) -> List<Shape> { @loose_shapes + @groups.flat_map(group => group.shapes) }
 
 pub fn frames_of(shapes: [Shape], kind: Kind) -> List<Frame> {
   shapes.filter(shape => shape.kind == kind).map(shape => shape.frame)
