@@ -102,3 +102,16 @@ pub fn expect_see_through(film: Page, ballot: Page) {
     }
   }
 }
+
+// Returns the column and the row of an oval, as a proofreader counts them by the margins' marks.
+pub fn count_marks(page: Page, oval: (Int, Int)) -> (Int, Int) {
+  marks = frames_of(page.loose_shapes, :block).filter(block => block != page.whole())
+  left = marks.filter(mark => mark.right <= 4_800).map(mark => mark.middle().1).sorted()
+  right = marks.filter(mark => mark.left >= page.whole().right - 4_800)
+  top = marks.filter(mark => mark.bottom <= 4_800).map(mark => mark.middle().0).sorted()
+  expect right.map(mark => mark.middle().1).sorted() == left
+  expect marks.size == left.size + right.size + top.size
+  column = top.find(oval.0) else panic("no mark is above the oval")
+  row = left.find(oval.1) else panic("no mark is beside the oval")
+  (column + 1, row + 1)
+}

@@ -97,6 +97,45 @@ fn expect_matching(overlays: [Page], ballot: [Page], contests: [Contest]) {
   }
 }
 
+// Returns what the proofreading list has to say of a version, going by its ballot's pages.
+fn ovals_on(pages: [Page], contests: [Contest]) -> Text {
+  var out = "", slot = 0
+  for done, page in pages {
+    for group in page.groups[Int(done == 0)..] {
+      contest = contests[slot]
+      (column, _) = inspection.count_marks(page, group.ovals()[0])
+      out.add("      {contest.id}, page {done + 1}, column {column}\n")
+      for place, name in group.names() {
+        (_, row) = inspection.count_marks(page, group.ovals()[place])
+        choice = names_from(contest, 0).find(name) else panic("it's one of the clerk's names")
+        parts = contest.choices()[choice].parts().join(" / ")
+        out.add("        row {"{row}".pad_start(2)}  tally {choice + 1}  {parts}\n")
+      }
+
+      slot += 1
+    }
+  }
+
+  out
+}
+
+// Returns the districts and the ovals that the proofreading list gives for a version.
+fn listed(files: Map<Text, Text>, version: Int) -> (Text, Text) {
+  [_, rest] = files["proofreading.txt"].split_text("\n[ ] version {version}: ").list() else {
+    panic("a version is listed once")
+  }
+
+  (districts, ovals) = rest.cut_text("\n[ ] ").0.cut('\n')
+  (districts, ovals else "")
+}
+
+// Returns the districts that have a ballot of this version.
+fn districts_with(files: Map<Text, Text>, sample: Election, version: Int) -> Text {
+  first_page = "version-{version.zero_pad(3)}-page-1.svg"
+  ids = sample.districts.map(district => Text(district.id))
+  ids.filter(id => files.has("ballots/{id}/{first_page}")).join(", ")
+}
+
 // Returns the wording of one size that's outside the boxes.
 fn in_size(page: Page, size: Int) -> Text {
   joined(page.loose_texts.filter(text => text.size == size and text.width is not none))
@@ -109,10 +148,13 @@ fn expect_right_files(sample: Election, widths: Widths = samples.example_widths(
   for at, district in sample.districts {
     contests = sample.contests.filter(contest => district.contests.has(contest.id))
     for version, _ in plan.stacks[at] {
-      pages = pages_in(files, "ballots/{district.id}", plan.number(version))
+      number = plan.number(version)
+      pages = pages_in(files, "ballots/{district.id}", number)
       page_count += pages.size
-      overlays = pages_in(files, "overlays", plan.number(version))
+      overlays = pages_in(files, "overlays", number)
       expect_matching(overlays, pages, contests)
+      expect listed(files, number)
+        == (districts_with(files, sample, number), ovals_on(pages, contests))
       for page in pages + overlays {
         inspection.expect_paper(page, sample.page.paper)
         inspection.expect_true_to_font(page, widths)
@@ -128,7 +170,7 @@ fn expect_right_files(sample: Election, widths: Widths = samples.example_widths(
       for done, page in pages {
         expect_tidy(page, sample.page)
         foot = if done + 1 < pages.size { "{said(sample.continued)} " } else { "" }
-        label = "{plan.number(version)} ({done + 1}/{pages.size})"
+        label = "{number} ({done + 1}/{pages.size})"
         expect joined(page.loose_texts)
           == "{said(sample.title)} {said(district.name)} {foot}{label}"
         expect in_size(page, sample.page.type_size * 140) == said(sample.title)
