@@ -31,9 +31,26 @@ pub fn Placed.text_row(self, section: Int) -> Int {
 
 pub fn lay_out(set: Typeset, version: Version) -> Layout {
   claim result.placed.size == 1 + version.size
+  claim result.placed[0].panel == Panel { contest: none, sections: set.instructions.lead }
   claim every at, listing in version { result.placed[1 + at].panel.contest == listing.contest }
   claim every at, listing in version {
     result.placed[1 + at].panel.sections == rotated(set.contests[listing.contest], listing.first)
+  }
+
+  // Each panel is whole in one column of one page, and starts after all those before it have ended.
+  claim every placed in result.placed {
+    0 <= placed.at.page < result.pages and is_in_one_column(placed, set.body, set.grid.columns)
+  }
+
+  claim every later in 0..result.placed.size {
+    every earlier in 0..later { ends_before(result.placed[earlier], result.placed[later].at) }
+  }
+
+  // The harm: no row of the paper belongs to two panels.
+  claim every a, one in result.placed {
+    every b, other in result.placed {
+      every cell: Cell { a == b or not (covers(one, cell) and covers(other, cell)) }
+    }
   }
 
   var panels: List<Panel> = [Panel { contest: none, sections: set.instructions.lead }]
@@ -50,6 +67,10 @@ fn rotated(block: Block, first: Int) -> List<Section> {
   claim result.size == block.lead.size + block.choices.size
   claim result[..block.lead.size] == block.lead and result[block.lead.size] == block.choices[first]
   claim every choice in block.choices { result[block.lead.size..].has(choice) }
+  claim result == block.lead + block.choices[first..] + block.choices[..first]
+
+  // So a contest that fits a column in the clerk's order fits in every order.
+  claim height(result) == height(block.lead) + height(block.choices) - 1
 
   block.lead + rotation.order(first, block.choices.size).map(choice => block.choices[choice])
 }
@@ -57,10 +78,16 @@ fn rotated(block: Block, first: Int) -> List<Section> {
 spec fn is_in_one_column(placed: Placed, body: Body, columns: Int) -> Bool {
   0 <= placed.at.column < columns
     and body.first_row <= placed.at.row
-    and placed.at.row + height(placed.panel) <= body.first_row + body.rows
+    and placed.at.row + height(placed.panel.sections) <= body.first_row + body.rows
 }
 
-spec fn height(panel: Panel) -> Int { 1 + panel.sections.sum(section => 1 + section.lines.size) }
+spec fn height(sections: [Section]) -> Int { 1 + sections.sum(section => 1 + section.lines.size) }
+
+spec fn covers(placed: Placed, cell: Cell) -> Bool {
+  cell.page == placed.at.page
+    and cell.column == placed.at.column
+    and placed.at.row <= cell.row < placed.at.row + height(placed.panel.sections)
+}
 
 // True if a reader has finished `placed` before coming to `cell`.
 spec fn ends_before(placed: Placed, cell: Cell) -> Bool {
@@ -68,7 +95,7 @@ spec fn ends_before(placed: Placed, cell: Cell) -> Bool {
     or placed.at.page == cell.page and placed.at.column < cell.column
     or placed.at.page == cell.page
       and placed.at.column == cell.column
-      and placed.at.row + height(placed.panel) <= cell.row
+      and placed.at.row + height(placed.panel.sections) <= cell.row
 }
 
 // A panel that doesn't fit in the rest of a column starts the next one.
