@@ -50,6 +50,8 @@ pub fn Face.missing(self, text: Str) -> List<Char> {
 }
 
 pub fn Face.width(self, text: Str) -> Int {
+  claim result == text.char_list().sum(c => @widths.get(c) else 0)
+
   var total = 0
   for c in text.chars {
     total += @widths.get(c) else panic("text is checked by `missing` first")

@@ -6,7 +6,38 @@ import ./font { Face, Weight }
 // `width` and `room` are in the font's units.
 pub data Line { text: Text, weight: Weight, width: Int }
 
+// True if `broken` is `text`, byte for byte, except that some spaces have become line breaks.
+pub spec fn only_adds_breaks(broken: [u8], text: [u8]) -> Bool {
+  broken.size == text.size and every at in 0..text.size {
+    broken[at] == text[at] or text[at] == ' ' and broken[at] == '\n'
+  }
+}
+
+// Returns the lines' text, with a break between each and the next.
+pub spec fn joined(lines: [Line]) -> [u8] {
+  last = lines.last() else return []
+  if lines.size == 1 {
+    last.text.bytes
+  } else {
+    joined(lines[..lines.size - 1]) + ['\n'] + last.text.bytes
+  }
+}
+
+// True if the lines, read from the top, say exactly `text`, and break wherever it does.
+pub spec fn spell(lines: [Line], text: [u8]) -> Bool {
+  lines.size >= 1
+    and only_adds_breaks(joined(lines), text)
+    and every line in lines { not line.text.bytes.has('\n') }
+}
+
 pub fn wrap(text: Str, face: Face, room: Int) -> List<Line> {
+  claim if succeeds { spell(result, text) }
+  claim if succeeds {
+    every line in result {
+      line.weight == face.weight and line.width == face.width(line.text) and line.width <= room
+    }
+  }
+
   missing = face.missing(text)
   if not missing.is_empty() {
     names = missing.map(c => "{font.code_point(c)} ({c})").join(", ")
@@ -14,18 +45,29 @@ pub fn wrap(text: Str, face: Face, room: Int) -> List<Line> {
   }
 
   var lines = List<Line>()
-  for paragraph in text.split('\n') {
-    for line in wrap_paragraph(paragraph, face, room) {
-      lines.push(Line { text: line, weight: face.weight, width: face.width(line) })
+  paragraphs = text.split('\n').list()
+  for at, paragraph in paragraphs {
+    invariant lines.is_empty() == (at == 0)
+    invariant at == 0 or spell(lines, paragraphs[..at].join("\n"))
+
+    texts = wrap_paragraph(paragraph, face, room)
+    more = texts.map(line => Line { text: line, weight: face.weight, width: face.width(line) })
+    prove spell(more, paragraph) by { paragraph_is_spelled(more, texts) }
+    prove if at > 0 { spell(lines + more, paragraphs[..at + 1].join("\n")) } by {
+      spelled_in_turn(lines, paragraphs[..at].join("\n"), more, paragraph)
     }
+
+    lines.append(more)
   }
 
+  proof parts_rejoin(text, paragraphs, "\n")
   lines
 }
 
 fn wrap_paragraph(paragraph: Str, face: Face, room: Int) -> List<Text> {
   // Each break stands for one space, and nothing else changes.
   claim if succeeds { result.join(" ") == paragraph }
+  claim if succeeds { result.size >= 1 }
   claim if succeeds {
     every line in result { face.width(line) <= room }
   }
@@ -55,4 +97,44 @@ fn wrap_paragraph(paragraph: Str, face: Face, room: Int) -> List<Text> {
 
   proof parts_rejoin(paragraph, words, " ")
   lines
+}
+
+// Lines that are set one below another spell their texts with a break between them.
+pub proof fn spelled_in_turn(above: [Line], first: [u8], below: [Line], second: [u8]) {
+  require spell(above, first), spell(below, second)
+  claim spell(above + below, first + ['\n'] + second)
+
+  joined_in_turn(above, below)
+  breaks_in_turn(joined(above), first, '\n', joined(below), second)
+}
+
+proof fn joined_in_turn(above: [Line], below: [Line]) {
+  require above.size >= 1, below.size >= 1
+  claim joined(above + below) == joined(above) + ['\n'] + joined(below)
+
+  if below.size > 1 {
+    joined_in_turn(above, below[..below.size - 1])
+    prove (above + below)[..above.size + below.size - 1] == above + below[..below.size - 1]
+  } else {
+    prove (above + below)[..above.size] == above
+  }
+}
+
+proof fn breaks_in_turn(above: [u8], first: [u8], between: u8, below: [u8], second: [u8]) {
+  require only_adds_breaks(above, first), only_adds_breaks(below, second), between is ' ' | '\n'
+  claim only_adds_breaks(above + ['\n'] + below, first + [between] + second)
+}
+
+// The lines of one paragraph spell it, if each break stands for a space.
+proof fn paragraph_is_spelled(lines: [Line], texts: [Text]) {
+  require lines.size >= 1, lines.size == texts.size, not texts.join(" ").bytes.has('\n')
+  require every at, line in lines { line.text == texts[at] }
+  claim spell(lines, texts.join(" "))
+
+  last = lines.size - 1
+  if last > 0 {
+    prove texts.join(" ") == texts[..last].join(" ") + [' '] + texts[last]
+    paragraph_is_spelled(lines[..last], texts[..last])
+    breaks_in_turn(joined(lines[..last]), texts[..last].join(" "), ' ', texts[last], texts[last])
+  }
 }
