@@ -26,7 +26,7 @@ pub type Weight = regular | bold
 pub data Face { weight: Weight, widths: Map<Char, Width> }
 
 pub data Font { family: Text, units_per_em: Width, regular: Face, bold: Face }
-  where units_per_em >= 1
+  where units_per_em >= 1, regular.weight == :regular, bold.weight == :bold
 
 pub fn parse(source: [u8]) -> Font {
   file = json.decode_strict<FontFile>(source) catch e { fail Mistake { message: "{e}" } }
@@ -49,8 +49,12 @@ pub fn Face.missing(self, text: Str) -> List<Char> {
   Set.of(text.char_list().filter(c => c != '\n' and not @widths.has(c))).into_list()
 }
 
+pub spec fn width_in(face: Face, text: Str) -> Int {
+  text.char_list().sum(c => face.widths.get(c) else 0)
+}
+
 pub fn Face.width(self, text: Str) -> Int {
-  claim result == text.char_list().sum(c => @widths.get(c) else 0)
+  claim result == width_in(self, text)
 
   var total = 0
   for c in text.chars {

@@ -34,7 +34,9 @@ pub fn wrap(text: Str, face: Face, room: Int) -> List<Line> {
   claim if succeeds { spell(result, text) }
   claim if succeeds {
     every line in result {
-      line.weight == face.weight and line.width == face.width(line.text) and line.width <= room
+      line.weight == face.weight
+        and line.width == font.width_in(face, line.text)
+        and line.width <= room
     }
   }
 

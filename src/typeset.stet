@@ -1,9 +1,9 @@
 // Sets all of an election's wording in lines, once for every version. Whatever can't fit is refused
 // here, before anything is printed or saved.
 import ./election { Contest, Election, Mistake }
-import ./font { Face, Font }
+import ./font { Face, Font, width_in }
 import ./grid { Grid }
-import ./lines { Line }
+import ./lines { Line, spell }
 import ./wording { Name, Wording }
 
 // A choice holds its position in the clerk's order, which stays with it wherever it's listed.
@@ -36,7 +36,113 @@ pub data Typeset {
 
 pub fn title_em(page: Grid) -> Int { page.em() * 14 / 10 }
 
+// The nation's language comes first, and English starts a new line.
+spec fn in_both(wording: Wording) -> [u8] { wording.nation.bytes + ['\n'] + wording.english.bytes }
+
+spec fn are_passages_of(sections: [Section], wording: Wording) -> Bool {
+  sections.size == 2
+    and sections[0].role == :passage
+    and spell(sections[0].lines, wording.nation)
+    and sections[1].role == :passage
+    and spell(sections[1].lines, wording.english)
+}
+
+spec fn spell_name(lines: [Line], name: Name) -> Bool {
+  match name {
+    :same(words) => spell(lines, words)
+    :both(wording) => spell(lines, in_both(wording))
+  }
+}
+
+// True if the block has all of the contest's wording, in order, and nothing else.
+spec fn is_worded_as(block: Block, contest: Contest) -> Bool {
+  block.lead.size >= 1
+    and block.lead[0].role == :heading
+    and spell(block.lead[0].lines, in_both(contest.title) + ['\n'] + in_both(contest.instruction))
+    and match contest.question {
+      some(question) => are_passages_of(block.lead[1..], question)
+      none => block.lead.size == 1
+    }
+    and block.choices.size == contest.candidates.size + contest.answers.size
+    and every at, choice in block.choices {
+      choice.role is :choice(number)
+        and number == at
+        and if at < contest.candidates.size {
+          spell_name(choice.lines, contest.candidates[at])
+        } else {
+          spell(choice.lines, in_both(contest.answers[at - contest.candidates.size]))
+        }
+    }
+}
+
+// True if each line has the width that the clerk's font gives it, and in type of size `em` is no
+// wider than `width`.
+spec fn fit(lines: [Line], font: Font, em: Int, width: Int) -> Bool {
+  every line in lines {
+    face = if line.weight == :bold { font.bold } else { font.regular }
+    line.width == width_in(face, line.text) and line.width * em <= width * font.units_per_em
+  }
+}
+
+// True if each line ends short of its column's right edge, given where it starts.
+spec fn fit_across(sections: [Section], page: Grid, font: Font) -> Bool {
+  every section in sections {
+    indent = if section.role is :choice(_) { page.choice_indent() } else { page.padding() }
+    fit(section.lines, font, page.em(), page.column_width() - indent - page.padding())
+  }
+}
+
+spec fn fits_a_column(block: Block, page: Grid, font: Font, body: Body) -> Bool {
+  fit_across(block.lead, page, font)
+    and fit_across(block.choices, page, font)
+    and 1 + (block.lead + block.choices).sum(section => 1 + section.lines.size) <= body.rows
+}
+
 pub fn typeset(election: Election, font: Font) -> Typeset {
+  // Everything that's printed is the clerk's wording for that place.
+  claim if succeeds {
+    spell(result.title, in_both(election.title))
+      and spell(result.continued, in_both(election.continued))
+      and are_passages_of(result.instructions.lead, election.instructions)
+  }
+
+  claim if succeeds {
+    result.district_names.size == election.districts.size
+      and every at, name in result.district_names {
+        spell(name, in_both(election.districts[at].name))
+      }
+  }
+
+  claim if succeeds {
+    result.contests.size == election.contests.size
+      and every at, block in result.contests { is_worded_as(block, election.contests[at]) }
+  }
+
+  // No line is wider than its place, at the size that it's meant for, and no block is too tall.
+  claim if succeeds {
+    result.grid == election.page
+      and identical(result.font, font)
+      and fit(result.title, font, title_em(election.page), election.page.full_width())
+      and every name in result.district_names + [result.continued] {
+        fit(name, font, election.page.em(), election.page.full_width())
+      }
+  }
+
+  claim if succeeds {
+    every block in result.contests + [result.instructions] {
+      fits_a_column(block, election.page, font, result.body)
+    }
+  }
+
+  // The columns start below the title and any district's name, and end above the `continued` lines.
+  claim if succeeds {
+    result.body.first_row + result.body.rows + result.continued.size <= election.page.rows()
+      and every name in result.district_names {
+        result.title.size * grid.line_height(title_em(election.page))
+          <= (result.body.first_row - name.size) * election.page.row_height()
+      }
+  }
+
   page = election.page
   full_width = Measure { font, em: page.em(), width: page.full_width() }
   title = Measure { ..full_width, em: title_em(page) }.label("title", election.title)
@@ -64,11 +170,21 @@ pub fn typeset(election: Election, font: Font) -> Typeset {
 }
 
 fn contest_block(page: Grid, font: Font, contest: Contest, body: Body) -> Block {
+  claim if succeeds {
+    is_worded_as(result, contest) and fits_a_column(result, page, font, body)
+  }
+
   place = "contest {contest.id}"
   column = in_column(page, font, page.padding())
-  heading = column.both(place, contest.title, font.bold)
-    + column.both(place, contest.instruction, font.regular)
-  var lead: List<Section> = [Section { role: :heading, lines: heading }]
+  title = column.both(place, contest.title, font.bold, font.bold)
+  instruction = column.both(place, contest.instruction, font.regular, font.regular)
+  proof lines.spelled_in_turn(
+    title,
+    in_both(contest.title),
+    instruction,
+    in_both(contest.instruction),
+  )
+  var lead: List<Section> = [Section { role: :heading, lines: title + instruction }]
   if contest.question is some(question) { lead += passages(page, font, place, question) }
 
   beside_oval = in_column(page, font, page.choice_indent())
@@ -83,6 +199,10 @@ fn contest_block(page: Grid, font: Font, contest: Contest, body: Body) -> Block 
 }
 
 fn passages(page: Grid, font: Font, place: Str, wording: Wording) -> List<Section> {
+  claim if succeeds {
+    are_passages_of(result, wording) and fit_across(result, page, font)
+  }
+
   column = in_column(page, font, page.padding())
   [wording.nation, wording.english].map(words => {
     Section { role: :passage, lines: column.wrap(place, words, font.regular) }
@@ -100,29 +220,56 @@ fn check_height(place: Str, block: Block, body: Body) {
 }
 
 // A type size, and the width that its lines may fill.
-type Measure { font: read Font, em: Int, width: Int }
+type Measure { font: read Font, em: Int, width: Int } where em >= 1
+
+spec fn Measure.has(self, face: Face) -> Bool {
+  identical(face, @font.regular) or identical(face, @font.bold)
+}
 
 fn in_column(page: Grid, font: Font, indent: Int) -> Measure {
   Measure { font, em: page.em(), width: page.column_width() - indent - page.padding() }
 }
 
 fn Measure.wrap(self, place: Str, text: Str, face: Face) -> List<Line> {
+  proved require @has(face)
+  claim if succeeds { spell(result, text) and fit(result, @font, @em, @width) }
+
   room = (@width * @font.units_per_em).floor_div(@em)
   lines.wrap(text, face, room) catch mistake {
     fail Mistake { message: "{place}: {mistake.message}" }
   }
 }
 
-fn Measure.both(self, place: Str, wording: Wording, face: Face) -> List<Line> {
-  @wrap(place, wording.nation, face) + @wrap(place, wording.english, face)
+fn Measure.both(
+  self,
+  place: Str,
+  wording: Wording,
+  nation_face: Face,
+  english_face: Face,
+) -> List<Line> {
+  proved require @has(nation_face) and @has(english_face)
+  claim if succeeds {
+    spell(result, in_both(wording)) and fit(result, @font, @em, @width)
+  }
+
+  nation = @wrap(place, wording.nation, nation_face)
+  english = @wrap(place, wording.english, english_face)
+  proof lines.spelled_in_turn(nation, wording.nation, english, wording.english)
+  nation + english
 }
 
 // The weights differ so that a name in two languages doesn't look like two names.
 fn Measure.label(self, place: Str, wording: Wording) -> List<Line> {
-  @wrap(place, wording.nation, @font.bold) + @wrap(place, wording.english, @font.regular)
+  claim if succeeds {
+    spell(result, in_both(wording)) and fit(result, @font, @em, @width)
+  }
+
+  @both(place, wording, @font.bold, @font.regular)
 }
 
 fn Measure.name(self, place: Str, name: Name) -> List<Line> {
+  claim if succeeds { spell_name(result, name) and fit(result, @font, @em, @width) }
+
   match name {
     :same(words) => @wrap(place, words, @font.bold)
     :both(wording) => @label(place, wording)
