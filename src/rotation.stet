@@ -44,6 +44,56 @@ pub fn order(first: Int, candidates: Size) -> List<Int> {
   listed
 }
 
+// Returns who is first once the names have moved `moves` times.
+pub spec fn first_on_turn(direction: Direction, moves: Int, candidates: Int) -> Int {
+  if candidates < 1 { return 0 }
+  match direction {
+    :first_to_last => moves.floor_mod(candidates)
+    :last_to_first => (-moves).floor_mod(candidates)
+  }
+}
+
+// Returns on how many of the first `turns` turns a candidate is first.
+pub spec fn turns_first(direction: Direction, turns: Int, candidates: Int, candidate: Int) -> Int {
+  if turns <= 0 { return 0 }
+  turns_first(direction, turns - 1, candidates, candidate)
+    + Int(first_on_turn(direction, turns - 1, candidates) == candidate)
+}
+
+pub proof fn turns_are_fair(direction: Direction, turns: Int, candidates: Size, candidate: Int) {
+  require turns >= 0, 0 <= candidate < candidates
+  claim is_fair_share(turns_first(direction, turns, candidates, candidate), turns, candidates)
+
+  turns_so_far(direction, turns / candidates, turns % candidates, candidates, candidate)
+}
+
+proof fn turns_so_far(
+  direction: Direction,
+  rotations: Int,
+  moves: Int,
+  candidates: Size,
+  candidate: Int,
+) {
+  require rotations >= 0, 0 <= moves <= candidates, 0 <= candidate < candidates
+  claim turns_first(direction, rotations * candidates + moves, candidates, candidate)
+    == rotations + Int(first_after(direction, candidate, candidates) < moves)
+  decreases (rotations, moves)
+
+  if moves > 0 {
+    turns_so_far(direction, rotations, moves - 1, candidates, candidate)
+    turn_is_move(direction, rotations, moves - 1, candidates)
+  } else if rotations > 0 {
+    turns_so_far(direction, rotations - 1, candidates, candidates, candidate)
+  }
+}
+
+// Whole rotations leave the names where they were.
+proof fn turn_is_move(direction: Direction, rotations: Int, moves: Int, candidates: Size) {
+  require rotations >= 0, 0 <= moves < candidates
+  claim first_on_turn(direction, rotations * candidates + moves, candidates)
+    == first_after(direction, moves, candidates)
+}
+
 // Returns who is first on each of `count` ballots or districts, if the names move after each one.
 pub fn firsts_in_turn(direction: Direction, count: Size, candidates: Size) -> List<Int> {
   require candidates >= 1
@@ -51,6 +101,8 @@ pub fn firsts_in_turn(direction: Direction, count: Size, candidates: Size) -> Li
   claim every candidate in 0..candidates {
     is_fair_share(result.count_of(candidate), count, candidates)
   }
+
+  claim every turn, first in result { first == first_on_turn(direction, turn, candidates) }
 
   var firsts = List<Int>(), moves = 0
   spec var rotations = 0
@@ -62,6 +114,9 @@ pub fn firsts_in_turn(direction: Direction, count: Size, candidates: Size) -> Li
       firsts.count_of(c) == rotations + Int(first_after(direction, c, candidates) < moves)
     }
 
+    invariant every turn, first in firsts { first == first_on_turn(direction, turn, candidates) }
+
+    proof turn_is_move(direction, rotations, moves, candidates)
     firsts.push(first_after(direction, moves, candidates))
     moves += 1
     if moves == candidates {

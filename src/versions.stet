@@ -1,6 +1,6 @@
 // Works out the distinct ballot versions, and how many of each every district needs.
-import ./election { Contest, Election }
-import ./rotation { is_fair_share }
+import ./election { Contest, District, Election, Id }
+import ./rotation { first_on_turn, is_fair_share, turns_first }
 
 // A contest, by its position in the election, and the choice that's listed first in it.
 pub data Listing { contest: Int, first: Int }
@@ -19,6 +19,17 @@ pub fn plan(election: Election) -> Plan {
   claim result.stacks.size == election.districts.size
   claim every district, stack in result.stacks { identical(stack, stack_for(election, district)) }
 
+  // The versions that get an overlay are just those that some district prints.
+  claim every stack in result.stacks {
+    every version, _ in stack { result.versions.has(version) }
+  }
+
+  claim every version in result.versions {
+    any stack in result.stacks { stack.has(version) }
+  }
+
+  claim if election.rotation.pace == :each_district { is_fair_by_district(election, result.stacks) }
+
   var versions = Set<Version>(), stacks = List<Stack>()
   for district in 0..election.districts.size {
     stack = stack_for(election, district)
@@ -26,7 +37,87 @@ pub fn plan(election: Election) -> Plan {
     stacks.push(stack)
   }
 
+  prove if election.rotation.pace == :each_district { is_fair_by_district(election, stacks) } by {
+    turns_make_it_fair(election, stacks)
+  }
+
   Plan { versions, stacks }
+}
+
+spec fn voting_on(districts: [District], contest: Id) -> Int {
+  districts.count(district => district.contests.has(contest))
+}
+
+// True if the district has ballots, and every one of them has this listing.
+spec fn always_lists(stack: Stack, listing: Listing) -> Bool {
+  stack.size >= 1 and every version, _ in stack { version.has(listing) }
+}
+
+spec fn districts_first(stacks: [Stack], listing: Listing) -> Int {
+  stacks.count(stack => always_lists(stack, listing))
+}
+
+// True if each candidate heads the ballots of a fair share of the districts that vote on the
+// contest.
+spec fn is_fair_by_district(election: Election, stacks: [Stack]) -> Bool {
+  every at, contest in election.contests {
+    every candidate in 0..contest.candidates.size {
+      is_fair_share(
+        districts_first(stacks, Listing { contest: at, first: candidate }),
+        voting_on(election.districts, contest.id),
+        contest.candidates.size,
+      )
+    }
+  }
+}
+
+// True if a district's ballots have the orders that the earlier districts leave it.
+spec fn takes_its_turn(election: Election, district: Int, stack: Stack) -> Bool {
+  0 <= district < election.districts.size and every at, contest in election.contests {
+    turn = voting_on(election.districts[..district], contest.id)
+    every candidate in 0..contest.candidates.size {
+      always_lists(stack, Listing { contest: at, first: candidate })
+        == (election.districts[district].contests.has(contest.id)
+          and candidate
+            == first_on_turn(election.rotation.direction, turn, contest.candidates.size))
+    }
+  }
+}
+
+proof fn turns_make_it_fair(election: Election, stacks: [Stack]) {
+  require stacks.size == election.districts.size
+  require every district, stack in stacks { takes_its_turn(election, district, stack) }
+  claim is_fair_by_district(election, stacks)
+
+  prove every at, contest in election.contests {
+    every candidate in 0..contest.candidates.size {
+      is_fair_share(
+        districts_first(stacks, Listing { contest: at, first: candidate }),
+        voting_on(election.districts, contest.id),
+        contest.candidates.size,
+      )
+    }
+  } by {
+    districts_take_turns(election, stacks, at, candidate)
+    turns = voting_on(election.districts, contest.id)
+    rotation.turns_are_fair(election.rotation.direction, turns, contest.candidates.size, candidate)
+  }
+}
+
+proof fn districts_take_turns(election: Election, stacks: [Stack], at: Int, candidate: Int) {
+  require stacks.size <= election.districts.size
+  require 0 <= at < election.contests.size, 0 <= candidate < election.contests[at].candidates.size
+  require every district, stack in stacks { takes_its_turn(election, district, stack) }
+  claim districts_first(stacks, Listing { contest: at, first: candidate }) == turns_first(
+    election.rotation.direction,
+    voting_on(election.districts[..stacks.size], election.contests[at].id),
+    election.contests[at].candidates.size,
+    candidate,
+  )
+
+  if stacks.size > 0 {
+    districts_take_turns(election, stacks[..stacks.size - 1], at, candidate)
+  }
 }
 
 // Returns the number that's printed on a version's ballots and on its overlay.
@@ -80,14 +171,40 @@ fn stack_for(election: Election, district: Int) -> Stack {
     }
   }
 
+  claim if election.rotation.pace == :each_district { takes_its_turn(election, district, result) }
+
   contests = election.contests_of(election.districts[district])
   firsts = contests.map(contest => firsts_for(election, district, contest))
-  gather(contests, firsts, election.districts[district].ballots)
+  stack = gather(contests, firsts, election.districts[district].ballots)
+  prove stack.size >= 1 and stack.has(stack.keys()[0])
+  prove if election.rotation.pace == :each_district {
+    every version, _ in stack {
+      every slot, listing in version {
+        contest = election.contests[contests[slot]]
+        turn = voting_on(election.districts[..district], contest.id)
+        listing.contest == contests[slot]
+          and listing.first
+            == first_on_turn(election.rotation.direction, turn, contest.candidates.size)
+      }
+    }
+  }
+
+  stack
 }
 
 // Returns who is first in a contest on each of a district's ballots.
 fn firsts_for(election: Election, district: Int, contest: Int) -> List<Int> {
   require 0 <= district < election.districts.size, 0 <= contest < election.contests.size
+  claim if election.rotation.pace == :each_district {
+    turn = voting_on(election.districts[..district], election.contests[contest].id)
+    every first in result {
+      first == first_on_turn(
+        election.rotation.direction,
+        turn,
+        election.contests[contest].candidates.size,
+      )
+    }
+  }
 
   ballots = election.districts[district].ballots
   Contest { id, candidates, .. } = election.contests[contest]
@@ -118,6 +235,10 @@ fn gather(contests: [Int], firsts: [List<Int>], ballots: Size) -> Stack {
     every candidate: Int {
       times_first(result, slot, candidate) == firsts[slot].count_of(candidate)
     }
+  }
+
+  claim every version, _ in result {
+    every slot, listing in version { firsts[slot].has(listing.first) }
   }
 
   var stack: Stack = Map()
