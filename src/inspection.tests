@@ -17,7 +17,7 @@ pub fn expect_paper(page: Page, paper: Paper) {
   (right, bottom) = (page.whole().right - 3_000, page.whole().bottom - 3_000)
   corners = [(3_000, 3_000), (3_000, bottom), (right, 3_000), (right, bottom)]
   lines = frames_of(page.loose_shapes, :line)
-  expect lines.size == 8
+  expect lines.size == 8 and lines.all(line => line.width() + line.height() == 1_600)
   expect lines.filter(line => line.left < line.right).map(line => line.middle()).sorted() == corners
   expect lines.filter(line => line.top < line.bottom).map(line => line.middle()).sorted() == corners
 

@@ -60,6 +60,11 @@ fn expect_tidy(page: Page, format: Grid) {
       expect line == 0 or group.texts[line - 1].y + row <= text.y
     }
 
+    // An oval is as tall as the type, so that there's something to fill in.
+    for oval in readback.frames_of(group.shapes, :oval) {
+      expect oval.width() == format.type_size * 170 and oval.height() == format.type_size * 100
+    }
+
     for (x, y) in group.ovals() {
       expect x == frame.left + format.type_size * 280 and (y - 4_800) % row == row / 2
     }
@@ -83,6 +88,7 @@ fn expect_matching(overlays: [Page], ballot: [Page], contests: [Contest]) {
     for at, group in film.groups {
       expect group.frame() == under[at].frame() and group.ovals() == under[at].ovals()
       expect group.names() == under[at].names()
+      expect joined(group.texts).starts_with(said(contests[slot].title))
       for place, (x, y) in group.ovals() {
         [number] = group.texts.filter(text => text.x < x and y < text.y < y + 1_000) else {
           panic("each oval has one number")

@@ -64,7 +64,7 @@ pub fn page(svg: Str) -> Page {
 
     match token {
       :start(tag) if tag.name == "svg" => {
-        expect found.ink == ""
+        expect found.ink == "" and attribute(tag, "xmlns") == "http://www.w3.org/2000/svg"
         expect attribute(tag, "style") == "font-kerning: none; font-variant-ligatures: none"
         found.ink = attribute(tag, "fill")
         found.width = attribute(tag, "width")
@@ -114,6 +114,10 @@ pub fn page(svg: Str) -> Page {
     }
   }
 
+  // These matter to a program that reads SVG as XML, though not to the tokens of HTML.
+  expect svg.starts_with(`<?xml version="1.0" encoding="UTF-8"?>`) and svg.contains(` viewBox="`)
+  lines = found.texts().count(text => text.width is not none)
+  expect svg.count(` textLength="`) == lines and svg.count(` lengthAdjust="`) == lines
   found
 }
 
@@ -190,6 +194,8 @@ fn strokes(path: Str) -> List<(Kind, Frame)> {
   })
 }
 
+pub fn Frame.width(self) -> Int { @right - @left }
+pub fn Frame.height(self) -> Int { @bottom - @top }
 pub fn Frame.middle(self) -> (Int, Int) { ((@left + @right) / 2, (@top + @bottom) / 2) }
 
 // Returns the space that a text takes, with room for accents above it and for tails below. A figure
