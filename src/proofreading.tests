@@ -14,6 +14,7 @@ test "every wording in the file is listed" {
   }
 
   expect list.contains("[ ] chair: tally number 3\n      Renée Marsh\n")
+  expect list.contains("[ ] chair: title\n      Nátʼąhni Wékʼo\n      Chairperson\n")
 }
 
 test "words that look alike are spelled out side by side" {
