@@ -1,5 +1,8 @@
 // These tests run the real main on a simulated machine.
-import server/scenarios { CommandResult, check_all_or_nothing, read_file, run_command, write_file }
+import server/scenarios {
+  CommandResult, check_all_or_nothing, check_concurrent, main_host, read_file, run_command,
+  write_file,
+}
 import ./samples { example_json, font_json }
 
 fn with_tool(scene: fn()) {
@@ -57,6 +60,30 @@ test "nothing is saved if any wording can't be set" with scenarios {
   })
 }
 
+test "the folder gets each file byte for byte, and no other" with scenarios {
+  with_tool(() => {
+    expect run_command("election.json font.json -o out").exit_code == 0
+    sample = samples.example()
+    set = typeset.typeset(sample, samples.example_font())
+    var count = 0
+    outputs.each_file(sample, set, versions.plan(sample), (name, contents) => {
+      expect read_file("out/{name}") == contents
+      count += 1
+    })
+
+    expect main_host().edit_disk(disk => disk.files.count((name, _) => name.contains("out/")))
+      == count
+  })
+}
+
+test "an empty folder may be filled" with scenarios {
+  with_tool(() => {
+    main_host().edit_disk(disk => { disk.folders["out"] = true })
+    result = run_command("election.json font.json -o out")
+    expect result.exit_code == 0 and read_file("out/print-order.txt") == result.stdout
+  })
+}
+
 test "a second run can't mix its files with the first's" with scenarios {
   with_tool(() => {
     first = run_command("election.json font.json -o out")
@@ -84,5 +111,13 @@ test "whatever fails, the folder is whole or isn't there" with scenarios {
   with_tool(() => {
     write_file("small.json", smallest)
     check_all_or_nothing("small.json font.json -o out")
+  })
+}
+
+test "of two runs that save to one folder at once, only one's files are there" with scenarios {
+  with_tool(() => {
+    write_file("small.json", smallest)
+    write_file("other.json", smallest.replace(`"A", "B"`, `"C", "D"`).replace(`"d"`, `"e"`))
+    check_concurrent("small.json font.json -o out", "other.json font.json -o out")
   })
 }
