@@ -28,9 +28,18 @@ test "eligibility that doesn't add up is refused" {
   expect mistake_after(`"id": "water"`, `"id": "chair"`) == `contests: "chair" is listed twice`
 }
 
+test "an election with no districts is refused" {
+  source = example.utf8() else panic("the example is text")
+  expect parse(source.cut_text(`"districts"`).0 + `"districts": []}`) fails Mistake {
+    message: "there are no districts",
+  }
+}
+
 test "a candidate can't be listed twice, even with the accent typed another way" {
   expect mistake_after("Ruth Alder", "Rene\u{301}e Marsh")
     == "contest chair: \"Ren\u{e9}e Marsh\" is listed twice"
+  expect mistake_after("Joseph Pe\u{f1}a", "Marie Fontaine ")
+    == `contest secretary: "Marie Fontaine " is listed twice`
 }
 
 test "a mistake in the file's shape says where it is" {

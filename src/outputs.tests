@@ -1,5 +1,5 @@
 // These tests read the finished files back, and compare them with what the clerk supplied.
-import ./election { Contest }
+import ./election { Contest, Mistake }
 import ./grid { Grid }
 import ./inspection
 import ./readback { Frame, Group, Page, joined }
@@ -235,6 +235,37 @@ test "wording that fills its lines stays inside its box and the margins, in any 
   sample.contests[3].title = filling("Chair", column)
   sample.contests[4].instruction = filling("Vote", column)
   expect_right_files(sample, each(samples.example_widths(), samples.other_widths()))
+}
+
+test "every page setting is drawn right, or refused because a name has no room" {
+  page = Grid { paper: each(grid.Paper.all), columns: each(1..=4), type_size: each(6..=24) }
+  short = Wording { nation: "i\u{328}\u{301}", english: "l" }
+  var sample =
+    samples.generated(samples.example().rotation, [1; 5], [Voters { contests: 31, ballots: 1 }])
+  sample = Election { ..sample, page, title: short, instructions: short, continued: short }
+  for edit contest in sample.contests {
+    contest = Contest {
+      id: contest.id,
+      title: short,
+      instruction: short,
+      candidates: [:both(short), :same("l")],
+    }
+  }
+
+  // Columns are 9 points apart. The oval and the padding take 5 ems, and a bold l 702/2048 of one.
+  column = (page.paper.width - 9_600 - 900 * (page.columns - 1)) / page.columns
+  if (column - page.type_size * 500) * 2_048 >= 702 * page.type_size * 100 {
+    expect_right_files(sample)
+  } else {
+    expect files_of(sample, samples.example_widths()) fails Mistake { .. }
+  }
+}
+
+test "tally numbers of two figures stay clear of the rings and the box" {
+  var sample = samples.example()
+  sample.page = Format.small.page
+  sample.contests[3] = Contest { ..samples.contest(3, 12), id: sample.contests[3].id }
+  expect_right_files(sample)
 }
 
 test "markup, double spaces and either way of typing an accent come through unchanged" {

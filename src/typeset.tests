@@ -27,6 +27,14 @@ test "a contest may fill a column, but one more row is refused" {
   }
 }
 
+test "instructions that are taller than a column are refused" {
+  var sample = samples.example()
+  sample.instructions = Wording { nation: "A", english: "A\n".repeat(34) + "A" }
+  expect typeset(sample, samples.example_font()) fails Mistake {
+    message: "instructions: it needs 39 rows and a column has 38: use longer paper, fewer columns or smaller type",
+  }
+}
+
 test "a header that leaves no room is refused" {
   var sample = samples.example()
   sample.districts[3].name.english = "A\n".repeat(60)

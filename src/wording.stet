@@ -57,3 +57,5 @@ test "blank or damaged text is refused" {
     each("", " \u{a0}\n", "a\tb", "a\r\nb", "a\u{fffd}", "a\u{ffff}", "a\u{2028}b", "a \u{301}")
   expect Words.of(text) is none
 }
+
+test "a line can't begin with an accent" { expect Words.of(each("\u{301}a", "a\n\u{301}")) is none }
