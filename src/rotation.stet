@@ -2,6 +2,8 @@
 // order, and keep that order around a circle, so an order is known by who is first in it.
 import json { Json }
 
+part proofs/rotation
+
 // When the names move.
 pub table Pace  | text: Str {
   each_ballot   | "with each ballot"
@@ -58,40 +60,6 @@ pub spec fn turns_first(direction: Direction, turns: Int, candidates: Int, candi
   if turns <= 0 { return 0 }
   turns_first(direction, turns - 1, candidates, candidate)
     + Int(first_on_turn(direction, turns - 1, candidates) == candidate)
-}
-
-pub proof fn turns_are_fair(direction: Direction, turns: Int, candidates: Size, candidate: Int) {
-  require turns >= 0, 0 <= candidate < candidates
-  claim is_fair_share(turns_first(direction, turns, candidates, candidate), turns, candidates)
-
-  turns_so_far(direction, turns / candidates, turns % candidates, candidates, candidate)
-}
-
-proof fn turns_so_far(
-  direction: Direction,
-  rotations: Int,
-  moves: Int,
-  candidates: Size,
-  candidate: Int,
-) {
-  require rotations >= 0, 0 <= moves <= candidates, 0 <= candidate < candidates
-  claim turns_first(direction, rotations * candidates + moves, candidates, candidate)
-    == rotations + Int(first_after(direction, candidate, candidates) < moves)
-  decreases (rotations, moves)
-
-  if moves > 0 {
-    turns_so_far(direction, rotations, moves - 1, candidates, candidate)
-    turn_is_move(direction, rotations, moves - 1, candidates)
-  } else if rotations > 0 {
-    turns_so_far(direction, rotations - 1, candidates, candidates, candidate)
-  }
-}
-
-// Whole rotations leave the names where they were.
-proof fn turn_is_move(direction: Direction, rotations: Int, moves: Int, candidates: Size) {
-  require rotations >= 0, 0 <= moves < candidates
-  claim first_on_turn(direction, rotations * candidates + moves, candidates)
-    == first_after(direction, moves, candidates)
 }
 
 // Returns who is first on each of `count` ballots or districts, if the names move after each one.
