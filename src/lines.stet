@@ -52,6 +52,8 @@ pub fn wrap(text: Str, face: Face, room: Int) -> List<Line> {
   paragraphs = text.split('\n').list()
   for at, paragraph in paragraphs {
     invariant lines.is_empty() == (at == 0)
+
+    // The lines so far spell the paragraphs so far.
     invariant at == 0 or spell(lines, paragraphs[..at].join("\n"))
 
     texts = wrap_paragraph(paragraph, face, room)

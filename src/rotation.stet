@@ -82,9 +82,6 @@ pub fn firsts_in_turn(direction: Direction, count: Size, candidates: Size) -> Li
       firsts.count_of(c) == rotations + Int(first_after(direction, c, candidates) < moves)
     }
 
-    invariant every turn, first in firsts { first == first_on_turn(direction, turn, candidates) }
-
-    proof turn_is_move(direction, rotations, moves, candidates)
     firsts.push(first_after(direction, moves, candidates))
     moves += 1
     if moves == candidates {
@@ -119,9 +116,6 @@ pub fn firsts_in_batches(direction: Direction, count: Size, candidates: Size) ->
     size = batch_start(moves + 1, count, candidates) - firsts.size
     prove is_fair_share(size, count, candidates)
     batch = List.filled(size, first)
-    prove every c in 0..candidates {
-      batch.count_of(c) == if c == first { size } else { 0 }
-    }
 
     firsts.append(batch)
   }

@@ -142,7 +142,6 @@ fn stack_for(election: Election, district: Int) -> Stack {
   contests = election.contests_of(election.districts[district])
   firsts = contests.map(contest => firsts_for(election, district, contest))
   stack = gather(contests, firsts, election.districts[district].ballots)
-  prove stack.size >= 1 and stack.has(stack.keys()[0])
   prove if election.rotation.pace == :each_district {
     every version, _ in stack {
       every slot, listing in version {

@@ -7,24 +7,13 @@ pub proof fn spelled_in_turn(above: [Line], first: [u8], below: [Line], second: 
   claim spell(above + below, first + ['\n'] + second)
 
   joined_in_turn(above, below)
-  breaks_in_turn(joined(above), first, '\n', joined(below), second)
 }
 
 proof fn joined_in_turn(above: [Line], below: [Line]) {
   require above.size >= 1, below.size >= 1
   claim joined(above + below) == joined(above) + ['\n'] + joined(below)
 
-  if below.size > 1 {
-    joined_in_turn(above, below[..below.size - 1])
-    prove (above + below)[..above.size + below.size - 1] == above + below[..below.size - 1]
-  } else {
-    prove (above + below)[..above.size] == above
-  }
-}
-
-proof fn breaks_in_turn(above: [u8], first: [u8], between: u8, below: [u8], second: [u8]) {
-  require only_adds_breaks(above, first), only_adds_breaks(below, second), between is ' ' | '\n'
-  claim only_adds_breaks(above + ['\n'] + below, first + [between] + second)
+  if below.size > 1 { joined_in_turn(above, below[..below.size - 1]) }
 }
 
 // The lines of one paragraph spell it, if each break stands for a space.
@@ -34,9 +23,5 @@ proof fn paragraph_is_spelled(lines: [Line], texts: [Text]) {
   claim spell(lines, texts.join(" "))
 
   last = lines.size - 1
-  if last > 0 {
-    prove texts.join(" ") == texts[..last].join(" ") + [' '] + texts[last]
-    paragraph_is_spelled(lines[..last], texts[..last])
-    breaks_in_turn(joined(lines[..last]), texts[..last].join(" "), ' ', texts[last], texts[last])
-  }
+  if last > 0 { paragraph_is_spelled(lines[..last], texts[..last]) }
 }

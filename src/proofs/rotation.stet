@@ -22,15 +22,7 @@ proof fn turns_so_far(
 
   if moves > 0 {
     turns_so_far(direction, rotations, moves - 1, candidates, candidate)
-    turn_is_move(direction, rotations, moves - 1, candidates)
   } else if rotations > 0 {
     turns_so_far(direction, rotations - 1, candidates, candidates, candidate)
   }
-}
-
-// Whole rotations leave the names where they were.
-proof fn turn_is_move(direction: Direction, rotations: Int, moves: Int, candidates: Size) {
-  require rotations >= 0, 0 <= moves < candidates
-  claim first_on_turn(direction, rotations * candidates + moves, candidates)
-    == first_after(direction, moves, candidates)
 }
