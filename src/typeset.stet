@@ -99,7 +99,7 @@ spec fn fits_a_column(block: Block, page: Grid, font: Font, body: Body) -> Bool 
 }
 
 pub fn typeset(election: Election, font: Font) -> Typeset {
-  // Everything that's printed is the clerk's wording for that place.
+  // Each place gets the clerk's wording for it.
   claim if succeeds {
     spell(result.title, in_both(election.title))
       and spell(result.continued, in_both(election.continued))

@@ -139,6 +139,13 @@ fn stack_for(election: Election, district: Int) -> Stack {
 
   claim if election.rotation.pace == :each_district { takes_its_turn(election, district, result) }
 
+  // A question's answers stay in the clerk's order.
+  claim every version, _ in result {
+    every slot, contest in eligible {
+      if election.contests[contest].candidates.is_empty() { version[slot].first == 0 }
+    }
+  }
+
   contests = election.contests_of(election.districts[district])
   firsts = contests.map(contest => firsts_for(election, district, contest))
   stack = gather(contests, firsts, election.districts[district].ballots)
@@ -160,6 +167,8 @@ fn stack_for(election: Election, district: Int) -> Stack {
 // Returns who is first in a contest on each of a district's ballots.
 fn firsts_for(election: Election, district: Int, contest: Int) -> List<Int> {
   require 0 <= district < election.districts.size, 0 <= contest < election.contests.size
+  claim result.size == election.districts[district].ballots
+  claim if election.contests[contest].candidates.is_empty() { result.all(first => first == 0) }
   claim if election.rotation.pace == :each_district {
     turn = voting_on(election.districts[..district], election.contests[contest].id)
     every first in result {
