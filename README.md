@@ -45,24 +45,44 @@ usually of width 0. A character with no width, a word that's wider than its colu
 that's taller than one are refused by name.
 
 ## What's proved, and what's only tested
+The proofs start once the clerk's files have been read, and stop before anything is drawn or saved.
+They say that an answer is right if there is one. That a good election is accepted is only tested.
+
 Proved:
-- Every version that's planned for a district has exactly its contests, once each and in order, and
-  the copies add up to its number of ballots.
-- By ballot or by batch, each candidate is first equally often in each district if the ballots
-  divide evenly, and otherwise the counts differ by at most one. Rotating by district uses the same
-  proved sequence, but finding a district's turn in it is only tested.
-- Rotating a contest leaves none of its choices out, and adds none.
-- Every contest is placed whole within one column of one page, and no two share a row.
-- Breaking a paragraph into lines only turns spaces into breaks, and no line measures more than
-  the room that it's given. Measuring a line, and working out its room, are only tested.
+- **Contests.** Every version that's planned for a district has exactly its contests, once each and
+  in order, and the copies add up to its number of ballots. The plan's versions are just those that
+  some district prints.
+- **First places, by ballot or by batch.** Each candidate is first equally often in each district if
+  the ballots divide evenly, and otherwise the counts differ by at most one.
+- **First places, by district.** Each candidate is first on all the ballots of equally many districts
+  if those that vote on the contest divide evenly, and otherwise the counts differ by at most one.
+  This counts districts, so if their sizes differ, the numbers of ballots may too.
+- **Order.** A laid-out contest has every choice once, in the clerk's order around a circle, starting
+  from its version's first. A question's answers never move.
+- **Whole contests.** In a version's layout, every contest is whole within one column of one page,
+  they come in reading order, and no two share a row. The columns' rows are below the title and
+  every district's name, and above the `continued` wording.
+- **Wording.** The lines that are set for the title, the instructions, `continued`, each district's
+  name and each part of each contest are the clerk's text for that place, byte for byte, with the
+  nation's language first. Some spaces become line breaks, and the clerk's own breaks stay.
+- **Fit.** Each line's width is the sum of its characters' widths, and is no more than the grid
+  allows in its place, at the type size that's meant for it. These claims share the grid's
+  measurements with the code, so that the drawing keeps to those is only tested.
 
 Only tested:
-- That the right wording goes into each contest, and everything about drawing. The tests read the
-  SVG files back, and check the wording byte for byte, that text is inside its box, that ovals are
-  on the grid, and that the overlay's rings and tally numbers match the ballot.
-- The direction of rotation and the sharing of versions, against a simple model.
-- The print order, the proofreading list and the refusal of bad files.
-- That the folder is whole or absent after a crash, a power cut or a failing disk.
+- Everything about drawing. The tests read the SVG files back, with generated elections, two fonts
+  and every page setting, and check:
+  - the paper's size, the font's name, and the wording byte for byte
+  - each line's drawn width against the clerk's widths, and that it's inside its box and the margins
+  - that nothing is painted over a word or an oval, and that ovals are on the grid
+  - that the overlay's crosses, rings, names and tally numbers match the ballot, and hide none of it
+  - that the margins' marks count out the columns and rows that the proofreading list gives
+- That the proved steps are run on one another's results, and each page goes into the right file.
+- The direction of rotation by batch, and the sharing of versions, against a simple model.
+- The print order, the warnings, the proofreading list, and reading or refusing the clerk's files.
+- That the folder is whole or absent after a crash, a power cut or a failing disk, and holds one
+  run's files if two save at once.
 
 That each contest is short enough for a column is checked on every run. Nothing checks that the
-clerk's widths are the font's, or that the font draws stacked accents well, so proofread on paper.
+clerk's widths are the font's, or that the font draws stacked accents well. The tests work out where
+ink goes from the files, and don't render them, so proofread on paper.
