@@ -78,7 +78,7 @@ Only tested:
   - that the overlay's crosses, rings, names and tally numbers match the ballot, and hide none of it
   - that the margins' marks count out the columns and rows that the proofreading list gives
 - That the proved steps are run on one another's results, and each page goes into the right file.
-- The direction of rotation by batch, and the sharing of versions, against a simple model.
+- The direction of rotation and the sharing of versions, against a simple model.
 - The print order, the warnings, the proofreading list, and reading or refusing the clerk's files.
 - That the folder is whole or absent after a crash, a power cut or a failing disk, and holds one
   run's files if two save at once.
