@@ -14,6 +14,9 @@ table size_of(paper: Paper) -> (Str, Str, Str) {
 // Printed at 100%, the sheet is as large as its paper, and has a cross near each corner.
 pub fn expect_paper(page: Page, paper: Paper) {
   expect (page.width[..], page.height[..], page.view_box[..]) == size_of(paper)
+
+  // A browser is told the paper too, and nothing else that could move or hide what's drawn.
+  expect page.style_sheet == "@page \{ size: {page.width} {page.height}; margin: 0 }"
   (right, bottom) = (page.whole().right - 3_000, page.whole().bottom - 3_000)
   corners = [(3_000, 3_000), (3_000, bottom), (right, 3_000), (right, bottom)]
   lines = frames_of(page.loose_shapes, :line)

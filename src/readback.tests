@@ -24,13 +24,14 @@ pub data Shape { kind: Kind, frame: Frame, color: Text, thickness: Int, layer: I
 // One of the file's groups, which is a contest or the instructions.
 pub data Group { texts: List<Printed> = [], shapes: List<Shape> = [] }
 
-// `width`, `height`, `view_box` and `family` are as the file spells them.
+// `width`, `height`, `view_box`, `family` and `style_sheet` are as the file spells them.
 pub data Page {
   width: Text,
   height: Text,
   view_box: Text,
   family: Text,
   ink: Text,  // the color of all the text
+  style_sheet: Text = "",
   groups: List<Group> = [],
   loose_texts: List<Printed> = [],
   loose_shapes: List<Shape> = [],
@@ -38,6 +39,7 @@ pub data Page {
 
 table known_attributes(element: Str) -> Str {
   "svg"     => "xmlns width height viewbox font-family fill text-rendering style"
+  "style"   => ""
   "g"       => ""
   "text"    => "x y font-size font-weight textlength lengthadjust text-anchor xml:space"
   "rect"    => "x y width height fill stroke stroke-width"
@@ -55,7 +57,7 @@ fn number(tag: html.Tag, name: Str) -> Int {
 
 pub fn page(svg: Str) -> Page {
   var found = Page { width: "", height: "", view_box: "", family: "", ink: "" }
-  var is_in_group = false
+  var is_in_group = false, is_in_style = false
   var open: Printed? = none
   for layer, token in html.tokens(svg) {
     if token is :start(tag) {
@@ -72,6 +74,7 @@ pub fn page(svg: Str) -> Page {
         found.view_box = attribute(tag, "viewbox")
         found.family = attribute(tag, "font-family")
       }
+      :start(tag) if tag.name == "style" => is_in_style = true
       :start(tag) if tag.name == "g" => {
         is_in_group = true
         found.groups.push(Group {})
@@ -100,7 +103,9 @@ pub fn page(svg: Str) -> Page {
           found.loose_shapes.append(shapes)
         }
       }
+      :text(text) if is_in_style => found.style_sheet.add(text)
       :text(text) => if edit open is some(printed) { printed.text.add(text) }
+      :end("style") => is_in_style = false
       :end("g") => is_in_group = false
       :end("text") => {
         printed = open.take() else panic("a text ends after it starts")
