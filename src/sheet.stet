@@ -1,6 +1,6 @@
 // What ballots and overlays both draw. The SVG's units are the grid's.
 import markup
-import ./grid { Grid, margin }
+import ./grid { Grid, Paper, margin }
 import ./layout { Placed }
 import ./lines { Line }
 import ./typeset { Typeset }
@@ -15,6 +15,15 @@ pub fn Label.file_name(self) -> Text { "version-{@version.zero_pad(3)}-page-{@pa
 
 type Points = Decimal(2)
 
+// Without this, a browser shrinks the sheet to fit margins of its own, and cuts it where its usual
+// paper ends. The sizes are written out, since data isn't safe in an SVG's style sheet.
+table print_style(paper: Paper) -> Html {
+  :letter  => "<style>@page \{ size: 612.00pt 792.00pt; margin: 0 }</style>"
+  :legal   => "<style>@page \{ size: 612.00pt 1008.00pt; margin: 0 }</style>"
+  :tabloid => "<style>@page \{ size: 792.00pt 1224.00pt; margin: 0 }</style>"
+  :a4      => "<style>@page \{ size: 595.28pt 841.89pt; margin: 0 }</style>"
+}
+
 // Kerning and ligatures are off, because the clerk's widths know nothing of them.
 pub fn document(set: Typeset, ink: Literal, parts: [Html]) -> Text {
   paper = set.grid.paper
@@ -24,6 +33,7 @@ pub fn document(set: Typeset, ink: Literal, parts: [Html]) -> Text {
       viewBox="0 0 {paper.width} {paper.height}"
       font-family="'{set.font.family}', sans-serif" fill="{ink}" text-rendering="geometricPrecision"
       style="font-kerning: none; font-variant-ligatures: none">
+    {print_style(paper)}
     {parts}{corner_marks(set.grid, ink)}</svg>
     """
   "<?xml version=\"1.0\" encoding=\"UTF-8\"?>\n{svg.xml()}\n"

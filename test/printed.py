@@ -46,10 +46,11 @@ def sheets(pdf):
 
 
 def percent(pdf):
-    """A page starts with two scalings, which take the SVG's hundredths of a point to points."""
+    """A page starts with two scalings, which take the SVG's hundredths of a point to points.
+    This reads their heights, since `textLength` may stretch the first thing that's drawn."""
     page = zlib.decompress(re.search(rb"stream\r?\n(.*?)endstream", pdf, re.S)[1])
-    outer, inner = re.findall(rb"(\S+) 0 0 \S+ \S+ \S+ cm", page)[:2]
-    return round(float(outer) * float(inner) * 100 * 100)
+    outer, inner = re.findall(rb"\S+ 0 0 (\S+) \S+ \S+ cm", page)[:2]
+    return round(-float(outer) * float(inner) * 100 * 100)  # Up is positive in a PDF.
 
 
 if BROWSER is None:
