@@ -59,3 +59,7 @@ test "blank or damaged text is refused" {
 }
 
 test "a line can't begin with an accent" { expect Words.of(each("\u{301}a", "a\n\u{301}")) is none }
+
+test "a character that can't be seen doesn't get damaged text through" {
+  expect Words.of(each("\u{200b}", "\u{202e}Joseph", "b\u{a0}\u{301}a")) is none
+}
