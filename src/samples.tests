@@ -1,5 +1,6 @@
 // Elections for the tests.
 import json { Json }
+import unicode
 import ./election { Contest, District, Election }
 import ./font { Font }
 import ./rotation { Rule }
@@ -72,4 +73,15 @@ fn district(at: Int, voters: Voters) -> District {
       .map(n => election.Id("c{n}")),
     ballots: voters.ballots,
   }
+}
+
+// Returns all the characters that have one of Unicode's properties.
+pub fn characters(property: Str) -> List<Char> {
+  ranges = unicode.property_ranges(property) else panic("Unicode has this property")
+  var found = List<Char>()
+  for range in ranges.chunks(2) {
+    for code in range[0]..=range[1] { found.push(Char.of(u32(code)) else panic("it's a character")) }
+  }
+
+  found
 }
