@@ -23,7 +23,10 @@
 - The nation's language always comes first, and both are the same size. Text runs left to right.
 - The program puts no words of its own on a ballot, only the version and page numbers.
 - A line breaks only at a space or where the clerk broke it. A word is never hyphenated.
-- Blank wording, control characters, U+FFFD and an accent with no letter before it are refused.
+- Wording that leaves no ink is refused, as are control characters, those that set the text's
+  direction, and U+FFFD. Other unseen characters, such as joiners, are kept.
+- An accent with no letter before it is refused. Anything that leaves ink counts as a letter, since
+  some alphabets use figures and signs.
 - Candidates start in the clerk's order, and by ballot or by batch each district starts afresh.
 - The instructions open the first column. A contest that doesn't fit the rest of a column starts the
   next, and contests are never reordered to fill a gap.

@@ -80,7 +80,9 @@ pub fn characters(property: Str) -> List<Char> {
   ranges = unicode.property_ranges(property) else panic("Unicode has this property")
   var found = List<Char>()
   for range in ranges.chunks(2) {
-    for code in range[0]..=range[1] { found.push(Char.of(u32(code)) else panic("it's a character")) }
+    for code in range[0]..=range[1] {
+      found.push(Char.of(u32(code)) else panic("it's a character"))
+    }
   }
 
   found

@@ -3,7 +3,7 @@ import json { Json }
 import unicode
 
 pub type Words = Text
-  where not unicode.trim(it).is_empty(), "can't be blank",
+  where has_ink(it), "can't be blank",
     it.chars.all(c => can_print(c)), "has a control character or a damaged one",
     not has_stray_accent(it), "has an accent mark with no letter before it"
 
@@ -24,12 +24,22 @@ pub fn Name.parts(self) -> List<Text> {
   }
 }
 
+// False if the text would leave the paper blank.
+pub fn has_ink(text: Str) -> Bool { text.chars.any(c => leaves_ink(c)) }
+
+fn leaves_ink(c: Char) -> Bool { not c.is_space() and not unicode.is_default_ignorable(c) }
+
 // An SVG file can't carry most of these, and U+FFFD is what an editor leaves in place of a letter
 // that it couldn't read. Private-use characters are allowed, since some nations' fonts need them.
 fn can_print(c: Char) -> Bool {
   if c == '\n' { return true }
-  if c is '\u{fffd}'..='\u{ffff}' { return false }
+  if c is '\u{fffd}'..='\u{ffff}' or sets_direction(c) { return false }
   unicode.category(c) is not :control | :line_separator | :paragraph_separator
+}
+
+// These can't be seen in the clerk's file, but can print a name backward.
+fn sets_direction(c: Char) -> Bool {
+  c is '\u{61c}' | '\u{200e}' | '\u{200f}' | '\u{202a}'..='\u{202e}' | '\u{2066}'..='\u{2069}'
 }
 
 fn is_accent(c: Char) -> Bool {
@@ -41,7 +51,7 @@ fn has_stray_accent(text: Str) -> Bool {
   var is_word_start = true
   for c in text.chars {
     if is_word_start and is_accent(c) { return true }
-    is_word_start = c is ' ' | '\n'
+    is_word_start = c.is_space() or is_word_start and not leaves_ink(c)
   }
 
   false
