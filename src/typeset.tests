@@ -50,3 +50,13 @@ test "a character with no width is reported with its place" {
     message: "contest water: the bold font has no width for U+13BE (Ꮎ)",
   }
 }
+
+test "a choice is refused if the line beside its oval would be blank" {
+  var sample = samples.example()
+
+  // The long word fits a line, but not with the space before it.
+  sample.contests[1].candidates[1] = :same(each("\nJoseph", " " + "W".repeat(16) + "i"))
+  expect typeset(sample, samples.example_font()) fails Mistake {
+    message: "contest secretary: choice 2 would have a blank line beside its oval: remove the space or line break that it starts with",
+  }
+}
