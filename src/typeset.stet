@@ -4,7 +4,7 @@ import ./election { Contest, Election, Mistake }
 import ./font { Face, Font, width_in }
 import ./grid { Grid }
 import ./lines { Line, spell }
-import ./wording { Name, Wording }
+import ./wording { Name, Wording, has_ink }
 
 // A choice holds its position in the clerk's order, which stays with it wherever it's listed.
 pub type Role = heading | passage | choice(Int)
@@ -75,6 +75,11 @@ spec fn is_worded_as(block: Block, contest: Contest) -> Bool {
     }
 }
 
+// True if there's something to read on each choice's first line, which is where its oval goes.
+spec fn names_each_oval(block: Block) -> Bool {
+  every choice in block.choices { choice.lines.size >= 1 and has_ink(choice.lines[0].text) }
+}
+
 // True if each line has the width that the clerk's font gives it, and in type of size `em` is no
 // wider than `width`.
 spec fn fit(lines: [Line], font: Font, em: Int, width: Int) -> Bool {
@@ -116,6 +121,10 @@ pub fn typeset(election: Election, font: Font) -> Typeset {
   claim if succeeds {
     result.contests.size == election.contests.size
       and every at, block in result.contests { is_worded_as(block, election.contests[at]) }
+  }
+
+  claim if succeeds {
+    every block in result.contests { names_each_oval(block) }
   }
 
   // No line is wider than its place, at the size that it's meant for, and no block is too tall.
@@ -171,7 +180,9 @@ pub fn typeset(election: Election, font: Font) -> Typeset {
 
 fn contest_block(page: Grid, font: Font, contest: Contest, body: Body) -> Block {
   claim if succeeds {
-    is_worded_as(result, contest) and fits_a_column(result, page, font, body)
+    is_worded_as(result, contest)
+      and names_each_oval(result)
+      and fits_a_column(result, page, font, body)
   }
 
   place = "contest {contest.id}"
