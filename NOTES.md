@@ -27,6 +27,7 @@
   direction, and U+FFFD. Other unseen characters, such as joiners, are kept.
 - An accent with no letter before it is refused. Anything that leaves ink counts as a letter, since
   some alphabets use figures and signs.
+- A choice is refused if a space or line break at its start would leave its oval's line blank.
 - Candidates start in the clerk's order, and by ballot or by batch each district starts afresh.
 - The instructions open the first column. A contest that doesn't fit the rest of a column starts the
   next, and contests are never reordered to fill a gap.

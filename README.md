@@ -83,6 +83,7 @@ Only tested:
 - That the folder is whole or absent after a crash, a power cut or a failing disk, and holds one
   run's files if two save at once.
 
-That each contest is short enough for a column is checked on every run. Nothing checks that the
+That each contest is short enough for a column, and that each choice has some wording on its oval's
+line, is checked on every run. Nothing checks that the
 clerk's widths are the font's, or that the font draws stacked accents well. The tests work out where
 ink goes from the files, and don't render them, so proofread on paper.

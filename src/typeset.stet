@@ -201,7 +201,15 @@ fn contest_block(page: Grid, font: Font, contest: Contest, body: Body) -> Block 
   beside_oval = in_column(page, font, page.choice_indent())
   var choices = List<Section>()
   for at, name in contest.choices() {
-    choices.push(Section { role: :choice(at), lines: beside_oval.name(place, name) })
+    choice = Section { role: :choice(at), lines: beside_oval.name(place, name) }
+    if not has_ink(choice.lines[0].text) {
+      fail Mistake {
+        message: "{place}: choice {at + 1} would have a blank line beside its oval: "
+          + "remove the space or line break that it starts with",
+      }
+    }
+
+    choices.push(choice)
   }
 
   block = Block { lead, choices }
