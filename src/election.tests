@@ -42,6 +42,16 @@ test "a candidate can't be listed twice, even with the accent typed another way"
     == `contest secretary: "Marie Fontaine " is listed twice`
 }
 
+test "a candidate can't be listed twice with other spacing" {
+  name = each("Marie\u{a0}Fontaine", "Marie  Fontaine")
+  expect mistake_after("Joseph Pe\u{f1}a", name) == "contest secretary: \"{name}\" is listed twice"
+}
+
+test "two answers can't be the same in one language" {
+  expect mistake_after(`"english": "No"`, `"english": "Yes"`)
+    == `contest water: "Yes" is listed twice`
+}
+
 test "a mistake in the file's shape says where it is" {
   expect mistake_after(`"id": "hills"`, `"id": "../hills"`).contains("districts[2].id")
   expect mistake_after(`"english": "Chairperson"`, `"english": " "`).contains("can't be blank")
