@@ -52,6 +52,58 @@ test "two answers can't be the same in one language" {
     == `contest water: "Yes" is listed twice`
 }
 
+// Each of these reads differently from the others.
+table Reading | text: Str {
+  accented    | "R\u{e9}a Lo"
+  plain       | "Rea Lo"
+  small       | "r\u{e9}a Lo"
+  one_word    | "R\u{e9}aLo"
+}
+
+table Gap  | text: Str {
+  space    | " "
+  double   | "  "
+  no_break | "\u{a0}"
+  new_line | "\n"
+  unseen   | " \u{200b}"
+}
+
+// None of this changes how a text reads.
+data Typing { gap: Gap, is_padded: Bool, splits_accents: Bool, has_soft_hyphen: Bool }
+
+fn typed(reading: Reading, typing: Typing) -> wording.Words {
+  var text = if typing.is_padded { " {reading.text} " } else { Text(reading.text) }
+  if typing.splits_accents { text = text.replace("\u{e9}", "e\u{301}") }
+  if typing.has_soft_hyphen { text = text.replace("L", "L\u{ad}") }
+  wording.Words(text.replace(" ", typing.gap.text))
+}
+
+fn has_repeat(candidates: [Name], answers: [Wording]) -> Bool {
+  var sample = parse(example)
+  sample.contests[0] = Contest { ..sample.contests[0], candidates, answers }
+  _ = parse(json.encode(sample)) catch Mistake(mistake) {
+    expect mistake.message.ends_with("is listed twice")
+    return true
+  }
+
+  false
+}
+
+test "two choices are a repeat just if they read the same, however they were typed" (
+  readings: [Reading; 4],
+  typings: [Typing; 4],
+) {
+  texts = List.filled_by(4, at => typed(readings[at], typings[at]))
+  one = Wording { nation: texts[0], english: texts[1] }
+  other = Wording { nation: texts[2], english: texts[3] }
+  (same_nation, same_english) = (readings[0] == readings[2], readings[1] == readings[3])
+  expect has_repeat([:same(one.nation), :same(other.nation)], []) == same_nation
+  expect has_repeat([:both(one), :both(other)], []) == (same_nation and same_english)
+  expect has_repeat([:both(one), :same("{other.nation}\n{other.english}")], [])
+    == (same_nation and same_english)
+  expect has_repeat([], [one, other]) == (same_nation or same_english)
+}
+
 test "a mistake in the file's shape says where it is" {
   expect mistake_after(`"id": "hills"`, `"id": "../hills"`).contains("districts[2].id")
   expect mistake_after(`"english": "Chairperson"`, `"english": " "`).contains("can't be blank")
