@@ -35,4 +35,6 @@
   ballots differ only in the district's name.
 - An id is made of a to z, digits and hyphens. A district has 1 to 1,000,000 ballots.
 - A repeated id or choice, a district with no contests and a contest with no district are refused.
+- Choices are repeats if they differ only in spacing, unseen characters or how an accent was typed.
+  A question's answers have to differ in each language.
 - A warning about rotation doesn't stop the files from being saved, or change the exit code.

@@ -1,6 +1,5 @@
 // The election as the clerk describes it, and the checks that it has to pass.
 import json { Json }
-import unicode
 import ./grid { Grid }
 import ./rotation
 import ./wording { Name, Wording }
@@ -81,18 +80,20 @@ fn check_district(election: Election, district: District) {
 
 fn check_contest(election: Election, contest: Contest) {
   place = "contest {contest.id}"
-  refuse_repeats(place, contest.choices().map(name => name.parts().join(" / ")))
+  refuse_repeats(place, contest.candidates.map(name => name.parts().join(" ")))
+
+  // A voter may read only one of the languages.
+  refuse_repeats(place, contest.answers.map(answer => Text(answer.nation)))
+  refuse_repeats(place, contest.answers.map(answer => Text(answer.english)))
   if not election.districts.any(district => district.contests.has(contest.id)) {
     fail Mistake { message: "{place}: no district votes on it" }
   }
 }
 
-// Two names that look the same on paper are a repeat, however their accents were typed. Case still
-// counts, since some languages spell different sounds with it.
 fn refuse_repeats(place: Str, names: [Text]) {
   var seen = Set<Text>()
   for name in names {
-    if not seen.add(unicode.nfc(unicode.trim(name))) {
+    if not seen.add(wording.as_read(name)) {
       fail Mistake { message: "{place}: \"{name}\" is listed twice" }
     }
   }

@@ -24,6 +24,17 @@ pub fn Name.parts(self) -> List<Text> {
   }
 }
 
+// Texts that read the same on paper give the same result, however their spaces and accents were
+// typed. Case still counts, since some languages spell different sounds with it.
+pub fn as_read(text: Str) -> Text {
+  var seen = ""
+  for c in text.chars {
+    if not unicode.is_default_ignorable(c) { seen.push_char(c) }
+  }
+
+  unicode.nfc(unicode.words(seen).join(" "))
+}
+
 // False if the text would leave the paper blank.
 pub fn has_ink(text: Str) -> Bool { text.chars.any(c => leaves_ink(c)) }
 
