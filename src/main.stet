@@ -47,6 +47,9 @@ fn save(folder: Path, parsed: Election, set: Typeset, plan: Plan) {
 }
 
 fn run(options: Options) {
+  // Whatever fails later, ballots aren't saved without their warnings.
+  claim after save returned _ { print_order.warnings called }
+
   parsed = election.parse(io.read(options.election.path())) catch Mistake(mistake) {
     fail in_file(options.election, mistake)
   }
