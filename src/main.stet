@@ -61,7 +61,16 @@ fn run(options: Options) {
   set = typeset.typeset(parsed, widths)
   plan = versions.plan(parsed)
   if options.out is some(folder) { save(folder.path(), parsed, set, plan) }
-  io.write_stdout(print_order.text(parsed, plan))
+  io.write_stdout(print_order.text(parsed, plan)) catch e {
+    warn(parsed, plan)
+    fail e
+  }
+
+  // This comes last, so that a long print order doesn't push it off the screen.
+  warn(parsed, plan)
+}
+
+fn warn(parsed: Election, plan: Plan) {
   for warning in print_order.warnings(parsed, plan) {
     io.print_error("ballots: warning: {warning}")
   }
