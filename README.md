@@ -61,7 +61,7 @@ Proved:
   from its version's first. A question's answers never move.
 - **Whole contests.** In a version's layout, every contest is whole within one column of one page,
   they come in reading order, and no two share a row. The columns' rows are below the title and
-  every district's name, and above the `continued` wording.
+  every district's name, and above the `continued` wording. No page is empty.
 - **Wording.** The lines that are set for the title, the instructions, `continued`, each district's
   name and each part of each contest are the clerk's text for that place, byte for byte, with the
   nation's language first. Some spaces become line breaks, and the clerk's own breaks stay.

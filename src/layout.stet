@@ -46,6 +46,11 @@ pub fn lay_out(set: Typeset, version: Version) -> Layout {
     every earlier in 0..later { ends_before(result.placed[earlier], result.placed[later].at) }
   }
 
+  // No voter is sent on to a blank page.
+  claim every page in 0..result.pages {
+    any placed in result.placed { placed.at.page == page }
+  }
+
   // The harm: no row of the paper belongs to two panels.
   claim every a, one in result.placed {
     every b, other in result.placed {
@@ -100,10 +105,14 @@ spec fn ends_before(placed: Placed, cell: Cell) -> Bool {
 
 // A panel that doesn't fit in the rest of a column starts the next one.
 fn flow(panels: [Panel], body: Body, columns: Columns) -> Layout {
-  require panels.all(panel => rows_of(panel.sections) <= body.rows)
+  require panels.size >= 1, panels.all(panel => rows_of(panel.sections) <= body.rows)
   claim result.placed.map(placed => placed.panel) == panels
   claim every placed in result.placed {
     0 <= placed.at.page < result.pages and is_in_one_column(placed, body, columns)
+  }
+
+  claim every page in 0..result.pages {
+    any placed in result.placed { placed.at.page == page }
   }
 
   // The panels are in reading order, so none is printed over another.
@@ -116,6 +125,14 @@ fn flow(panels: [Panel], body: Body, columns: Columns) -> Layout {
     invariant next.page >= 0 and 0 <= next.column < columns and next.row >= body.first_row
     invariant every each in placed {
       each.at.page >= 0 and is_in_one_column(each, body, columns) and ends_before(each, next)
+    }
+
+    invariant if placed.is_empty() {
+      next.page == 0 and next.row == body.first_row
+    } else {
+      every page in 0..=next.page {
+        any each in placed { each.at.page == page }
+      }
     }
 
     rows = rows_of(panel.sections)
