@@ -122,6 +122,7 @@ fn stack_for(election: Election, district: Int) -> Stack {
   spec ballots = election.districts[district].ballots
   spec eligible = election.contests_of(election.districts[district])
   claim result.values().sum() == ballots
+  claim every _, copies in result { copies >= 1 }
 
   // Each ballot carries exactly its district's contests.
   claim every version, _ in result { version.map(listing => listing.contest) == eligible }
@@ -204,6 +205,7 @@ fn firsts_for(election: Election, district: Int, contest: Int) -> List<Int> {
 fn gather(contests: [Int], firsts: [List<Int>], ballots: Size) -> Stack {
   require firsts.size == contests.size, firsts.all(each_ballot => each_ballot.size == ballots)
   claim result.values().sum() == ballots
+  claim every _, copies in result { copies >= 1 }
   claim every version, _ in result { version.map(listing => listing.contest) == contests }
   claim every slot in 0..contests.size {
     every candidate: Int {
