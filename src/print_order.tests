@@ -83,3 +83,19 @@ test "there's a warning for just those contests whose first places would be prin
 
   expect warnings(sample, plan) == expected
 }
+
+// The warnings go by the totals, so one district's extra ballots mustn't make up for another's.
+test "by ballot or by batch, a district with an unfinished rotation always causes a warning" (
+  direction: rotation.Direction,
+  sizes: [Candidates; 5],
+  districts: [Voters; 3],
+) {
+  rule = Rule { pace: each(:each_ballot, :equal_batches), direction }
+  sample = samples.generated(rule, sizes, districts)
+  given = warnings(sample, versions.plan(sample))
+  for at, contest in sample.contests {
+    voting = sample.districts.filter(district => district.contests.has(contest.id))
+    is_unfinished = sizes[at] > 0 and voting.any(district => district.ballots % sizes[at] != 0)
+    expect given.any(warning => warning.starts_with("contest {contest.id}:")) == is_unfinished
+  }
+}

@@ -17,6 +17,16 @@ test "every wording in the file is listed" {
   expect list.contains("[ ] chair: title\n      Nátʼąhni Wékʼo\n      Chairperson\n")
 }
 
+const between_words = ascii_set(" \".,?")
+
+test "every accented word in the file is spelled out" {
+  list = list_for(samples.example())
+  source = samples.example_json.utf8() else panic("the example is text")
+  for word in source.replace(`\n`, " ").split_in(between_words) {
+    if not word.bytes.is_ascii() { expect list.contains("\n[ ] {word} ") }
+  }
+}
+
 test "words that look alike are spelled out side by side" {
   entries = [
     Entry {

@@ -11,6 +11,12 @@ test "a contest has both languages, the nation's first" {
   expect set.contests[4].lead.map(section => section.role) == [:heading, :passage, :passage]
 }
 
+test "a contest's title is bold in both languages, and each name starts in bold" {
+  chair = typeset(samples.example(), samples.example_font()).contests[0]
+  weights = (chair.lead + chair.choices[..2]).map(section => section.lines.map(line => line.weight))
+  expect weights == [[:bold, :bold, :regular, :regular], [:bold], [:bold, :regular]]
+}
+
 // On letter paper in 11-point type, the example's columns have 38 rows.
 fn with_lines_in_name(count: Int) -> Election {
   var sample = samples.example()
