@@ -9,6 +9,17 @@
   by three candidates, and rotating by district never moves a contest that only one district has.
   Districts of different sizes also make a rotation by district unequal in ballots.
   The board's rule and numbers are followed, and a warning names each such contest.
+- **Should a district carry on the rotation where the last one stopped?** By ballot or by batch each
+  starts afresh, so the clerk's first candidate gets a spare ballot in every district that has one.
+  Three districts of 100 give three candidates 102, 99 and 99 first places, with a warning. Carrying
+  on would give 100 each, but one district's order would then depend on another's number.
+- **May two candidates share a name in just one language, or two districts a whole name?** Both are
+  accepted, since they may be meant. They could be refused, or get a warning.
+- **Should the proofreading list spell out words with a plain apostrophe?** It spells out only words
+  with a character outside ASCII, so `K'ewa`, mistyped for `Kʼewa`, isn't listed beside it. Listing
+  them would add English words such as `Nation's`.
+- **Should the program read the font itself?** The spec gives it only widths, so it can't tell that
+  they're wrong, or that the font hides an accent, as the example's does on some capitals.
 - **Are there write-in lines?** The spec has none, so there are none.
 
 ## Rules that must always hold
@@ -38,3 +49,4 @@
 - Choices are repeats if they differ only in spacing, unseen characters or how an accent was typed.
   A question's answers have to differ in each language.
 - A warning about rotation doesn't stop the files from being saved, or change the exit code.
+- The output folder's parent has to exist. A link, or a path that ends in `/.` or is `.`, is refused.

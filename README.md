@@ -45,8 +45,9 @@ usually of width 0. A character with no width, a word that's wider than its colu
 that's taller than one are refused by name.
 
 ## What's proved, and what's only tested
-The proofs start once the clerk's files have been read, and stop before anything is drawn or saved.
-They say that an answer is right if there is one. That a good election is accepted is only tested.
+The proofs about ballots start once the clerk's files have been read, and stop before anything is
+drawn or saved. They say that an answer is right if there is one. That a good election is accepted is
+only tested.
 
 Proved:
 - **Contests.** Every version that's planned for a district has exactly its contests, once each and
@@ -68,6 +69,8 @@ Proved:
 - **Fit.** Each line's width is the sum of its characters' widths, and is no more than the grid
   allows in its place, at the type size that's meant for it. These claims share the grid's
   measurements with the code, so that the drawing keeps to those is only tested.
+- **Warnings.** A run that saves a folder goes on to look for unequal first places, even if its output
+  fails, unless it's killed. What it finds and prints is only tested.
 
 Only tested:
 - Everything about drawing. The tests read the SVG files back, with generated elections, two fonts
@@ -77,6 +80,8 @@ Only tested:
   - that nothing is painted over a word or an oval, and that ovals are on the grid
   - that the overlay's crosses, rings, names and tally numbers match the ballot, and hide none of it
   - that the margins' marks count out the columns and rows that the proofreading list gives
+- That Chromium prints a page on one sheet of its paper, at 100%. This is skipped without Chromium,
+  and no other browser or real printer is tried.
 - That the proved steps are run on one another's results, and each page goes into the right file.
 - The direction of rotation and the sharing of versions, against a simple model.
 - The print order, the warnings, the proofreading list, and reading or refusing the clerk's files.
@@ -84,6 +89,8 @@ Only tested:
   run's files if two save at once.
 
 That each contest is short enough for a column, and that each choice has some wording on its oval's
-line, is checked on every run. Nothing checks that the
-clerk's widths are the font's, or that the font draws stacked accents well. The tests work out where
-ink goes from the files, and don't render them, so proofread on paper.
+line, is checked on every run.
+
+Nothing checks that the clerk's widths are the font's, or that the font draws stacked accents well.
+In Chromium, the example's DejaVu Sans Bold all but hides the accent of Ę́, Į́ and Ǫ́ inside the letter.
+The tests work out where ink goes from the files, and don't look at the letters, so proofread on paper.
