@@ -49,6 +49,37 @@ test "a mistake in a file exits with 1, and a missing file with 2" with scenario
   })
 }
 
+test "two districts can't print the same name" with scenarios {
+  with_tool(() => {
+    hills = `"Dzį́łahe Kéyahi", "english": "Hills District"`
+    river = each(
+      `"Tóʼwę Kéyahi", "english": "River District"`,
+      `"To\u0301ʼwę Kéyahi", "english": "River  District"`,
+    )
+    expect run_edited(hills, river, "-o out") == CommandResult {
+      exit_code: 1,
+      stderr: "ballots: edited.json: districts river and hills have the same name\n",
+    }
+
+    expect read_file("out/print-order.txt") is none
+  })
+}
+
+test "a name that's shared in one language gets a warning" with scenarios {
+  with_tool(() => {
+    districts = run_edited("Hills District", "River District")
+    expect districts.exit_code == 0
+    expect districts.stderr
+      == "ballots: warning: districts river and hills have the same name in one language\n"
+
+    candidates = run_edited("Ruth Alder", "Daniel Crossing")
+    expect candidates.exit_code == 0
+    expect candidates.stderr
+      == "ballots: warning: contest chair: tally numbers 1 and 2 "
+        + "have the same name in one language\n"
+  })
+}
+
 test "nothing is saved if any wording can't be set" with scenarios {
   with_tool(() => {
     expect run_edited("Irene Stone", "Ir\u{e8}ne Stone", "-o out") == CommandResult {
