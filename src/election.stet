@@ -57,7 +57,21 @@ pub fn Election.contests_of(self, district: District) -> List<Int> {
   found
 }
 
+spec fn read_the_same(one: Wording, other: Wording) -> Bool {
+  wording.as_read(one.nation) == wording.as_read(other.nation)
+    and wording.as_read(one.english) == wording.as_read(other.english)
+}
+
 pub fn parse(source: [u8]) -> Election {
+  // No two districts' ballots carry the same name.
+  claim if succeeds {
+    every later, district in result.districts {
+      every earlier in 0..later {
+        not read_the_same(result.districts[earlier].name, district.name)
+      }
+    }
+  }
+
   election = json.decode_strict<Election>(source) catch e { fail Mistake { message: "{e}" } }
   if election.districts.is_empty() { fail Mistake { message: "there are no districts" } }
   refuse_repeats("contests", election.contests.map(contest => Text(contest.id)))

@@ -1,3 +1,5 @@
+import ./samples { Reading, TypedName, Typing, typed }
+
 const example: [u8] = embed "../example/election.json"
 
 fn edited(from: Str, to: Str) -> List<u8> {
@@ -52,32 +54,6 @@ test "two answers can't be the same in one language" {
     == `contest water: "Yes" is listed twice`
 }
 
-// Each of these reads differently from the others.
-table Reading | text: Str {
-  accented    | "R\u{e9}a Lo"
-  plain       | "Rea Lo"
-  small       | "r\u{e9}a Lo"
-  one_word    | "R\u{e9}aLo"
-}
-
-table Gap  | text: Str {
-  space    | " "
-  double   | "  "
-  no_break | "\u{a0}"
-  new_line | "\n"
-  unseen   | " \u{200b}"
-}
-
-// None of this changes how a text reads.
-data Typing { gap: Gap, is_padded: Bool, splits_accents: Bool, has_soft_hyphen: Bool }
-
-fn typed(reading: Reading, typing: Typing) -> wording.Words {
-  var text = if typing.is_padded { " {reading.text} " } else { Text(reading.text) }
-  if typing.splits_accents { text = text.replace("\u{e9}", "e\u{301}") }
-  if typing.has_soft_hyphen { text = text.replace("L", "L\u{ad}") }
-  wording.Words(text.replace(" ", typing.gap.text))
-}
-
 fn has_repeat(candidates: [Name], answers: [Wording]) -> Bool {
   var sample = parse(example)
   sample.contests[0] = Contest { ..sample.contests[0], candidates, answers }
@@ -102,6 +78,24 @@ test "two choices are a repeat just if they read the same, however they were typ
   expect has_repeat([:both(one), :same("{other.nation}\n{other.english}")], [])
     == (same_nation and same_english)
   expect has_repeat([], [one, other]) == (same_nation or same_english)
+}
+
+test "districts are refused just if two names read the same in both languages" (
+  names: [TypedName; 4],
+) {
+  var sample = parse(example)
+  for at, name in names { sample.districts[at].name = name.wording() }
+  readings = names.map(name => (name.nation, name.english))
+  for later, district in sample.districts {
+    earlier = readings[..later].find(readings[later]) else continue
+    expect parse(json.encode(sample)) fails Mistake {
+      message: "districts {sample.districts[earlier].id} and {district.id} have the same name",
+    }
+
+    return
+  }
+
+  expect parse(json.encode(sample)).districts == sample.districts
 }
 
 test "a mistake in the file's shape says where it is" {

@@ -1,5 +1,6 @@
 import ./rotation { Rule }
-import ./samples { Candidates, Voters }
+import ./samples { Candidates, TypedName, Voters }
+import ./wording { Name }
 
 test "the print order gives each district's versions and copies" {
   sample = samples.generated(
@@ -98,4 +99,50 @@ test "by ballot or by batch, a district with an unfinished rotation always cause
     is_unfinished = sizes[at] > 0 and voting.any(district => district.ballots % sizes[at] != 0)
     expect given.any(warning => warning.starts_with("contest {contest.id}:")) == is_unfinished
   }
+}
+
+// Pairs each name with the earliest before it that says the same in either language.
+fn namesakes_in(names: [TypedName]) -> List<(Int, Int)> {
+  var pairs = List<(Int, Int)>()
+  for later, name in names {
+    earlier = names[..later].find_where(other => {
+      other.nation == name.nation or other.english == name.english
+    })
+
+    if earlier is some(at) { pairs.push((at, later)) }
+  }
+
+  pairs
+}
+
+test "each name that shares a language with an earlier one gets a warning, in the clerk's order" (
+  districts: [TypedName; 4],
+  contests: [[(TypedName, Bool); 4]; 2],
+) {
+  voters = Voters { contests: 31, ballots: 4 }
+  var sample = samples.generated(samples.example().rotation, [4, 4, 0, 1, 2], [voters; 4])
+  var expected = List<Text>()
+  for at, name in districts { sample.districts[at].name = name.wording() }
+  for (earlier, later) in namesakes_in(districts) {
+    expected.push("districts d{earlier} and d{later} have the same name in one language")
+  }
+
+  for contest, candidates in contests {
+    sample.contests[contest].candidates = candidates.map(((name, is_single)) => {
+      if is_single { Name.same(name.wording().nation) } else { Name.both(name.wording()) }
+    })
+
+    names = candidates.map(((name, is_single)) => {
+      if is_single { TypedName { ..name, english: name.nation } } else { name }
+    })
+
+    for (earlier, later) in namesakes_in(names) {
+      expected.push(
+        "contest c{contest}: tally numbers {earlier + 1} and {later + 1} "
+          + "have the same name in one language"
+      )
+    }
+  }
+
+  expect warnings(sample, versions.plan(sample)) == expected
 }

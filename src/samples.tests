@@ -75,6 +75,39 @@ fn district(at: Int, voters: Voters) -> District {
   }
 }
 
+// Each of these reads differently from the others.
+pub table Reading | text: Str {
+  accented        | "R\u{e9}a Lo"
+  plain           | "Rea Lo"
+  small           | "r\u{e9}a Lo"
+  one_word        | "R\u{e9}aLo"
+}
+
+pub table Gap | text: Str {
+  space       | " "
+  double      | "  "
+  no_break    | "\u{a0}"
+  new_line    | "\n"
+  unseen      | " \u{200b}"
+}
+
+// None of this changes how a text reads.
+pub data Typing { gap: Gap, is_padded: Bool, splits_accents: Bool, has_soft_hyphen: Bool }
+
+pub fn typed(reading: Reading, typing: Typing) -> wording.Words {
+  var text = if typing.is_padded { " {reading.text} " } else { Text(reading.text) }
+  if typing.splits_accents { text = text.replace("\u{e9}", "e\u{301}") }
+  if typing.has_soft_hyphen { text = text.replace("L", "L\u{ad}") }
+  wording.Words(text.replace(" ", typing.gap.text))
+}
+
+// What a name says in each language, and how the clerk typed it.
+pub data TypedName { nation: Reading, english: Reading, typings: [Typing; 2] }
+
+pub fn TypedName.wording(self) -> Wording {
+  Wording { nation: typed(@nation, @typings[0]), english: typed(@english, @typings[1]) }
+}
+
 // Returns all the characters that have one of Unicode's properties.
 pub fn characters(property: Str) -> List<Char> {
   ranges = unicode.property_ranges(property) else panic("Unicode has this property")
