@@ -13,8 +13,6 @@
   starts afresh, so the clerk's first candidate gets a spare ballot in every district that has one.
   Three districts of 100 give three candidates 102, 99 and 99 first places, with a warning. Carrying
   on would give 100 each, but one district's order would then depend on another's number.
-- **May two candidates share a name in just one language, or two districts a whole name?** Both are
-  accepted, since they may be meant. They could be refused, or get a warning.
 - **Should the proofreading list spell out words with a plain apostrophe?** It spells out only words
   with a character outside ASCII, so `K'ewa`, mistyped for `Kʼewa`, isn't listed beside it. Listing
   them would add English words such as `Nation's`.
@@ -29,6 +27,9 @@
 4. Every candidate is on the ballot once, and over a full rotation each is first equally often.
 5. Every oval is on the grid, and the overlay counts it for the name that's printed beside it.
 6. A folder of ballots is complete and comes from one run, or it isn't there.
+7. No two districts' ballots carry the same name.
+8. A warning never changes the saved files or the exit code, and ballots are never saved without
+   their warnings.
 
 ## Other rules
 - The nation's language always comes first, and both are the same size. Text runs left to right.
@@ -48,5 +49,9 @@
 - A repeated id or choice, a district with no contests and a contest with no district are refused.
 - Choices are repeats if they differ only in spacing, unseen characters or how an accent was typed.
   A question's answers have to differ in each language.
-- A warning about rotation doesn't stop the files from being saved, or change the exit code.
+- Districts' names are compared in the same way, nation with nation and English with English. Two
+  that match in both are refused.
+- A district, or a candidate in a contest, whose name matches an earlier one's in either language
+  gets one warning, which names the earliest. A single name counts as both languages.
+- Warnings about names come first, for districts and then for contests, in the clerk's order.
 - The output folder's parent has to exist. A link, or a path that ends in `/.` or is `.`, is refused.

@@ -62,15 +62,15 @@ spec fn read_the_same(one: Wording, other: Wording) -> Bool {
     and wording.as_read(one.english) == wording.as_read(other.english)
 }
 
+spec fn have_different_names(districts: [District]) -> Bool {
+  every later, district in districts {
+    every earlier in 0..later { not read_the_same(districts[earlier].name, district.name) }
+  }
+}
+
 pub fn parse(source: [u8]) -> Election {
   // No two districts' ballots carry the same name.
-  claim if succeeds {
-    every later, district in result.districts {
-      every earlier in 0..later {
-        not read_the_same(result.districts[earlier].name, district.name)
-      }
-    }
-  }
+  claim if succeeds { have_different_names(result.districts) }
 
   election = json.decode_strict<Election>(source) catch e { fail Mistake { message: "{e}" } }
   if election.districts.is_empty() { fail Mistake { message: "there are no districts" } }
@@ -78,7 +78,24 @@ pub fn parse(source: [u8]) -> Election {
   refuse_repeats("districts", election.districts.map(district => Text(district.id)))
   for district in election.districts { check_district(election, district) }
   for contest in election.contests { check_contest(election, contest) }
+  refuse_same_names(election.districts)
   election
+}
+
+fn refuse_same_names(districts: [District]) {
+  claim if succeeds { have_different_names(districts) }
+
+  var seen = Map<(Text, Text), Id>()
+  for at, district in districts {
+    invariant have_different_names(districts[..at])
+    invariant every earlier in districts[..at] {
+      seen.has((wording.as_read(earlier.name.nation), wording.as_read(earlier.name.english)))
+    }
+
+    if seen.put(Name.both(district.name).readings(), district.id) is some(earlier) {
+      fail Mistake { message: "districts {earlier} and {district.id} have the same name" }
+    }
+  }
 }
 
 fn check_district(election: Election, district: District) {

@@ -1,7 +1,8 @@
-// Tells the clerk how many of each version to print for each district.
+// Tells the clerk how many of each version to print for each district, and what to look at first.
 import ./election { Election }
 import ./rotation { Pace }
 import ./versions { Plan }
+import ./wording { Name }
 
 table handing_out(pace: Pace) -> Str {
   :each_ballot   => "Stack each district's ballots in the order below, one of each at a time."
@@ -29,8 +30,41 @@ pub fn text(election: Election, plan: Plan) -> Text {
   out
 }
 
-// Names each contest in which the board's rule and numbers don't make whole rotations.
 pub fn warnings(election: Election, plan: Plan) -> List<Text> {
+  shared_names(election) + unequal_contests(election, plan)
+}
+
+// A name that's shared in one language may be meant, so it isn't refused.
+fn shared_names(election: Election) -> List<Text> {
+  districts = election.districts
+  var pairs = List<Text>()
+  for (earlier, later) in namesakes(districts.map(district => Name.both(district.name))) {
+    pairs.push("districts {districts[earlier].id} and {districts[later].id}")
+  }
+
+  for contest in election.contests {
+    for (earlier, later) in namesakes(contest.candidates) {
+      pairs.push("contest {contest.id}: tally numbers {earlier + 1} and {later + 1}")
+    }
+  }
+
+  pairs.map(pair => "{pair} have the same name in one language")
+}
+
+// Pairs each name with the earliest before it that reads the same in either language, by position.
+fn namesakes(names: [Name]) -> List<(Int, Int)> {
+  var pairs = List<(Int, Int)>(), by_nation = Map<Text, Int>(), by_english = Map<Text, Int>()
+  for at, name in names {
+    (nation, english) = name.readings()
+    earliest = min(by_nation.get_or_insert(nation, at), by_english.get_or_insert(english, at))
+    if earliest < at { pairs.push((earliest, at)) }
+  }
+
+  pairs
+}
+
+// Names each contest in which the board's rule and numbers don't make whole rotations.
+fn unequal_contests(election: Election, plan: Plan) -> List<Text> {
   var found = List<Text>()
   for at, contest in election.contests {
     if contest.candidates.is_empty() { continue }

@@ -35,6 +35,14 @@ pub fn as_read(text: Str) -> Text {
   unicode.nfc(unicode.words(seen).join(" "))
 }
 
+// Returns how the name reads in the nation's language and in English. A single name counts as both.
+pub fn Name.readings(self) -> (Text, Text) {
+  match self {
+    :same(words) => (as_read(words), as_read(words))
+    :both(wording) => (as_read(wording.nation), as_read(wording.english))
+  }
+}
+
 // False if the text would leave the paper blank.
 pub fn has_ink(text: Str) -> Bool { text.chars.any(c => leaves_ink(c)) }
 
