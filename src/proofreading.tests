@@ -38,6 +38,14 @@ test "words that look alike are spelled out side by side" {
     == ["t U+02BC U+00E1", "t U+2019 a U+0301", "z U+00E9"]
 }
 
+test "a glottal stop that's typed as a plain apostrophe is spelled out beside the right one" {
+  var sample = samples.example()
+  sample.title = Wording { nation: "K'ewa K\u{2bc}ewa", english: "The Nation's Ballot" }
+  expect list_for(sample)
+    .contains("[ ] K'ewa            K U+0027 e w a\n[ ] K\u{2bc}ewa            K U+02BC e w a\n")
+  expect list_for(sample).contains("[ ] Nation's         N a t i o n U+0027 s\n")
+}
+
 test "it shows who votes on what, and how often each candidate is first" {
   var sample = samples.example()
   expect list_for(sample).contains("""
