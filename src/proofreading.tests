@@ -46,6 +46,37 @@ test "a glottal stop that's typed as a plain apostrophe is spelled out beside th
   expect list_for(sample).contains("[ ] Nation's         N a t i o n U+0027 s\n")
 }
 
+table Letter  | text: Str  | spelled: Str {
+  k           | "k"        | "k"
+  a           | "a"        | "a"
+  hyphen      | "-"        | "-"
+  accented    | "\u{e9}"   | "U+00E9"
+  glottal     | "\u{2bc}"  | "U+02BC"
+  curly_quote | "\u{2019}" | "U+2019"
+  apostrophe  | "'"        | "U+0027"
+}
+
+type Word = List<Letter> where 1 <= it.size <= 4
+
+test "a word is spelled out just if it has a character that could be taken for another" (
+  parts: [List<Word>; 2],
+) {
+  typed = parts.map(words => {
+    words.map(word => "({word.map(letter => letter.text).join("")}),").join(" ")
+  })
+
+  var expected = Set<Text>()
+  for word in parts[0] + parts[1] {
+    spelled = word.map(letter => letter.spelled).join(" ")
+    if spelled.contains("U+") { expected.add(spelled) }
+  }
+
+  listed = spellings([Entry { label: "", parts: typed }])
+    .lines()
+    .map(line => line.words().list()[3..].join(" "))
+  expect listed.sorted() == expected.into_list().sorted()
+}
+
 test "it shows who votes on what, and how often each candidate is first" {
   var sample = samples.example()
   expect list_for(sample).contains("""
