@@ -13,9 +13,6 @@
   starts afresh, so the clerk's first candidate gets a spare ballot in every district that has one.
   Three districts of 100 give three candidates 102, 99 and 99 first places, with a warning. Carrying
   on would give 100 each, but one district's order would then depend on another's number.
-- **Should the proofreading list spell out words with a plain apostrophe?** It spells out only words
-  with a character outside ASCII, so `K'ewa`, mistyped for `Kʼewa`, isn't listed beside it. Listing
-  them would add English words such as `Nation's`.
 - **Should the program read the font itself?** The spec gives it only widths, so it can't tell that
   they're wrong, or that the font hides an accent, as the example's does on some capitals.
 - **Are there write-in lines?** The spec has none, so there are none.
@@ -54,4 +51,6 @@
 - A district, or a candidate in a contest, whose name matches an earlier one's in either language
   gets one warning, which names the earliest. A single name counts as both languages.
 - Warnings about names come first, for districts and then for contests, in the clerk's order.
+- The proofreading list spells out each word, in either language, that has a plain apostrophe or a
+  character outside ASCII. It gives those by number, as in `K U+0027 e w a`.
 - The output folder's parent has to exist. A link, or a path that ends in `/.` or is `.`, is refused.

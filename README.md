@@ -15,7 +15,7 @@ The example's first language and its people are made up. The folder has to be ne
 | `ballots/DISTRICT/version-001-page-1.svg` | A ballot page. `1 (1/2)` at its foot means version 1, page 1 of 2. |
 | `overlays/version-001-page-1.svg` | Its counting overlay, for clear film. Line up the corner crosses. Each oval gets a ring and a tally number, which is the same for a candidate on every version. |
 | `print-order.txt` | How many of each version every district needs, and how to stack them. |
-| `proofreading.txt` | All the wording, accented words spelled out, each district's contests, how often each candidate is first, and where each oval is. |
+| `proofreading.txt` | All the wording, words with accents or apostrophes spelled out, each district's contests, how often each candidate is first, and where each oval is. |
 
 Print at 100%, on a computer that has the font. The exit code is 1 for a mistake in the clerk's
 files, and 2 for a wrong option or a file that can't be read or saved.

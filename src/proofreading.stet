@@ -57,19 +57,21 @@ fn all_wording(election: Election) -> List<Entry> {
   entries
 }
 
-// A glottal stop and an apostrophe look alike, so each character outside ASCII is given by number.
+// A plain apostrophe is the one ASCII character here, since it's easily typed for a glottal stop.
+fn needs_number(c: Char) -> Bool { c == '\'' or Int(c) >= 128 }
+
 // Sorting without the accents puts two spellings of one word next to each other.
 fn spellings(entries: [Entry]) -> Text {
   var words = Set<Text>()
   for part in entries.flat_map(entry => entry.parts) {
     for word in part.words() {
-      if not word.bytes.is_ascii() { words.add(word.trim_chars(punctuation)) }
+      if word.chars.any(c => needs_number(c)) { words.add(word.trim_chars(punctuation)) }
     }
   }
 
   var out = ""
   for word in words.into_list().sorted_by(word => plain_letters(word)) {
-    spelled = word.char_list().map(c => if Int(c) < 128 { "{c}" } else { font.code_point(c) })
+    spelled = word.char_list().map(c => if needs_number(c) { font.code_point(c) } else { "{c}" })
     out.add("[ ] {unicode.pad_end(word, 16)} {spelled.join(" ")}\n")
   }
 
