@@ -1,5 +1,5 @@
 // These tests read the finished files back, and compare them with what the clerk supplied.
-import ./election { Contest, Mistake }
+import ./election { Contest, District, Mistake }
 import ./grid { Grid }
 import ./inspection
 import ./readback { Frame, Group, Page, joined }
@@ -290,4 +290,36 @@ test "there's one overlay for each version, and nothing on it is filled in" {
       }
     }
   }
+}
+
+// Each district's ballot has that many pages, since the instructions and each contest take one.
+fn with_pages(pages: [Size]) -> Election {
+  short = Wording { nation: "a", english: "b" }
+  contests = List.filled_by(pages.max() else 0, at => {
+    Contest { id: "c{at}", title: short, instruction: short, candidates: [:both(short)] }
+  })
+
+  Election {
+    ..samples.example(),
+    title: short,
+    instructions: short,
+    continued: short,
+    page: Grid { columns: 1, type_size: 24 },
+    contests,
+    districts: List.filled_by(pages.size, at => {
+      ids = contests[..pages[at] - 1].map(contest => contest.id)
+      District { id: "d{at}", name: samples.both("{at}a"), contests: ids, ballots: 1 }
+    }),
+  }
+}
+
+fn names_in(files: Map<Text, Text>, folder: Str) -> List<Text> {
+  files.keys().filter_map(path => path.strip_prefix("{folder}/").map(name => Text(name)))
+}
+
+test "a ten-page ballot's files are numbered from 01" {
+  names =
+    names_in(files_of(with_pages([10]), samples.example_widths()), each("ballots/d0", "overlays"))
+  expect names.size == 10
+  expect names[0] == "version-001-page-01.svg" and names[9] == "version-001-page-10.svg"
 }
