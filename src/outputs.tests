@@ -323,3 +323,43 @@ test "a ten-page ballot's files are numbered from 01" {
   expect names.size == 10
   expect names[0] == "version-001-page-01.svg" and names[9] == "version-001-page-10.svg"
 }
+
+// Returns the version and the page that are printed at the foot of a sheet.
+fn numbers_on(svg: Str) -> (Int, Int) {
+  label = svg.lines().last_where(line => line.ends_with(")</text>")) else panic("it has a label")
+  numbers = label.split_in(around_numbers).filter_map(part => part.to_int()).last_items(3)
+  (numbers[0], numbers[1])
+}
+
+const around_numbers = ascii_set("> (/)")
+
+fn expect_sorted_as_printed(files: Map<Text, Text>, sample: Election) {
+  for folder in sample.districts.map(district => "ballots/{district.id}") + ["overlays"] {
+    sheets = names_in(files, folder).sorted().map(name => numbers_on(files["{folder}/{name}"]))
+    expect not sheets.is_empty() and sheets.is_sorted()
+  }
+}
+
+test "files sort in the order of their pages, however many each version has" {
+  sample = with_pages([each(2, 9, 10, 11, 99, 100), 3])
+  files = files_of(sample, samples.example_widths())
+  expect_sorted_as_printed(files, sample)
+  expect names_in(files, "ballots/d1")[0] == "version-002-page-1.svg"
+}
+
+test "files sort in the order of their versions, however many the run has" {
+  (count, first) = each((999, "version-001-page-1.svg"), (1_000, "version-0001-page-1.svg"))
+  var sample = samples.generated(Rule { pace: :each_ballot, direction: :first_to_last }, [1; 5], [
+    Voters { contests: 1, ballots: 1 },
+    Voters { contests: 6, ballots: 1 },
+  ])
+  sample.page = Format.small.page
+
+  // The second district's contests take 31 * 33 ballots to come round, so each is a new version.
+  sample.contests[1] = samples.contest(1, 31)
+  sample.contests[2] = samples.contest(2, 33)
+  sample.districts[1].ballots = count - 1
+  files = files_of(sample, samples.example_widths())
+  expect_sorted_as_printed(files, sample)
+  expect names_in(files, "ballots/d0") == [first]
+}
