@@ -53,4 +53,6 @@
 - Warnings about names come first, for districts and then for contests, in the clerk's order.
 - The proofreading list spells out each word, in either language, that has a plain apostrophe or a
   character outside ASCII. It gives those by number, as in `K U+0027 e w a`.
+- In a file's name, the page number is padded with zeros to the length of its version's last, and
+  the version number to that of the run's last, three figures at least. A sheet's label isn't.
 - The output folder's parent has to exist. A link, or a path that ends in `/.` or is `.`, is refused.

@@ -17,6 +17,9 @@ The example's first language and its people are made up. The folder has to be ne
 | `print-order.txt` | How many of each version every district needs, and how to stack them. |
 | `proofreading.txt` | All the wording, words with accents or apostrophes spelled out, each district's contests, how often each candidate is first, and where each oval is. |
 
+The numbers in a file's name get more zeros if they need them to sort in order, as in
+`version-0001-page-01.svg`.
+
 Print at 100%, on a computer that has the font. The exit code is 1 for a mistake in the clerk's
 files, and 2 for a wrong option or a file that can't be read or saved.
 

@@ -17,10 +17,11 @@ pub fn each_file<E>(election: Election, set: Typeset, plan: Plan, save: fn(Str, 
     laid_out = layout.lay_out(set, version)
     for page in 1..=laid_out.pages {
       label = Label { version: plan.number(version), page, pages: laid_out.pages }
-      save("overlays/{label.file_name()}", overlay.draw(set, laid_out, label))
+      name = label.file_name(plan.versions.size)
+      save("overlays/{name}", overlay.draw(set, laid_out, label))
       for at, district in election.districts {
         if not plan.stacks[at].has(version) { continue }
-        save("ballots/{district.id}/{label.file_name()}", ballot.draw(set, at, laid_out, label))
+        save("ballots/{district.id}/{name}", ballot.draw(set, at, laid_out, label))
       }
     }
   }

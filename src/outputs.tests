@@ -19,13 +19,16 @@ fn files_of(sample: Election, widths: Widths) -> Map<Text, Text> {
   files
 }
 
-fn pages_in(files: Map<Text, Text>, folder: Str, version: Int) -> List<Page> {
-  var pages = List<Page>()
-  while files.get("{folder}/version-{version.zero_pad(3)}-page-{pages.size + 1}.svg") is some(svg) {
-    pages.push(readback.page(svg))
-  }
+fn names_in(files: Map<Text, Text>, folder: Str) -> List<Text> {
+  files.keys().filter_map(path => path.strip_prefix("{folder}/").map(name => Text(name)))
+}
 
-  pages
+fn pages_in(files: Map<Text, Text>, folder: Str, version: Int) -> List<Page> {
+  start = "version-{version.zero_pad(3)}-page-"
+  count = names_in(files, folder).count(name => name.starts_with(start))
+  List.filled_by(count, done => {
+    readback.page(files["{folder}/{start}{(done + 1).zero_pad("{count}".size)}.svg"])
+  })
 }
 
 fn said(words: Wording) -> Text { "{words.nation} {words.english}".replace("\n\n", " ") }
@@ -137,9 +140,9 @@ fn listed(files: Map<Text, Text>, version: Int) -> (Text, Text) {
 
 // Returns the districts that have a ballot of this version.
 fn districts_with(files: Map<Text, Text>, sample: Election, version: Int) -> Text {
-  first_page = "version-{version.zero_pad(3)}-page-1.svg"
+  start = "version-{version.zero_pad(3)}-page-"
   ids = sample.districts.map(district => Text(district.id))
-  ids.filter(id => files.has("ballots/{id}/{first_page}")).join(", ")
+  ids.filter(id => names_in(files, "ballots/{id}").any(name => name.starts_with(start))).join(", ")
 }
 
 // Returns the wording of one size that's outside the boxes.
@@ -311,10 +314,6 @@ fn with_pages(pages: [Size]) -> Election {
       District { id: "d{at}", name: samples.both("{at}a"), contests: ids, ballots: 1 }
     }),
   }
-}
-
-fn names_in(files: Map<Text, Text>, folder: Str) -> List<Text> {
-  files.keys().filter_map(path => path.strip_prefix("{folder}/").map(name => Text(name)))
 }
 
 test "a ten-page ballot's files are numbered from 01" {

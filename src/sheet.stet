@@ -11,7 +11,13 @@ pub data Label { version: Int, page: Int, pages: Int }
 // It has only figures, since every word on a ballot has to be approved.
 pub fn Label.text(self) -> Text { "{@version} ({@page}/{@pages})" }
 
-pub fn Label.file_name(self) -> Text { "version-{@version.zero_pad(3)}-page-{@page}.svg" }
+// The numbers are padded so that the files of a run with this many `versions` sort in order.
+pub fn Label.file_name(self, versions: Int) -> Text {
+  version = @version.zero_pad(max(figures(versions), 3))
+  "version-{version}-page-{@page.zero_pad(figures(@pages))}.svg"
+}
+
+fn figures(number: Int) -> Int { "{number}".size }
 
 type Points = Decimal(2)
 

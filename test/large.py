@@ -62,7 +62,7 @@ def contests_on(folder, version):
             [text.text for text in group.iter(SVG + "text")],
             [(oval.get("cx"), oval.get("cy")) for oval in group.iter(SVG + "ellipse")],
         )
-        for page in sorted(glob.glob(f"{folder}/version-{version:03}-page-*.svg"))
+        for page in sorted(glob.glob(f"{folder}/version-{version}-page-*.svg"))
         for group in ElementTree.parse(page).iter(SVG + "g")
     ]
 
@@ -77,7 +77,10 @@ def check(out, supplied):
     contests = {each["id"]: each for each in supplied["contests"]}
     districts = {each["id"]: each for each in supplied["districts"]}
     firsts = collections.Counter()
-    for district, version, copies in copies_in(run.stdout):
+    stacks = list(copies_in(run.stdout))
+    figures = max(3, len(str(max(number for _, number, _ in stacks))))
+    for district, number, copies in stacks:
+        version = str(number).zfill(figures)
         ballot = contests_on(f"{out}/ballots/{district}", version)[1:]
         overlay = contests_on(f"{out}/overlays", version)
         assert [ovals for _, ovals in ballot] == [ovals for _, ovals in overlay]
