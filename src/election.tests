@@ -106,3 +106,17 @@ test "a mistake in the file's shape says where it is" {
   expect mistake_after(`"question"`, `"qestion"`).contains("qestion")
   expect mistake_after(`"answers"`, `"candidates": ["A"], "answers"`).contains("but not both")
 }
+
+test "a character that can't be seen is named, with its position" {
+  expect mistake_after("To vote", "To v\u{200e}ote")
+    == `"instructions.english": has a control character or a damaged one: U+200E at character 5`
+  expect mistake_after("Ruth Alder", `Ruth\u200e Alder`)
+    == `"contests[0].candidates[0]": has a control character or a damaged one: `
+      + "U+200E at character 5"
+}
+
+// A variation selector counts as an accent, and leaves no ink.
+test "an accent with no letter is named, with its position" {
+  expect mistake_after("To vote", "To \u{fe0f}vote")
+    == `"instructions.english": has an accent mark with no letter before it: U+FE0F at character 4`
+}
