@@ -120,3 +120,52 @@ test "an accent with no letter is named, with its position" {
   expect mistake_after("To vote", "To \u{fe0f}vote")
     == `"instructions.english": has an accent mark with no letter before it: U+FE0F at character 4`
 }
+
+// These take from one to four bytes, and JSON escapes some.
+table Harmless | text: Str {
+  letter       | "a"
+  accented     | "\u{e9}"
+  syllable     | "\u{13a3}"
+  osage        | "\u{104b0}"
+  quote        | "\""
+  backslash    | "\\"
+  line_break   | "\n"
+  joiner       | "\u{200d}"
+}
+
+table Refused     | text: Str   | number: Str {
+  tab             | "\t"        | "U+0009"
+  carriage_return | "\r"        | "U+000D"
+  delete          | "\u{7f}"    | "U+007F"
+  next_line       | "\u{85}"    | "U+0085"
+  direction_mark  | "\u{200e}"  | "U+200E"
+  separator       | "\u{2028}"  | "U+2028"
+  damaged         | "\u{fffd}"  | "U+FFFD"
+  stray_accent    | "\u{301}"   | "U+0301"
+  stray_selector  | "\u{e0100}" | "U+E0100"
+}
+
+table Place | text: Str                                  | path: Str {
+  title     | `"Official Ballot, General Election 2027"` | "title.english"
+  one_name  | `"Ruth Alder"`                             | "contests[0].candidates[0]"
+  two_names | `"Daniel Crossing"`                        | "contests[0].candidates[1].english"
+  answer    | `"Dóʼwe"`                                  | "contests[4].answers[1].nation"
+  district  | `"Voters Living Away"`                     | "districts[3].name.english"
+}
+
+test "a refusal leads to the first such character, whatever comes before it" (
+  before: List<Harmless>,
+  refused: Refused,
+  place: Place,
+  has_byte_order_mark: Bool,
+) {
+  text = "A{before.map(c => c.text).join("")} {refused.text}b {refused.text}"
+  start = if has_byte_order_mark { "\u{feff}" } else { "" }
+  _ = parse(concat([start, edited(place.text, json.quote(text))])) catch Mistake(mistake) {
+    expect mistake.message.starts_with("\"{place.path}\": has a")
+    expect mistake.message.ends_with(": {refused.number} at character {before.size + 3}")
+    return
+  }
+
+  panic("it's refused")
+}
