@@ -1,6 +1,7 @@
 // The character widths that the clerk supplies. A width is never guessed.
 import json { Json }
 import ./election { Mistake }
+import ./wording
 
 // In the font's own units, of which `units_per_em` make up the type size.
 pub type Width = Int where 0 <= it <= 100_000
@@ -64,15 +65,12 @@ pub fn Face.width(self, text: Str) -> Int {
   total
 }
 
-// As in U+0301, which names a character even where it can't be seen.
-pub fn code_point(c: Char) -> Text { "U+{Int(c).hex(4).upper_ascii()}" }
-
 const small = `{"family": "F", "units_per_em": 10, "regular": {"a": 5, "\u0301": 0}, "bold": {}}`
 
 test "an accent has its own width, and an accented letter isn't taken apart" {
   regular = parse(small).regular
   expect regular.width("a\u{301}a") == 10
-  expect regular.missing("a\u{e1}\n\u{e1}b").map(c => code_point(c)) == ["U+00E1", "U+0062"]
+  expect regular.missing("a\u{e1}\n\u{e1}b").map(c => wording.code_point(c)) == ["U+00E1", "U+0062"]
 }
 
 test "a font file that can't be right is refused" {

@@ -2,6 +2,7 @@
 // change the wording, and only a speaker knows where a word divides.
 import ./election { Mistake }
 import ./font { Face, Weight }
+import ./wording
 
 part proofs/lines
 
@@ -44,7 +45,7 @@ pub fn wrap(text: Str, face: Face, room: Int) -> List<Line> {
 
   missing = face.missing(text)
   if not missing.is_empty() {
-    names = missing.map(c => "{font.code_point(c)} ({c})").join(", ")
+    names = missing.map(c => "{wording.code_point(c)} ({c})").join(", ")
     fail Mistake { message: "the {face.weight.name} font has no width for {names}" }
   }
 

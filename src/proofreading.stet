@@ -71,7 +71,7 @@ fn spellings(entries: [Entry]) -> Text {
 
   var out = ""
   for word in words.into_list().sorted_by(word => plain_letters(word)) {
-    spelled = word.char_list().map(c => if needs_number(c) { font.code_point(c) } else { "{c}" })
+    spelled = word.char_list().map(c => if needs_number(c) { wording.code_point(c) } else { "{c}" })
     out.add("[ ] {unicode.pad_end(word, 16)} {spelled.join(" ")}\n")
   }
 

@@ -5,7 +5,7 @@ import unicode
 pub type Words = Text
   where has_ink(it), "can't be blank",
     it.chars.all(c => can_print(c)), "has a control character or a damaged one",
-    not has_stray_accent(it), "has an accent mark with no letter before it"
+    find_stray_accent(it) is none, "has an accent mark with no letter before it"
 
 pub data Wording { nation: Words, english: Words }
 
@@ -66,15 +66,25 @@ fn is_accent(c: Char) -> Bool {
 }
 
 // Lines only break at spaces, so refusing these means that no line begins with an accent.
-fn has_stray_accent(text: Str) -> Bool {
+fn find_stray_accent(text: Str) -> Int? {
   var is_word_start = true
-  for c in text.chars {
-    if is_word_start and is_accent(c) { return true }
+  for at, c in text.char_list() {
+    if is_word_start and is_accent(c) { return at }
     is_word_start = c.is_space() or is_word_start and not leaves_ink(c)
   }
 
-  false
+  none
 }
+
+// Says which character `Words` refuses the text for, if there is one, and where it is.
+pub fn point_to_refused(text: Str) -> Text? {
+  chars = text.char_list()
+  at = try (chars.find_where(c => not can_print(c)) else find_stray_accent(text))
+  "{code_point(chars[at])} at character {at + 1}"
+}
+
+// As in U+0301, which names a character even where it can't be seen.
+pub fn code_point(c: Char) -> Text { "U+{Int(c).hex(4).upper_ascii()}" }
 
 test "accents, other scripts and line breaks are accepted" {
   text = each("a\u{328}\u{301}", "\u{105}\u{301}", "ᏣᎳᎩ", "ʔa\n\nb", "\u{e000}", " a  b ")
