@@ -1,21 +1,9 @@
 # Notes
 
 ## Open questions about the spec
-- **Which rotation rules may the board choose?** The spec names none, so there are three common
-  ones: names move with each ballot, with each of a district's equal batches, or with each district.
-- **How many ballots are printed?** The spec doesn't say, and a rotation that's whole for every
-  contest at once can take thousands. So the clerk gives a number for each district.
-- **What if the board's numbers don't make whole rotations?** 100 ballots can't be shared equally
-  by three candidates, and rotating by district never moves a contest that only one district has.
-  Districts of different sizes also make a rotation by district unequal in ballots.
-  The board's rule and numbers are followed, and a warning names each such contest.
-- **Should a district carry on the rotation where the last one stopped?** By ballot or by batch each
-  starts afresh, so the clerk's first candidate gets a spare ballot in every district that has one.
-  Three districts of 100 give three candidates 102, 99 and 99 first places, with a warning. Carrying
-  on would give 100 each, but one district's order would then depend on another's number.
-- **Should the program read the font itself?** The spec gives it only widths, so it can't tell that
-  they're wrong, or that the font hides an accent, as the example's does on some capitals.
-- **Are there write-in lines?** The spec has none, so there are none.
+- **Is a single name a repeat of a two-language name that says it twice?** `Ruth` and `Ruth / Ruth`
+  match in both languages, but they print differently, and the ticket adds a refusal only for
+  districts. So they're still accepted, and get the warning for a name in one language.
 
 ## Rules that must always hold
 1. My ballot has every contest of my district, once, and no other.
@@ -27,6 +15,8 @@
 7. No two districts' ballots carry the same name.
 8. A warning never changes the saved files or the exit code, and ballots are never saved without
    their warnings.
+9. If I print the numbers that the warnings suggest, and none was left out, every candidate in a
+   contest is first equally often.
 
 ## Other rules
 - The nation's language always comes first, and both are the same size. Text runs left to right.
@@ -39,7 +29,11 @@
 - A refusal for one character gives the first such and its position in that text, counting code
   points from 1, as in `U+200E at character 5`.
 - A choice is refused if a space or line break at its start would leave its oval's line blank.
-- Candidates start in the clerk's order, and by ballot or by batch each district starts afresh.
+- There are no write-in lines.
+- Candidates start in the clerk's order. By ballot or by batch each district starts afresh, so that
+  its order never depends on another's number, and the first candidate gets a spare ballot in each.
+- The board's rule and the clerk's numbers are followed even if they don't make whole rotations.
+  Rotating by district never moves a contest that only one district has.
 - The instructions open the first column. A contest that doesn't fit the rest of a column starts the
   next, and contests are never reordered to fill a gap.
 - Districts share a version, and so an overlay, when their contests and orders are the same. Their
@@ -52,7 +46,11 @@
   that match in both are refused.
 - A district, or a candidate in a contest, whose name matches an earlier one's in either language
   gets one warning, which names the earliest. A single name counts as both languages.
-- Warnings about names come first, for districts and then for contests, in the clerk's order.
+- By ballot or by batch, a district whose ballots can't be shared equally among the candidates of
+  each of its contests gets a warning with the next larger number that can, unless that's above
+  1,000,000. Answers don't count.
+- The warnings come in this order, and each kind in the clerk's: districts' names, candidates' names,
+  contests with unequal first places, and districts' suggested numbers.
 - The proofreading list spells out each word, in either language, that has a plain apostrophe or a
   character outside ASCII. It gives those by number, as in `K U+0027 e w a`.
 - In a file's name, the page number is padded with zeros to the length of its version's last, and
