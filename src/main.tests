@@ -30,6 +30,7 @@ test "a rotation that isn't whole gets a warning" with scenarios {
     expect result.stderr
       == "ballots: warning: contest chair: the candidates aren't first on "
         + "equally many ballots (296, 295, 296, 295)\n"
+        + "ballots: warning: district away: 404 ballots would make every rotation whole\n"
 
     // Only one district has this contest, so the rule never moves its names.
     expect run_edited("equal_batches", "each_district").stderr
@@ -80,6 +81,32 @@ test "a name that's shared in one language gets a warning" with scenarios {
   })
 }
 
+test "warnings come in order, and change neither the files nor the exit code" with scenarios {
+  with_tool(() => {
+    source = example_json
+      .replace("Hills District", "Lake District")
+      .replace("Ruth Alder", "Daniel Crossing")
+      .replace(`"ballots": 360`, `"ballots": 250`)
+      .replace(`"ballots": 400`, `"ballots": 1002`)
+    write_file("warned.json", source)
+    result = run_command("warned.json font.json -o out")
+    expect result.exit_code == 0
+    expect result.stderr
+      == """
+        districts lake and hills have the same name in one language
+        contest chair: tally numbers 1 and 2 have the same name in one language
+        contest chair: the candidates aren't first on equally many ballots (419, 417, 419, 417)
+        contest council-river: the candidates aren't first on equally many ballots (164, 163, 163)
+        district river: 252 ballots would make every rotation whole
+        district away: 1,004 ballots would make every rotation whole
+        """.lines()
+        .map(line => "ballots: warning: {line}\n")
+        .join("")
+
+    expect_saved(election.parse(source))
+  })
+}
+
 test "nothing is saved if any wording can't be set" with scenarios {
   with_tool(() => {
     expect run_edited("Irene Stone", "Ir\u{e8}ne Stone", "-o out") == CommandResult {
@@ -91,19 +118,22 @@ test "nothing is saved if any wording can't be set" with scenarios {
   })
 }
 
+fn expect_saved(sample: Election) {
+  set = typeset.typeset(sample, samples.example_font())
+  var count = 0
+  outputs.each_file(sample, set, versions.plan(sample), (name, contents) => {
+    expect read_file("out/{name}") == contents
+    count += 1
+  })
+
+  expect main_host().edit_disk(disk => disk.files.count((name, _) => name.contains("out/")))
+    == count
+}
+
 test "the folder gets each file byte for byte, and no other" with scenarios {
   with_tool(() => {
     expect run_command("election.json font.json -o out").exit_code == 0
-    sample = samples.example()
-    set = typeset.typeset(sample, samples.example_font())
-    var count = 0
-    outputs.each_file(sample, set, versions.plan(sample), (name, contents) => {
-      expect read_file("out/{name}") == contents
-      count += 1
-    })
-
-    expect main_host().edit_disk(disk => disk.files.count((name, _) => name.contains("out/")))
-      == count
+    expect_saved(samples.example())
   })
 }
 

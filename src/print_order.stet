@@ -31,7 +31,7 @@ pub fn text(election: Election, plan: Plan) -> Text {
 }
 
 pub fn warnings(election: Election, plan: Plan) -> List<Text> {
-  shared_names(election) + unequal_contests(election, plan)
+  shared_names(election) + unequal_contests(election, plan) + fair_numbers(election)
 }
 
 // A name that's shared in one language may be meant, so it isn't refused.
@@ -77,4 +77,14 @@ fn unequal_contests(election: Election, plan: Plan) -> List<Text> {
   }
 
   found
+}
+
+// By district, no one district's number can make a rotation whole.
+fn fair_numbers(election: Election) -> List<Text> {
+  if election.rotation.pace == :each_district { return [] }
+  election.districts.filter_map(district => {
+    ballots = try versions.fair_number(election, district)
+    if ballots == district.ballots { return none }
+    "district {district.id}: {ballots.with_commas()} ballots would make every rotation whole"
+  })
 }

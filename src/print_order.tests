@@ -1,3 +1,4 @@
+import ./election { District }
 import ./rotation { Rule }
 import ./samples { Candidates, TypedName, Voters }
 import ./wording { Name }
@@ -63,6 +64,23 @@ fn firsts_as_printed(sample: Election, plan: Plan, contest: Int) -> List<Int> {
   firsts
 }
 
+// Counts up from each district's number until no contest has ballots left over.
+fn suggestions_by_counting(sample: Election) -> List<Text> {
+  var lines = List<Text>()
+  for district in sample.districts {
+    sizes = sample.contests
+      .filter(contest => district.contests.has(contest.id) and contest.answers.is_empty())
+      .map(contest => contest.candidates.size)
+    var ballots = Int(district.ballots)
+    while sizes.any(size => ballots % size != 0) { ballots += 1 }
+    if ballots > district.ballots and sample.rotation.pace != :each_district {
+      lines.push("district {district.id}: {ballots} ballots would make every rotation whole")
+    }
+  }
+
+  lines
+}
+
 test "there's a warning for just those contests whose first places would be printed unequally" (
   rule: Rule,
   sizes: [Candidates; 5],
@@ -82,7 +100,7 @@ test "there's a warning for just those contests whose first places would be prin
     }
   }
 
-  expect warnings(sample, plan) == expected
+  expect warnings(sample, plan) == expected + suggestions_by_counting(sample)
 }
 
 // The warnings go by the totals, so one district's extra ballots mustn't make up for another's.
@@ -99,6 +117,53 @@ test "by ballot or by batch, a district with an unfinished rotation always cause
     is_unfinished = sizes[at] > 0 and voting.any(district => district.ballots % sizes[at] != 0)
     expect given.any(warning => warning.starts_with("contest {contest.id}:")) == is_unfinished
   }
+}
+
+test "printing the suggested numbers puts every candidate first equally often" (
+  direction: rotation.Direction,
+  sizes: [Candidates; 5],
+  districts: [Voters; 3],
+) {
+  rule = Rule { pace: each(:each_ballot, :equal_batches), direction }
+  var sample = samples.generated(rule, sizes, districts)
+  for warning in warnings(sample, versions.plan(sample)) {
+    ["district", id, number, ..] = warning.words().list() else continue
+    edit district = sample.districts.first_where(it => "{it.id}:" == id) else panic("it's listed")
+    district.ballots = number.to_int() else panic("it's a number")
+  }
+
+  plan = versions.plan(sample)
+  expect warnings(sample, plan).is_empty()
+  for contest, size in sizes {
+    firsts = firsts_as_printed(sample, plan, contest)
+    for candidate in 0..size {
+      expect firsts.count(first => first == candidate) * size == firsts.size
+    }
+  }
+}
+
+// A contest with no candidates is a question with two answers.
+fn suggested(ballots: election.Ballots, sizes: [Size]) -> List<Text> {
+  var sample = samples.example()
+  sample.contests = List.filled_by(sizes.size, at => samples.contest(at, sizes[at]))
+  ids = sample.contests.map(contest => contest.id)
+  sample.districts = [District { ..sample.districts[0], contests: ids, ballots }]
+  fair_numbers(sample)
+    .map(line => Text(line.trim_suffix(" ballots would make every rotation whole")))
+}
+
+test suggested {
+  250, [4, 3, 0]  => ["district river: 252"]
+  252, [4, 3, 0]  => []
+  1_000, [3]      => ["district river: 1,002"]
+  3, [3, 0]       => []
+  1, [4, 6]       => ["district river: 12"]
+  999_999, [2]    => ["district river: 1,000,000"]
+  1, [64, 15_625] => ["district river: 1,000,000"]
+  1_000_000, [3]  => []
+
+  // The product of these doesn't fit in an Int.
+  1, [2, 3, 5, 7, 11, 13, 17, 19, 23, 29, 31, 37, 41, 43, 47, 53, 59] => []
 }
 
 // Pairs each name with the earliest before it that says the same in either language.

@@ -1,5 +1,5 @@
 // Works out the distinct ballot versions, and how many of each every district needs.
-import ./election { Contest, District, Election, Id }
+import ./election { Ballots, Contest, District, Election, Id }
 import ./rotation { first_on_turn, is_fair_share, turns_first }
 
 part proofs/versions
@@ -106,6 +106,50 @@ pub fn Plan.first_places(self, election: Election, contest: Int) -> List<Int> {
 }
 
 pub fn are_equal(counts: [Int]) -> Bool { counts.min() == counts.max() }
+
+// True if the candidates of each of the district's contests can share `ballots` equally.
+spec fn is_whole(contests: [Contest], district: District, ballots: Int) -> Bool {
+  every contest in contests {
+    if district.contests.has(contest.id) and contest.candidates.size > 0 {
+      ballots % contest.candidates.size == 0
+    }
+  }
+}
+
+// Returns the fewest ballots, from the district's own number up, that make all its rotations whole.
+// Returns none if that's more than a district may have.
+pub fn fair_number(election: Election, district: District) -> Ballots? {
+  claim if result is some(ballots) {
+    ballots >= district.ballots and is_whole(election.contests, district, ballots)
+  }
+
+  claim every ballots in district.ballots..=1_000_000 {
+    if is_whole(election.contests, district, ballots) {
+      result is some(fewest) and fewest <= ballots
+    }
+  }
+
+  // This is the fewest that are whole for the contests so far.
+  var step: Ballots = 1
+  for at, contest in election.contests {
+    invariant every ballots in 1..=1_000_000 {
+      is_whole(election.contests[..at], district, ballots) == (ballots % step == 0)
+    }
+
+    candidates = contest.candidates.size
+    if candidates == 0 or not district.contests.has(contest.id) { continue }
+    multiple = step / step.gcd(candidates) * candidates
+    prove every ballots in 1..=1_000_000 {
+      (ballots % step == 0 and ballots % candidates == 0) == (ballots % multiple == 0)
+    } by {
+      least_common_multiple(step, candidates, multiple, ballots)
+    }
+
+    step = try Ballots.of(multiple)
+  }
+
+  Ballots.of(district.ballots.round_up(step))
+}
 
 spec fn times_first(stack: Stack, slot: Int, candidate: Int) -> Int {
   stack.entry_list().sum(entry => {
