@@ -175,6 +175,20 @@ test "whatever fails, the folder is whole or isn't there" with scenarios {
   })
 }
 
+test "whichever change the disk fails, ballots aren't saved without their warnings" with scenarios {
+  with_tool(() => {
+    write_file("small.json", smallest.replace(`"ballots": 2`, `"ballots": 1`))
+    failing = each(0..=40)
+    main_host().edit_disk(disk => { disk.failing_changes = [failing] })
+    result = run_command("small.json font.json -o out")
+    is_saved = read_file("out/print-order.txt") is not none
+    expect result.stderr.contains("warning: district d: 2 ballots") == is_saved
+
+    // The run has made all its changes by then, so each of them has been tried.
+    if failing == 40 { expect result.exit_code == 0 }
+  })
+}
+
 test "of two runs that save to one folder at once, only one's files are there" with scenarios {
   with_tool(() => {
     write_file("small.json", smallest)
