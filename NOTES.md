@@ -51,6 +51,8 @@
   1,000,000. Answers don't count.
 - The warnings come in this order, and each kind in the clerk's: districts' names, candidates' names,
   contests with unequal first places, and districts' suggested numbers.
+- The warnings are given after the print order, and also if that can't be written, or if the disk
+  fails in a way that may have left the folder in place.
 - The proofreading list spells out each word, in either language, that has a plain apostrophe or a
   character outside ASCII. It gives those by number, as in `K U+0027 e w a`.
 - In a file's name, the page number is padded with zeros to the length of its version's last, and

@@ -60,7 +60,14 @@ fn run(options: Options) {
 
   set = typeset.typeset(parsed, widths)
   plan = versions.plan(parsed)
-  if options.out is some(folder) { save(folder.path(), parsed, set, plan) }
+  if options.out is some(folder) {
+    save(folder.path(), parsed, set, plan) catch e {
+      // With this code the folder may be in place, as when only its last sync failed.
+      if e.code == "other" { warn(parsed, plan) }
+      fail e
+    }
+  }
+
   io.write_stdout(print_order.text(parsed, plan)) catch e {
     warn(parsed, plan)
     fail e

@@ -181,8 +181,9 @@ test "whichever change the disk fails, ballots aren't saved without their warnin
     failing = each(0..=40)
     main_host().edit_disk(disk => { disk.failing_changes = [failing] })
     result = run_command("small.json font.json -o out")
-    is_saved = read_file("out/print-order.txt") is not none
-    expect result.stderr.contains("warning: district d: 2 ballots") == is_saved
+    if read_file("out/print-order.txt") is not none {
+      expect result.stderr.contains("warning: district d: 2 ballots")
+    }
 
     // The run has made all its changes by then, so each of them has been tried.
     if failing == 40 { expect result.exit_code == 0 }
