@@ -40,7 +40,13 @@ files, and 2 for a wrong option or a file that can't be read or saved.
 | `each_ballot` | after every ballot, which can make thousands of versions | n ballots |
 | `each_district` | after each district that votes on the contest | n districts |
 
-If a contest's candidates don't end up first on equally many ballots, a warning gives the counts.
+If a contest's candidates don't end up first on equally many ballots, a warning gives the counts. By
+ballot or by batch, another gives each uneven district the next larger number that would be fair, if
+that's at most 1,000,000.
+
+Two districts with the same name in both languages are refused. Districts, or a contest's candidates,
+that share a name in one language get a warning. Warnings go to standard error, and don't change the
+files or the exit code.
 
 **The font** is like [example/font.json](example/font.json): its `family`, its `units_per_em`, and
 the width of each character in `regular` and in `bold`. A separate accent mark is a character too,
@@ -72,7 +78,10 @@ Proved:
 - **Fit.** Each line's width is the sum of its characters' widths, and is no more than the grid
   allows in its place, at the type size that's meant for it. These claims share the grid's
   measurements with the code, so that the drawing keeps to those is only tested.
-- **Warnings.** A run that saves a folder goes on to look for unequal first places, even if its output
+- **Fair numbers.** The number that's worked out for a district is the fewest, from its own up, that
+  the candidates of each of its contests can share equally. There's none only if no number up to
+  1,000,000 would do. That the warning gives this number is only tested.
+- **Warnings.** A run whose save succeeds goes on to look for what to warn of, even if its output
   fails, unless it's killed. What it finds and prints is only tested.
 
 Only tested:
@@ -86,13 +95,15 @@ Only tested:
 - That Chromium prints a page on one sheet of its paper, at 100%. This is skipped without Chromium,
   and no other browser or real printer is tried.
 - That the proved steps are run on one another's results, and each page goes into the right file.
+- That the files' names sort in the order of their versions and pages.
 - The direction of rotation and the sharing of versions, against a simple model.
 - The print order, the warnings, the proofreading list, and reading or refusing the clerk's files.
 - That the folder is whole or absent after a crash, a power cut or a failing disk, and holds one
-  run's files if two save at once.
+  run's files if two save at once. If a failing disk leaves it there, the warnings are still given.
 
-That each contest is short enough for a column, and that each choice has some wording on its oval's
-line, is checked on every run.
+That each contest is short enough for a column, that each choice has some wording on its oval's line,
+and that no two districts have the same name, is checked on every run. Which names read the same is
+only tested. Letters that only look alike, such as `'` and `ʼ`, count as different.
 
 Nothing checks that the clerk's widths are the font's, or that the font draws stacked accents well.
 In Chromium, the example's DejaVu Sans Bold all but hides the accent of Ę́, Į́ and Ǫ́ inside the letter.
