@@ -46,28 +46,16 @@ proof fn least_common_multiple(a: Int, b: Int, least: Int, n: Int) {
 
   common = a.gcd(b)
   prove least == b / common * a
-  division_is_unique(least, a, b / common, 0)
   division_is_unique(least, b, a / common, 0)
-  if n % least == 0 {
-    divides_in_turn(a, least, n)
-    divides_in_turn(b, least, n)
-  } else if n % a == 0 and n % b == 0 {
+  if n % a == 0 and n % b == 0 and n % least != 0 {
     // Then a smaller number would be a multiple of both, and they'd have a greater common divisor.
     smaller = least.gcd(n)
-    prove smaller % a == 0 and smaller % b == 0
     times = least / smaller
     prove times >= 2 and least == times * smaller
-    prove a / common == smaller / b * times
-    prove b / common == smaller / a * times
     division_is_unique(a, common * times, smaller / b, 0)
     division_is_unique(b, common * times, smaller / a, 0)
+
+    // This is the contradiction, since `times` is at least 2.
     prove common % (common * times) == 0
   }
-}
-
-proof fn divides_in_turn(a: Int, b: Int, c: Int) {
-  require a >= 1, b >= 1, c >= 1, b % a == 0, c % b == 0
-  claim c % a == 0
-
-  division_is_unique(c, a, c / b * (b / a), 0)
 }
