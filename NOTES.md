@@ -26,8 +26,8 @@
   direction, and U+FFFD. Other unseen characters, such as joiners, are kept.
 - An accent with no letter before it is refused. Anything that leaves ink counts as a letter, since
   some alphabets use figures and signs.
-- A refusal for one character gives the first such and its position in that text, counting code
-  points from 1, as in `U+200E at character 5`.
+- Where those two rules refuse a character, the message gives the first such and its position in that
+  text, counting code points from 1, as in `U+200E at character 5`.
 - A choice is refused if a space or line break at its start would leave its oval's line blank.
 - There are no write-in lines.
 - Candidates start in the clerk's order. By ballot or by batch each district starts afresh, so that
