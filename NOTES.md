@@ -1,9 +1,9 @@
 # Notes
 
 ## Open questions about the spec
-- **Is a single name a repeat of a two-language name that says it twice?** `Ruth` and `Ruth / Ruth`
-  match in both languages, but they print differently, and the ticket adds a refusal only for
-  districts. So they're still accepted, and get the warning for a name in one language.
+- **May a candidate be worded the same as the write-in lines?** The rules for choices apply to those
+  lines, so in a contest with write-ins, a candidate who reads as the `write_in` wording in both
+  languages is refused as a repeat. A match in one language is accepted, with no warning.
 
 ## Rules that must always hold
 1. My ballot has every contest of my district, once, and no other.
@@ -17,6 +17,9 @@
    their warnings.
 9. If I print the numbers that the warnings suggest, and none was left out, every candidate in a
    contest is first equally often.
+10. Write-in lines never change any ballot's order of candidates, or anyone's tally number.
+11. A district's tally sheets have exactly its ballots' candidates and answers, once each, under the
+    overlay's numbers.
 
 ## Other rules
 - The nation's language always comes first, and both are the same size. Text runs left to right.
@@ -29,7 +32,11 @@
 - Where those two rules refuse a character, the message gives the first such and its position in that
   text, counting code points from 1, as in `U+200E at character 5`.
 - A choice is refused if a space or line break at its start would leave its oval's line blank.
-- There are no write-in lines.
+- An overlay's `max 2` stands on top of its contest's box, at the right, where the ballot is blank.
+- Write-in ovals count among a contest's ovals, so its limit is never above their number.
+- A write-in line has the `write_in` wording in regular weight, then the fewest blank rows that make
+  18 points, with a line at their foot. The overlay repeats the wording, and not the line.
+- Write-in lines don't count toward versions, first places or suggested numbers of ballots.
 - Candidates start in the clerk's order. By ballot or by batch each district starts afresh, so that
   its order never depends on another's number, and the first candidate gets a spare ballot in each.
 - The board's rule and the clerk's numbers are followed even if they don't make whole rotations.
@@ -41,7 +48,8 @@
 - An id is made of a to z, digits and hyphens. A district has 1 to 1,000,000 ballots.
 - A repeated id or choice, a district with no contests and a contest with no district are refused.
 - Choices are repeats if they differ only in spacing, unseen characters or how an accent was typed.
-  A question's answers have to differ in each language.
+  A question's answers have to differ in each language. A single name counts as both languages, so
+  `Ruth` repeats `Ruth / Ruth`. Letters that only look alike are different.
 - Districts' names are compared in the same way, nation with nation and English with English. Two
   that match in both are refused.
 - A district, or a candidate in a contest, whose name matches an earlier one's in either language
@@ -50,11 +58,26 @@
   each of its contests gets a warning with the next larger number that can, unless that's above
   1,000,000. Answers don't count.
 - The warnings come in this order, and each kind in the clerk's: districts' names, candidates' names,
-  contests with unequal first places, and districts' suggested numbers.
+  limits above the number of ovals, contests with unequal first places, and districts' suggested
+  numbers.
 - The warnings are given after the print order, and also if that can't be written, or if the disk
   fails in a way that may have left the folder in place.
 - The proofreading list spells out each word, in either language, that has a plain apostrophe or a
   character outside ASCII. It gives those by number, as in `K U+0027 e w a`.
-- In a file's name, the page number is padded with zeros to the length of its version's last, and
-  the version number to that of the run's last, three figures at least. A sheet's label isn't.
+- The proofreading list gives a limit right after its contest's instruction, as in
+  `council: vote for 2, with write-ins`, and each write-in oval as `tally W`.
+- Every tally sheet has the title, the district's name, `Tally sheet` and `page 1 of 2`, and no ovals.
+- On a tally sheet a contest has its title, its instruction and any `max 2`, and then these rows: its
+  choices in tally order, `vote_for` + 2 marked `W` if it has write-ins, `Unused votes` and
+  `Overvoted ballots`. With a limit, a check to fill in comes last. A question's text is left out.
+- A tally row is at least 24 points high, with a third of the paper's width clear for strokes, and a
+  box for its total.
+- A contest that doesn't fit the rest of a tally sheet starts the next, even if it's too tall for that
+  one too. Only then does it run on, between rows, under its title alone.
+- Tally sheets have the ballots' type size, up to 12 points. If a word is then too wide, or a row
+  doesn't fit a page under its heading, all the clerk's wording on them shrinks by half points until
+  it does. The program's own words stay 11 points, and need no widths.
+- In a file's name, the page number is padded with zeros to the length of the last in its version or
+  its district's tally sheets, and the version number to that of the run's last, three figures at
+  least. A sheet's label isn't.
 - The output folder's parent has to exist. A link, or a path that ends in `/.` or is `.`, is refused.
