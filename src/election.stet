@@ -133,7 +133,7 @@ fn check_district(election: Election, district: District) {
 
 fn check_contest(election: Election, contest: Contest) {
   place = "contest {contest.id}"
-  refuse_repeats(place, contest.candidates.map(name => name.parts().join(" ")))
+  refuse_repeated_names(place, contest.candidates)
 
   // A voter may read only one of the languages.
   refuse_repeats(place, contest.answers.map(answer => Text(answer.nation)))
@@ -143,11 +143,22 @@ fn check_contest(election: Election, contest: Contest) {
   }
 }
 
+// Names are repeats if they read the same from top to bottom, or in each of the languages.
+fn refuse_repeated_names(place: Str, names: [Name]) {
+  refuse_repeats(place, names.map(name => name.parts().join(" ")))
+  var seen = Set<(Text, Text)>()
+  for name in names {
+    if not seen.add(name.readings()) { fail listed_twice(place, name.parts()[0]) }
+  }
+}
+
+fn listed_twice(place: Str, name: Str) -> Mistake {
+  Mistake { message: "{place}: \"{name}\" is listed twice" }
+}
+
 fn refuse_repeats(place: Str, names: [Text]) {
   var seen = Set<Text>()
   for name in names {
-    if not seen.add(wording.as_read(name)) {
-      fail Mistake { message: "{place}: \"{name}\" is listed twice" }
-    }
+    if not seen.add(wording.as_read(name)) { fail listed_twice(place, name) }
   }
 }

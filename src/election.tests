@@ -49,6 +49,17 @@ test "a candidate can't be listed twice with other spacing" {
   expect mistake_after("Joseph Pe\u{f1}a", name) == "contest secretary: \"{name}\" is listed twice"
 }
 
+test "a single name repeats one that says it in both languages" {
+  twice = `{"nation": "Ruth", "english": "Ruth"}`
+  names = each("\"Ruth\", {twice}", "{twice}, \"Ruth\"")
+  expect mistake_after(`"Ruth Alder"`, names) == `contest chair: "Ruth" is listed twice`
+}
+
+test "letters that only look alike make different names" {
+  expect mistake_after(`"Ruth Alder"`, `"K'ewa", {"nation": "K\u02bcewa", "english": "K'ewa"}`)
+    == "accepted"
+}
+
 test "two answers can't be the same in one language" {
   expect mistake_after(`"english": "No"`, `"english": "Yes"`)
     == `contest water: "Yes" is listed twice`
@@ -77,6 +88,8 @@ test "two choices are a repeat just if they read the same, however they were typ
   expect has_repeat([:both(one), :both(other)], []) == (same_nation and same_english)
   expect has_repeat([:both(one), :same("{other.nation}\n{other.english}")], [])
     == (same_nation and same_english)
+  expect has_repeat([:both(one), :same(other.nation)], [])
+    == (same_nation and readings[1] == readings[2])
   expect has_repeat([], [one, other]) == (same_nation or same_english)
 }
 
