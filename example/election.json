@@ -15,6 +15,7 @@
       "id": "chair",
       "title": { "nation": "Nátʼąhni Wékʼo", "english": "Chairperson" },
       "instruction": { "nation": "Łáʼo nį́hosi", "english": "Vote for one" },
+      "vote_for": 1,
       "candidates": [
         "Ruth Alder",
         { "nation": "Tsį́ʼwe Šóhna", "english": "Daniel Crossing" },
@@ -32,6 +33,7 @@
       "id": "council-river",
       "title": { "nation": "Hóčʼani, Tóʼwę dóo Síʼkwa", "english": "Council, River and Lake" },
       "instruction": { "nation": "Ną́ki nį́hosi ʼéhtʼa", "english": "Vote for up to two" },
+      "vote_for": 2,
       "candidates": [
         "Lena Birch",
         "Samuel Ford",
@@ -42,12 +44,14 @@
       "id": "council-hills",
       "title": { "nation": "Hóčʼani, Dzį́łahe", "english": "Council, Hills" },
       "instruction": { "nation": "Łáʼo nį́hosi", "english": "Vote for one" },
+      "vote_for": 1,
       "candidates": ["Irene Stone", "Walter Reed-Lafleur"]
     },
     {
       "id": "water",
       "title": { "nation": "Yíʼdęłki 1: Tóʼ Wéhsani", "english": "Question 1: Water Code" },
       "instruction": { "nation": "Hą́ʼ éyo dóʼwe nį́hosi", "english": "Vote yes or no" },
+      "vote_for": 1,
       "question": {
         "nation": "Šą́ʼkwe tóʼ wéhsani ną́ąkwe čʼíłahoni, éyo hóčʼani tóʼwę ʼáwęhsa béšo ną́ʼsi kwíʼna łéyoni wémbi yį́ʼ?",
         "english": "Shall the Nation adopt the amended Water Code, so that the Council may not lease water rights without a vote of the people?"

@@ -12,11 +12,15 @@ pub type Id = Text
   where not it.is_empty() and it.bytes.all(b => b is 'a'..='z' | '0'..='9' | '-'),
     "must be made of a to z, digits and hyphens"
 
+// How many ovals a voter may fill.
+pub type Limit = Int where 1 <= it <= 99
+
 pub data Contest {
   id: Id,
   title: Wording,
   instruction: Wording,
   question: Wording? = none,
+  vote_for: Limit? = none,
   candidates: List<Name> = [],
   answers: List<Wording> = [],
 } where candidates.is_empty() != answers.is_empty(), "needs candidates or answers, but not both"

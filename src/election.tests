@@ -120,6 +120,13 @@ test "a mistake in the file's shape says where it is" {
   expect mistake_after(`"answers"`, `"candidates": ["A"], "answers"`).contains("but not both")
 }
 
+test "a limit is a whole number from 1 to 99" {
+  id = `"id": "secretary",`
+  expect mistake_after(id, "{id} \"vote_for\": {each(1, 99)},") == "accepted"
+  expect mistake_after(id, "{id} \"vote_for\": {each("0", "100", "-1", "1.5", `"2"`)},")
+    .contains("contests[1].vote_for")
+}
+
 test "a character that can't be seen is named, with its position" {
   expect mistake_after("To vote", "To v\u{200e}ote")
     == `"instructions.english": has a control character or a damaged one: U+200E at character 5`

@@ -86,6 +86,7 @@ test "warnings come in order, and change neither the files nor the exit code" wi
     source = example_json
       .replace("Hills District", "Lake District")
       .replace("Ruth Alder", "Daniel Crossing")
+      .replace(`"id": "secretary",`, `"id": "secretary", "vote_for": 3,`)
       .replace(`"ballots": 360`, `"ballots": 250`)
       .replace(`"ballots": 400`, `"ballots": 1002`)
     write_file("warned.json", source)
@@ -95,6 +96,7 @@ test "warnings come in order, and change neither the files nor the exit code" wi
       == """
         districts lake and hills have the same name in one language
         contest chair: tally numbers 1 and 2 have the same name in one language
+        contest secretary: vote_for is 3, but it has only 2 to choose from
         contest chair: the candidates aren't first on equally many ballots (419, 417, 419, 417)
         contest council-river: the candidates aren't first on equally many ballots (164, 163, 163)
         district river: 252 ballots would make every rotation whole

@@ -31,7 +31,10 @@ pub fn text(election: Election, plan: Plan) -> Text {
 }
 
 pub fn warnings(election: Election, plan: Plan) -> List<Text> {
-  shared_names(election) + unequal_contests(election, plan) + fair_numbers(election)
+  shared_names(election)
+    + high_limits(election)
+    + unequal_contests(election, plan)
+    + fair_numbers(election)
 }
 
 // A name that's shared in one language may be meant, so it isn't refused.
@@ -61,6 +64,16 @@ fn namesakes(names: [Name]) -> List<(Int, Int)> {
   }
 
   pairs
+}
+
+// Fewer may have filed than there are seats, so such a limit isn't refused.
+fn high_limits(election: Election) -> List<Text> {
+  election.contests.filter_map(contest => {
+    limit = try contest.vote_for
+    ovals = contest.choices().size
+    if limit <= ovals { return none }
+    "contest {contest.id}: vote_for is {limit}, but it has only {ovals} to choose from"
+  })
 }
 
 // Names each contest in which the board's rule and numbers don't make whole rotations.

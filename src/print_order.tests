@@ -166,6 +166,16 @@ test suggested {
   1, [2, 3, 5, 7, 11, 13, 17, 19, 23, 29, 31, 37, 41, 43, 47, 53, 59] => []
 }
 
+test "a limit gets a warning just if it's above the number of ovals" {
+  (candidates, ovals) = each((1, 1), (3, 3), (0, 2))
+  limit = each(1, 2, 3, 4, 99)
+  voters = Voters { contests: 31, ballots: 3 }
+  var sample = samples.generated(samples.example().rotation, [1, candidates, 1, 1, 1], [voters])
+  sample.contests[1].vote_for = election.Limit(limit)
+  warning = "contest c1: vote_for is {limit}, but it has only {ovals} to choose from"
+  expect warnings(sample, versions.plan(sample)) == List.filled(Int(limit > ovals), warning)
+}
+
 // Pairs each name with the earliest before it that says the same in either language.
 fn namesakes_in(names: [TypedName]) -> List<(Int, Int)> {
   var pairs = List<(Int, Int)>()

@@ -45,6 +45,10 @@ fn all_wording(election: Election) -> List<Entry> {
   for contest in election.contests {
     entries.push(entry_for("{contest.id}: title", contest.title))
     entries.push(entry_for("{contest.id}: instruction", contest.instruction))
+    if contest.vote_for is some(limit) {
+      entries.push(Entry { label: "{contest.id}: vote for {limit}", parts: [] })
+    }
+
     if contest.question is some(question) {
       entries.push(entry_for("{contest.id}: question", question))
     }

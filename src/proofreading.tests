@@ -17,6 +17,15 @@ test "every wording in the file is listed" {
   expect list.contains("[ ] chair: title\n      Nátʼąhni Wékʼo\n      Chairperson\n")
 }
 
+test "a limit comes right after its contest's instruction, and is never guessed" {
+  list = list_for(samples.example())
+  expect list.contains(
+    "Vote for up to two\n\n[ ] council-river: vote for 2\n\n[ ] council-river: t"
+  )
+  expect list.contains("Vote yes or no\n\n[ ] water: vote for 1\n\n[ ] water: question\n")
+  expect not list.contains("secretary: vote for")
+}
+
 const between_words = ascii_set(" \".,?")
 
 test "every accented word in the file is spelled out" {
