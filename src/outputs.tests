@@ -74,6 +74,17 @@ fn expect_tidy(page: Page, format: Grid) {
   }
 }
 
+// A limit is shown just if the clerk gave one, and is within a quarter of a row of its heading.
+fn expect_limit(film: Group, contest: Contest) {
+  shown = film.texts.filter(text => text.is_limit())
+  expect joined(shown) == (contest.vote_for.map(limit => "max {limit}") else "")
+  box = film.frame()
+  for text in shown {
+    expect box.left < text.frame().left and text.frame().right < box.right
+    expect 0 < box.top - text.y < film.texts[0].size * 35 / 100
+  }
+}
+
 // Lays each page of the overlay on the ballot's, and reads the tally number beside every oval.
 fn expect_matching(overlays: [Page], ballot: [Page], contests: [Contest]) {
   expect overlays.size == ballot.size
@@ -92,6 +103,7 @@ fn expect_matching(overlays: [Page], ballot: [Page], contests: [Contest]) {
       expect group.frame() == under[at].frame() and group.ovals() == under[at].ovals()
       expect group.names() == under[at].names()
       expect joined(group.texts).starts_with(said(contests[slot].title))
+      expect_limit(group, contests[slot])
       for place, (x, y) in group.ovals() {
         [number] = group.texts.filter(text => text.x < x and y < text.y < y + 1_000) else {
           panic("each oval has one number")
@@ -237,6 +249,7 @@ test "wording that fills its lines stays inside its box and the margins, in any 
   sample.contests[2].candidates[0] = :same(filling("B", column).nation)
   sample.contests[3].title = filling("Chair", column)
   sample.contests[4].instruction = filling("Vote", column)
+  for edit contest in sample.contests { contest.vote_for = 1 }
   expect_right_files(sample, each(samples.example_widths(), samples.other_widths()))
 }
 
@@ -251,6 +264,7 @@ test "every page setting is drawn right, or refused because a name has no room" 
       id: contest.id,
       title: short,
       instruction: short,
+      vote_for: 99,
       candidates: [:both(short), :same("l")],
     }
   }

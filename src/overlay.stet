@@ -1,6 +1,7 @@
 // Draws one page of a version's counting overlay, to be printed on clear film. It repeats each name
 // exactly where the ballot has it, so the wrong overlay shows at once as a jumble.
 import markup
+import ./election { Limit }
 import ./grid { Grid, margin }
 import ./layout { Layout, Placed }
 import ./sheet { Label }
@@ -12,8 +13,8 @@ const ink: Literal = "#c4161c"
 pub fn draw(set: Typeset, laid_out: Layout, label: Label) -> Text {
   var parts: List<Html> = [sheet.text(set, set.title, margin, margin, typeset.title_em(set.grid))]
   for placed in laid_out.placed {
-    if placed.at.page + 1 == label.page and placed.panel.contest is not none {
-      parts.push(contest(set, placed))
+    if placed.at.page + 1 == label.page and placed.panel.contest is some(at) {
+      parts.push(contest(set, placed, set.contests[at].vote_for))
     }
   }
 
@@ -22,7 +23,7 @@ pub fn draw(set: Typeset, laid_out: Layout, label: Label) -> Text {
   sheet.document(set, ink, parts)
 }
 
-fn contest(set: Typeset, placed: Placed) -> Html {
+fn contest(set: Typeset, placed: Placed, vote_for: Limit?) -> Html {
   var drawn: Html = ""
   for at, section in placed.panel.sections {
     match section.role {
@@ -38,6 +39,7 @@ fn contest(set: Typeset, placed: Placed) -> Html {
     drawn.add(sheet.section_text(set, placed, at))
   }
 
+  if vote_for is some(limit) { drawn.add(limit_text(set.grid, placed, limit)) }
   "<g>\n{drawn}{sheet.frame(set.grid, placed, ink)}</g>\n"
 }
 
@@ -45,8 +47,13 @@ fn contest(set: Typeset, placed: Placed) -> Html {
 fn tally_number(page: Grid, placed: Placed, at: Int, choice: Int) -> Html {
   x = page.column_left(placed.at.column) + page.em() * 9 / 10
   y = sheet.baseline(page.row_top(placed.text_row(at)), page.em())
-  """
-    <text x="{x}" y="{y}" font-size="{page.em() * 9 / 10}" font-weight="700" text-anchor="middle">{choice + 1}</text>
+  sheet.own_text("{choice + 1}", x, y, page.em() * 9 / 10, :bold, "middle")
+}
 
-    """
+// A heading's lines may fill their box, so this stands on top of it, in the half row that's always
+// blank. It has no tails or accents, so even beside the smallest type there's room for 5 points.
+fn limit_text(page: Grid, placed: Placed, limit: Limit) -> Html {
+  x = page.column_left(placed.at.column) + page.column_width() - page.padding()
+  y = page.row_middle(placed.at.row) - page.em() / 9
+  sheet.own_text("max {limit}", x, y, max(page.em() * 7 / 10, 500), :bold, "end")
 }

@@ -214,8 +214,15 @@ pub fn Printed.frame(self) -> Frame {
     else => panic("it's no anchor")
   }
 
+  // A limit has nothing below its baseline, or above its figures.
+  if @is_limit() {
+    return Frame { left, top: @y - @size * 3 / 4, right: left + width, bottom: @y }
+  }
+
   Frame { left, top: @y - @size, right: left + width, bottom: @y + @size * 3 / 10 }
 }
+
+pub fn Printed.is_limit(self) -> Bool { @width is none and @text.starts_with("max ") }
 
 pub fn Frame.holds(self, inner: Frame) -> Bool {
   @left <= inner.left and inner.right <= @right and @top <= inner.top and inner.bottom <= @bottom

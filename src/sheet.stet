@@ -1,5 +1,6 @@
 // What ballots and overlays both draw. The SVG's units are the grid's.
 import markup
+import ./font { Weight }
 import ./grid { Grid, Paper, margin }
 import ./layout { Placed }
 import ./lines { Line }
@@ -73,11 +74,7 @@ pub fn text(set: Typeset, lines: [Line], left: Int, top: Int, em: Int) -> Html {
   for at, line in lines {
     if line.text.is_empty() { continue }
     y = baseline(top + at * grid.line_height(em), em)
-    weight = match line.weight {
-      :regular => 400
-      :bold => 700
-    }
-
+    weight = font_weight(line.weight)
     drawn.add("""
       <text x="{left}" y="{y}" font-size="{em}" font-weight="{weight}" textLength="{line.width * em / set.font.units_per_em}" lengthAdjust="spacingAndGlyphs" xml:space="preserve">{line.text}</text>
 
@@ -85,6 +82,20 @@ pub fn text(set: Typeset, lines: [Line], left: Int, top: Int, em: Int) -> Html {
   }
 
   drawn
+}
+
+// Draws the program's own words or figures, for which the clerk gives no widths. `y` is their
+// baseline.
+pub fn own_text(words: Str, x: Int, y: Int, em: Int, weight: Weight, anchor: Literal) -> Html {
+  """
+    <text x="{x}" y="{y}" font-size="{em}" font-weight="{font_weight(weight)}" text-anchor="{anchor}">{words}</text>
+
+    """
+}
+
+table font_weight(weight: Weight) -> Int {
+  :regular => 400
+  :bold    => 700
 }
 
 pub fn section_text(set: Typeset, placed: Placed, at: Int) -> Html {

@@ -1,6 +1,6 @@
 // Sets all of an election's wording in lines, once for every version. Whatever can't fit is refused
 // here, before anything is printed or saved.
-import ./election { Contest, Election, Mistake }
+import ./election { Contest, Election, Limit, Mistake }
 import ./font { Face, Font, width_in }
 import ./grid { Grid }
 import ./lines { Line, spell }
@@ -15,7 +15,7 @@ pub data Section { role: Role, lines: List<Line> }
 pub fn Section.rows(self) -> Int { 1 + @lines.size }
 
 // A contest or the instructions, with the choices in the clerk's order.
-pub data Block { lead: List<Section>, choices: List<Section> = [] }
+pub data Block { lead: List<Section>, choices: List<Section> = [], vote_for: Limit? = none }
 
 // One more row holds the rule at the bottom.
 pub fn rows_of(sections: [Section]) -> Int { sections.sum(section => section.rows()) + 1 }
@@ -212,7 +212,7 @@ fn contest_block(page: Grid, font: Font, contest: Contest, body: Body) -> Block 
     choices.push(choice)
   }
 
-  block = Block { lead, choices }
+  block = Block { lead, choices, vote_for: contest.vote_for }
   check_height(place, block, body)
   block
 }
