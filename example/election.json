@@ -8,6 +8,7 @@
     "english": "To vote, fill in the oval to the left of your choice. Use black or blue ink.\n\nIf you make a mistake, ask a poll worker for a new ballot."
   },
   "continued": { "nation": "Nį́hosi ną́ʼsi łéyoni wémbi", "english": "Voting continues on the next page" },
+  "write_in": { "nation": "Yį́zhi ʼádęłki", "english": "Write-in" },
   "page": { "paper": "letter", "columns": 2, "type_size": 11 },
   "rotation": { "pace": "equal_batches", "direction": "first_to_last" },
   "contests": [
@@ -45,6 +46,7 @@
       "title": { "nation": "Hóčʼani, Dzį́łahe", "english": "Council, Hills" },
       "instruction": { "nation": "Łáʼo nį́hosi", "english": "Vote for one" },
       "vote_for": 1,
+      "write_ins": true,
       "candidates": ["Irene Stone", "Walter Reed-Lafleur"]
     },
     {

@@ -59,12 +59,24 @@ fn panel(set: Typeset, placed: Placed) -> Html {
       :heading => drawn.add(shading(page, left, top, section.rows()))
       :passage => {}
       :choice(_) => drawn.add(sheet.oval(page, placed, at, 0, ink))
+      :write_in => {
+        drawn.add(sheet.oval(page, placed, at, 0, ink))
+        drawn.add(writing_line(page, placed, at))
+      }
     }
 
     drawn.add(sheet.section_text(set, placed, at))
   }
 
   "<g>\n{drawn}{sheet.frame(page, placed, ink)}</g>\n"
+}
+
+fn writing_line(page: Grid, placed: Placed, at: Int) -> Html {
+  section = placed.panel.sections[at]
+  left = page.column_left(placed.at.column) + page.choice_indent()
+  foot = page.row_top(placed.text_row(at) + section.lines.size + section.writing_rows)
+  width = page.column_width() - page.choice_indent() - page.padding()
+  "<path d=\"M{left} {foot}h{width}\" stroke=\"#000\" stroke-width=\"70\"/>\n"
 }
 
 fn shading(page: Grid, left: Int, top: Int, rows: Int) -> Html {

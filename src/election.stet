@@ -21,9 +21,12 @@ pub data Contest {
   instruction: Wording,
   question: Wording? = none,
   vote_for: Limit? = none,
+  write_ins: Bool = false,
   candidates: List<Name> = [],
   answers: List<Wording> = [],
-} where candidates.is_empty() != answers.is_empty(), "needs candidates or answers, but not both"
+}
+  where write_ins or candidates.is_empty() != answers.is_empty(),
+    "needs candidates or answers, but not both"
 
 // More than this is a slip of the keyboard.
 pub type Ballots = Int where 1 <= it <= 1_000_000
@@ -33,7 +36,8 @@ pub data District { id: Id, name: Wording, contests: List<Id>, ballots: Ballots 
 pub data Election {
   title: Wording,
   instructions: Wording,
-  continued: Wording,  // This is at the foot of every page but the last.
+  continued: Wording,         // This is at the foot of every page but the last.
+  write_in: Wording? = none,  // This is beside the oval of every write-in line.
   page: Grid = Grid {},
   rotation: rotation.Rule,
   contests: List<Contest>,
@@ -42,9 +46,13 @@ pub data Election {
 
 pub Election is Json
 
-// Returns what a voter can mark, in the clerk's order.
+// Returns what has a tally number, in the clerk's order.
 pub fn Contest.choices(self) -> List<Name> {
   @candidates + @answers.map(answer => Name.both(answer))
+}
+
+pub fn Contest.write_in_lines(self) -> Size {
+  if @write_ins and @vote_for is some(limit) { limit } else { 0 }
 }
 
 // Returns the positions in `contests` of those that the district votes on, in order.
@@ -82,6 +90,10 @@ pub fn parse(source: [u8]) -> Election {
   refuse_repeats("districts", election.districts.map(district => Text(district.id)))
   for district in election.districts { check_district(election, district) }
   for contest in election.contests { check_contest(election, contest) }
+  if election.write_in is not none and not election.contests.any(contest => contest.write_ins) {
+    fail Mistake { message: "write_in: no contest has write_ins" }
+  }
+
   refuse_same_names(election.districts)
   election
 }
@@ -137,6 +149,7 @@ fn check_district(election: Election, district: District) {
 
 fn check_contest(election: Election, contest: Contest) {
   place = "contest {contest.id}"
+  if contest.write_ins { check_write_ins(place, contest, election.write_in) }
   refuse_repeated_names(place, contest.candidates)
 
   // A voter may read only one of the languages.
@@ -145,6 +158,22 @@ fn check_contest(election: Election, contest: Contest) {
   if not election.districts.any(district => district.contests.has(contest.id)) {
     fail Mistake { message: "{place}: no district votes on it" }
   }
+}
+
+fn check_write_ins(place: Str, contest: Contest, write_in: Wording?) {
+  if not contest.answers.is_empty() {
+    fail Mistake { message: "{place}: it can't have both write_ins and answers" }
+  }
+
+  if contest.vote_for is none {
+    fail Mistake { message: "{place}: write_ins needs vote_for" }
+  }
+
+  words = write_in
+    else fail Mistake { message: "{place}: write_ins needs the election's write_in wording" }
+
+  // A write-in line is a choice too.
+  refuse_repeated_names(place, contest.candidates + [Name.both(words)])
 }
 
 // Names are repeats if they read the same from top to bottom, or in each of the languages.

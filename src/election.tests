@@ -127,6 +127,34 @@ test "a limit is a whole number from 1 to 99" {
     .contains("contests[1].vote_for")
 }
 
+test "write-ins need a limit and their wording, and the wording needs a contest" {
+  expect mistake_after(
+    `"answers"`,
+    each(`"write_ins": true, "answers"`, `"write_ins": true, "candidates": ["A"], "answers"`),
+  ) == "contest water: it can't have both write_ins and answers"
+  expect mistake_after(`"id": "secretary",`, `"id": "secretary", "write_ins": true,`)
+    == "contest secretary: write_ins needs vote_for"
+  expect parse(json.encode(Election { ..parse(example), write_in: none })) fails Mistake {
+    message: "contest council-hills: write_ins needs the election's write_in wording",
+  }
+
+  expect mistake_after(`"write_ins": true`, `"write_ins": false`)
+    == "write_in: no contest has write_ins"
+}
+
+test "only a contest with write-ins may have nobody to choose" {
+  expect mistake_after(`["Irene Stone", "Walter Reed-Lafleur"]`, "[]") == "accepted"
+  expect mistake_after(`["Marie Fontaine", "Joseph Peña"]`, "[]")
+    .contains("needs candidates or answers")
+}
+
+test "a candidate can't read the same as the write-in line below" {
+  name = `{"nation": "Yį́zhi  ʼádęłki", "english": "Write-in"}`
+  expect mistake_after(`"Irene Stone"`, name)
+    == `contest council-hills: "Yį́zhi ʼádęłki Write-in" is listed twice`
+  expect mistake_after(`"Ruth Alder"`, name) == "accepted"
+}
+
 test "a character that can't be seen is named, with its position" {
   expect mistake_after("To vote", "To v\u{200e}ote")
     == `"instructions.english": has a control character or a damaged one: U+200E at character 5`
@@ -170,6 +198,7 @@ table Place | text: Str                                  | path: Str {
   one_name  | `"Ruth Alder"`                             | "contests[0].candidates[0]"
   two_names | `"Daniel Crossing"`                        | "contests[0].candidates[1].english"
   answer    | `"Dóʼwe"`                                  | "contests[4].answers[1].nation"
+  write_in  | `"Write-in"`                               | "write_in.english"
   district  | `"Voters Living Away"`                     | "districts[3].name.english"
 }
 

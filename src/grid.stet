@@ -46,6 +46,13 @@ pub fn Grid.oval_x(self, column: Int) -> Int { @column_left(column) + @em() * 28
 // From a column's edge to the name beside an oval.
 pub fn Grid.choice_indent(self) -> Int { @em() * 44 / 10 }
 
+// The fewest rows that give a voter 18 points to write a name in.
+pub fn Grid.writing_rows(self) -> Size {
+  claim (result - 1) * @row_height() < 1_800 <= result * @row_height()
+
+  1_800.ceil_div(@row_height())
+}
+
 // No column or row runs into the margin, or into the next one.
 pub proof fn cells_are_on_the_paper(grid: Grid, column: u8, row: u8) {
   require column < grid.columns, row < grid.rows()

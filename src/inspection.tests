@@ -1,7 +1,7 @@
 // What someone with a ruler checks on printed sheets. The lengths here are in hundredths of a
 // point, and none is taken from the code that draws.
 import ./grid { Paper }
-import ./readback { Page, Printed, frames_of }
+import ./readback { Frame, Group, Page, Printed, frames_of }
 import ./samples { Widths }
 
 table size_of(paper: Paper) -> (Str, Str, Str) {
@@ -103,6 +103,31 @@ pub fn expect_see_through(film: Page, ballot: Page) {
       expect not under.any(other => other.frame().overlaps(space))
       expect not inked.any(shape => shape.touches(space))
     }
+  }
+}
+
+// Beside the group's oval at `place` there's only regular type. Below that come the fewest rows
+// that make 18 points, blank on both the paper and the film, and a line as wide as a name may be.
+pub fn expect_room_to_write(film: Page, ballot: Page, group: Group, place: Int) {
+  (x, y) = group.ovals()[place]
+  line = frames_of(group.shapes, :line)
+      .filter(it => it.left > x and it.top > y)
+      .min_by(it => it.top) else {
+    panic("there's a line to write on")
+  }
+
+  words = group.texts.filter(text => y < text.y < line.top)
+  expect readback.joined(words) == group.names()[place] and words.all(text => text.weight == 400)
+  last = words[words.size - 1]
+  expect line.left == last.x and line.right == group.frame().right - last.size * 6 / 10
+  expect line.top < group.frame().bottom
+
+  (row, top) = (last.size * 14 / 10, last.y + last.size * 35 / 100)
+  expect (line.top - top) % row == 0 and 1_800 <= line.top - top < 1_800 + row
+  space = Frame { ..line, top, bottom: line.top - 50 }
+  for page in [ballot, film] {
+    expect not page.texts().any(text => text.frame().overlaps(space))
+    expect not page.shapes().any(shape => shape.color != white and shape.touches(space))
   }
 }
 

@@ -23,8 +23,13 @@ pub fn Placed.text_row(self, section: Int) -> Int {
   require 0 <= section < @panel.sections.size
 
   // A section's lines are inside its panel, and below those of the section before.
-  claim @at.row < result and result + @panel.sections[section].lines.size < @end()
-  claim result == @at.row + 1 + section + @panel.sections[..section].sum(above => above.lines.size)
+  spec own = @panel.sections[section]
+  claim @at.row < result and result + own.lines.size + own.writing_rows < @end()
+  claim result
+    == @at.row
+      + 1
+      + section
+      + @panel.sections[..section].sum(above => above.lines.size + above.writing_rows)
 
   @at.row + rows_of(@panel.sections[..section])
 }
@@ -68,16 +73,21 @@ pub fn lay_out(set: Typeset, version: Version) -> Layout {
 }
 
 fn rotated(block: Block, first: Int) -> List<Section> {
-  require 0 <= first < block.choices.size
-  claim result.size == block.lead.size + block.choices.size
-  claim result[..block.lead.size] == block.lead and result[block.lead.size] == block.choices[first]
+  require 0 <= first < block.choices.size or first == 0
+  claim result.size == block.lead.size + block.choices.size + block.write_ins.size
+  claim result[..block.lead.size] == block.lead
+  claim block.choices.is_empty() or result[block.lead.size] == block.choices[first]
   claim every choice in block.choices { result[block.lead.size..].has(choice) }
-  claim result == block.lead + block.choices[first..] + block.choices[..first]
+
+  // The write-in lines stay last, and take no part in the order of the names.
+  claim result == block.lead + block.choices[first..] + block.choices[..first] + block.write_ins
 
   // So a contest that fits a column in the clerk's order fits in every order.
-  claim height(result) == height(block.lead) + height(block.choices) - 1
+  claim height(result) == height(block.lead) + height(block.choices) + height(block.write_ins) - 2
 
-  block.lead + rotation.order(first, block.choices.size).map(choice => block.choices[choice])
+  if block.choices.is_empty() { return block.lead + block.write_ins }
+  choices = rotation.order(first, block.choices.size).map(choice => block.choices[choice])
+  block.lead + choices + block.write_ins
 }
 
 spec fn is_in_one_column(placed: Placed, body: Body, columns: Int) -> Bool {
@@ -86,7 +96,9 @@ spec fn is_in_one_column(placed: Placed, body: Body, columns: Int) -> Bool {
     and placed.at.row + height(placed.panel.sections) <= body.first_row + body.rows
 }
 
-spec fn height(sections: [Section]) -> Int { 1 + sections.sum(section => 1 + section.lines.size) }
+spec fn height(sections: [Section]) -> Int {
+  1 + sections.sum(section => 1 + section.lines.size + section.writing_rows)
+}
 
 spec fn covers(placed: Placed, cell: Cell) -> Bool {
   cell.page == placed.at.page

@@ -4,7 +4,7 @@ import ./grid { Grid }
 import ./inspection
 import ./readback { Frame, Group, Page, joined }
 import ./rotation { Rule }
-import ./samples { Candidates, Voters, Widths }
+import ./samples { Candidates, Voters, Widths, WriteIns }
 import ./typeset
 import ./versions
 import ./wording { Name, Wording }
@@ -33,10 +33,14 @@ fn pages_in(files: Map<Text, Text>, folder: Str, version: Int) -> List<Page> {
 
 fn said(words: Wording) -> Text { "{words.nation} {words.english}".replace("\n\n", " ") }
 
+const write_in = Wording { nation: "Yį́zhi ʼádęłki", english: "Write-in" }  // as in the example
+
+// Returns the wording beside each oval, from the top.
 fn names_from(contest: Contest, first: Int) -> List<Text> {
   names = contest.candidates.map(name => name.parts().join(" "))
     + contest.answers.map(answer => said(answer))
-  names[first..] + names[..first]
+  lines = if contest.write_ins { contest.vote_for else 0 } else { 0 }
+  names[first..] + names[..first] + List.filled(lines, said(write_in))
 }
 
 fn expect_contest(group: Group, contest: Contest, first: Int) {
@@ -109,6 +113,12 @@ fn expect_matching(overlays: [Page], ballot: [Page], contests: [Contest]) {
           panic("each oval has one number")
         }
 
+        if under[at].names()[place] == said(write_in) {
+          expect number.text == "W"
+          inspection.expect_room_to_write(film, ballot[page], under[at], place)
+          continue
+        }
+
         tally = number.text.to_int() else panic("it's a number")
         expect names_from(contests[slot], 0)[tally - 1] == under[at].names()[place]
       }
@@ -129,8 +139,12 @@ fn ovals_on(pages: [Page], contests: [Contest]) -> Text {
       for place, name in group.names() {
         (_, row) = inspection.count_marks(page, group.ovals()[place])
         choice = names_from(contest, 0).find(name) else panic("it's one of the clerk's names")
-        parts = contest.choices()[choice].parts().join(" / ")
-        out.add("        row {"{row}".pad_start(2)}  tally {choice + 1}  {parts}\n")
+        tally = match contest.choices().get(choice) {
+          some(found) => "{choice + 1}  {found.parts().join(" / ")}"
+          none => "W  {write_in.nation} / {write_in.english}"
+        }
+
+        out.add("        row {"{row}".pad_start(2)}  tally {tally}\n")
       }
 
       slot += 1
@@ -222,6 +236,26 @@ test "any election's ballots and overlays read back" (
   format: Format,
 ) {
   expect_right_files(Election { ..samples.generated(rule, sizes, districts), page: format.page })
+}
+
+test "any election's write-in lines read back, below the names on every version" (
+  rule: Rule,
+  sizes: [Candidates; 5],
+  lines: [WriteIns; 5],
+  voters: Voters,
+) {
+  sample = samples.with_write_ins(samples.generated(rule, sizes, [voters]), lines)
+  expect_right_files(sample)
+}
+
+test "there's room to write in a name at every type size" {
+  plain = samples.generated(
+    samples.example().rotation,
+    [0, 2, 1, 1, 1],
+    [Voters { contests: 7, ballots: 2 }],
+  )
+  page = Grid { paper: :tabloid, columns: 1, type_size: each(6..=24) }
+  expect_right_files(Election { ..samples.with_write_ins(plain, [1, 2, 0, 0, 0]), page })
 }
 
 // The words are as narrow as words can be, so a line would use any room that it wrongly got.

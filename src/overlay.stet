@@ -29,11 +29,10 @@ fn contest(set: Typeset, placed: Placed, vote_for: Limit?) -> Html {
     match section.role {
       :heading => {}
       :passage => continue
-      :choice(choice) => {
-        // The ring is outside the ballot's oval, so it hides none of a mark.
-        drawn.add(sheet.oval(set.grid, placed, at, set.grid.em() / 4, ink))
-        drawn.add(tally_number(set.grid, placed, at, choice))
-      }
+      // A candidate has the same number on every version, so counters can call numbers in any
+      // order.
+      :choice(choice) => drawn.add(marked_ring(set.grid, placed, at, "{choice + 1}"))
+      :write_in => drawn.add(marked_ring(set.grid, placed, at, "W"))
     }
 
     drawn.add(sheet.section_text(set, placed, at))
@@ -43,11 +42,12 @@ fn contest(set: Typeset, placed: Placed, vote_for: Limit?) -> Html {
   "<g>\n{drawn}{sheet.frame(set.grid, placed, ink)}</g>\n"
 }
 
-// A candidate has the same number on every version, so counters can call numbers in any order.
-fn tally_number(page: Grid, placed: Placed, at: Int, choice: Int) -> Html {
+// The ring is outside the ballot's oval, so it hides none of what a voter filled in.
+fn marked_ring(page: Grid, placed: Placed, at: Int, mark: Str) -> Html {
+  ring = sheet.oval(page, placed, at, page.em() / 4, ink)
   x = page.column_left(placed.at.column) + page.em() * 9 / 10
   y = sheet.baseline(page.row_top(placed.text_row(at)), page.em())
-  sheet.own_text("{choice + 1}", x, y, page.em() * 9 / 10, :bold, "middle")
+  "{ring}{sheet.own_text(mark, x, y, page.em() * 9 / 10, :bold, "middle")}"
 }
 
 // A heading's lines may fill their box, so this stands on top of it, in the half row that's always

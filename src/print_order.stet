@@ -70,7 +70,7 @@ fn namesakes(names: [Name]) -> List<(Int, Int)> {
 fn high_limits(election: Election) -> List<Text> {
   election.contests.filter_map(contest => {
     limit = try contest.vote_for
-    ovals = contest.choices().size
+    ovals = contest.choices().size + contest.write_in_lines()
     if limit <= ovals { return none }
     "contest {contest.id}: vote_for is {limit}, but it has only {ovals} to choose from"
   })

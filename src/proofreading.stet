@@ -38,6 +38,7 @@ fn all_wording(election: Election) -> List<Entry> {
     entry_for("instructions", election.instructions),
     entry_for("continued", election.continued),
   ]
+  if election.write_in is some(write_in) { entries.push(entry_for("write_in", write_in)) }
   for district in election.districts {
     entries.push(entry_for("district {district.id}", district.name))
   }
@@ -46,7 +47,8 @@ fn all_wording(election: Election) -> List<Entry> {
     entries.push(entry_for("{contest.id}: title", contest.title))
     entries.push(entry_for("{contest.id}: instruction", contest.instruction))
     if contest.vote_for is some(limit) {
-      entries.push(Entry { label: "{contest.id}: vote for {limit}", parts: [] })
+      ending = if contest.write_ins { ", with write-ins" } else { "" }
+      entries.push(Entry { label: "{contest.id}: vote for {limit}{ending}", parts: [] })
     }
 
     if contest.question is some(question) {
@@ -125,19 +127,25 @@ fn version_text(election: Election, set: Typeset, plan: Plan, version: Version) 
 
   var out = "\n[ ] version {plan.number(version)}: {districts.join(", ")}\n"
   for placed in layout.lay_out(set, version).placed {
-    if placed.panel.contest is some(at) { out.add(ovals_text(election.contests[at], set, placed)) }
+    if placed.panel.contest is some(at) { out.add(ovals_text(election, at, set, placed)) }
   }
 
   out
 }
 
-fn ovals_text(contest: Contest, set: Typeset, placed: Placed) -> Text {
+fn ovals_text(election: Election, position: Int, set: Typeset, placed: Placed) -> Text {
+  contest = election.contests[position]
   names = contest.choices()
   var out = "      {contest.id}, page {placed.at.page + 1}, column {placed.at.column + 1}\n"
   for at, section in placed.panel.sections {
-    :choice(choice) = section.role else continue
+    tally = match section.role {
+      :heading | :passage => continue
+      :choice(choice) => "{choice + 1}  {one_line(names[choice])}"
+      :write_in => "W  {one_line(:both(election.write_in else panic("the line was set from it")))}"
+    }
+
     row = placed.text_row(at) - set.body.first_row + 1
-    out.add("        row {"{row}".pad_start(2)}  tally {choice + 1}  {one_line(names[choice])}\n")
+    out.add("        row {"{row}".pad_start(2)}  tally {tally}\n")
   }
 
   out

@@ -64,6 +64,19 @@ pub fn contest(at: Int, candidates: Size) -> Contest {
   }
 }
 
+pub type WriteIns = Int where 0 <= it <= 2
+
+// Gives each contest that many write-in lines. A question that gets some loses its answers, and so
+// becomes a contest for which nobody filed.
+pub fn with_write_ins(take sample: Election, lines: [WriteIns; 5]) -> Election {
+  for at, edit each in sample.contests {
+    if lines[at] == 0 { continue }
+    each = Contest { ..each, vote_for: election.Limit(lines[at]), write_ins: true, answers: [] }
+  }
+
+  sample
+}
+
 fn district(at: Int, voters: Voters) -> District {
   District {
     id: "d{at}",

@@ -100,7 +100,12 @@ table font_weight(weight: Weight) -> Int {
 
 pub fn section_text(set: Typeset, placed: Placed, at: Int) -> Html {
   section = placed.panel.sections[at]
-  indent = if section.role is :choice(_) { set.grid.choice_indent() } else { set.grid.padding() }
+  indent = if section.role is :choice(_) | :write_in {
+    set.grid.choice_indent()
+  } else {
+    set.grid.padding()
+  }
+
   left = set.grid.column_left(placed.at.column) + indent
   text(set, section.lines, left, set.grid.row_top(placed.text_row(at)), set.grid.em())
 }

@@ -7,15 +7,20 @@ import ./lines { Line, spell }
 import ./wording { Name, Wording, has_ink }
 
 // A choice holds its position in the clerk's order, which stays with it wherever it's listed.
-pub type Role = heading | passage | choice(Int)
+pub type Role = heading | passage | choice(Int) | write_in
 
-// A blank row with a rule through it, and then the lines.
-pub data Section { role: Role, lines: List<Line> }
+// A blank row with a rule through it, then the lines, and then any rows for a voter to write in.
+pub data Section { role: Role, lines: List<Line>, writing_rows: Size = 0 }
 
-pub fn Section.rows(self) -> Int { 1 + @lines.size }
+pub fn Section.rows(self) -> Int { 1 + @lines.size + @writing_rows }
 
 // A contest or the instructions, with the choices in the clerk's order.
-pub data Block { lead: List<Section>, choices: List<Section> = [], vote_for: Limit? = none }
+pub data Block {
+  lead: List<Section>,
+  choices: List<Section> = [],
+  write_ins: List<Section> = [],
+  vote_for: Limit? = none,
+}
 
 // One more row holds the rule at the bottom.
 pub fn rows_of(sections: [Section]) -> Int { sections.sum(section => section.rows()) + 1 }
@@ -54,7 +59,7 @@ spec fn spell_name(lines: [Line], name: Name) -> Bool {
   }
 }
 
-// True if the block has all of the contest's wording, in order, and nothing else.
+// True if the lead and the choices have all of the contest's wording, in order, and nothing else.
 spec fn is_worded_as(block: Block, contest: Contest) -> Bool {
   block.lead.size >= 1
     and block.lead[0].role == :heading
@@ -75,9 +80,25 @@ spec fn is_worded_as(block: Block, contest: Contest) -> Bool {
     }
 }
 
+// True if a contest with write-ins has a line for each vote, and any other has none.
+spec fn has_write_ins_for(block: Block, contest: Contest, election: Election) -> Bool {
+  block.write_ins.size == (if contest.write_ins { contest.vote_for else 0 } else { 0 })
+    and every section in block.write_ins { is_write_in(section, election) }
+}
+
+spec fn is_write_in(section: Section, election: Election) -> Bool {
+  section.role == :write_in
+    and election.write_in is some(wording)
+    and spell(section.lines, in_both(wording))
+    and section.writing_rows * election.page.row_height() >= 1_800
+    and every line in section.lines { line.weight == :regular }
+}
+
 // True if there's something to read on each choice's first line, which is where its oval goes.
 spec fn names_each_oval(block: Block) -> Bool {
-  every choice in block.choices { choice.lines.size >= 1 and has_ink(choice.lines[0].text) }
+  every choice in block.choices + block.write_ins {
+    choice.lines.size >= 1 and has_ink(choice.lines[0].text)
+  }
 }
 
 // True if each line has the width that the clerk's font gives it, and in type of size `em` is no
@@ -92,7 +113,12 @@ spec fn fit(lines: [Line], font: Font, em: Int, width: Int) -> Bool {
 // True if each line ends short of its column's right edge, given where it starts.
 spec fn fit_across(sections: [Section], page: Grid, font: Font) -> Bool {
   every section in sections {
-    indent = if section.role is :choice(_) { page.choice_indent() } else { page.padding() }
+    indent = if section.role is :choice(_) | :write_in {
+      page.choice_indent()
+    } else {
+      page.padding()
+    }
+
     fit(section.lines, font, page.em(), page.column_width() - indent - page.padding())
   }
 }
@@ -100,7 +126,10 @@ spec fn fit_across(sections: [Section], page: Grid, font: Font) -> Bool {
 spec fn fits_a_column(block: Block, page: Grid, font: Font, body: Body) -> Bool {
   fit_across(block.lead, page, font)
     and fit_across(block.choices, page, font)
-    and 1 + (block.lead + block.choices).sum(section => 1 + section.lines.size) <= body.rows
+    and fit_across(block.write_ins, page, font)
+    and 1 + (block.lead + block.choices + block.write_ins).sum(
+      section => 1 + section.lines.size + section.writing_rows
+    ) <= body.rows
 }
 
 pub fn typeset(election: Election, font: Font) -> Typeset {
@@ -121,6 +150,10 @@ pub fn typeset(election: Election, font: Font) -> Typeset {
   claim if succeeds {
     result.contests.size == election.contests.size
       and every at, block in result.contests { is_worded_as(block, election.contests[at]) }
+  }
+
+  claim if succeeds {
+    every at, block in result.contests { has_write_ins_for(block, election.contests[at], election) }
   }
 
   claim if succeeds {
@@ -174,17 +207,19 @@ pub fn typeset(election: Election, font: Font) -> Typeset {
 
   instructions = Block { lead: passages(page, font, "instructions", election.instructions) }
   check_height("instructions", instructions, body)
-  contests = election.contests.map(contest => contest_block(page, font, contest, body))
+  contests = election.contests.map(contest => contest_block(election, font, contest, body))
   Typeset { grid: page, font, body, title, district_names, continued, instructions, contests }
 }
 
-fn contest_block(page: Grid, font: Font, contest: Contest, body: Body) -> Block {
+fn contest_block(election: Election, font: Font, contest: Contest, body: Body) -> Block {
   claim if succeeds {
     is_worded_as(result, contest)
+      and has_write_ins_for(result, contest, election)
       and names_each_oval(result)
-      and fits_a_column(result, page, font, body)
+      and fits_a_column(result, election.page, font, body)
   }
 
+  page = election.page
   place = "contest {contest.id}"
   column = in_column(page, font, page.padding())
   title = column.both(place, contest.title, font.bold, font.bold)
@@ -202,19 +237,43 @@ fn contest_block(page: Grid, font: Font, contest: Contest, body: Body) -> Block 
   var choices = List<Section>()
   for at, name in contest.choices() {
     choice = Section { role: :choice(at), lines: beside_oval.name(place, name) }
-    if not has_ink(choice.lines[0].text) {
-      fail Mistake {
-        message: "{place}: choice {at + 1} would have a blank line beside its oval: "
-          + "remove the space or line break that it starts with",
-      }
-    }
-
+    check_first_line("{place}: choice {at + 1}", choice.lines)
     choices.push(choice)
   }
 
-  block = Block { lead, choices, vote_for: contest.vote_for }
+  var block = Block { lead, choices, vote_for: contest.vote_for }
+  if contest.write_ins {
+    block.write_ins =
+      List.filled(contest.write_in_lines(), write_in(election, font, "{place}: write_in"))
+  }
+
   check_height(place, block, body)
   block
+}
+
+// Every name starts in bold, so wording that's all regular can't pass for one.
+fn write_in(election: Election, font: Font, place: Str) -> Section {
+  claim if succeeds {
+    is_write_in(result, election)
+      and has_ink(result.lines[0].text)
+      and fit_across([result], election.page, font)
+  }
+
+  page = election.page
+  wording = election.write_in else panic("write-ins are refused without their wording")
+  words =
+    in_column(page, font, page.choice_indent()).both(place, wording, font.regular, font.regular)
+  check_first_line(place, words)
+  Section { role: :write_in, lines: words, writing_rows: page.writing_rows() }
+}
+
+fn check_first_line(place: Str, beside_oval: [Line]) {
+  if not has_ink(beside_oval[0].text) {
+    fail Mistake {
+      message: "{place} would have a blank line beside its oval: "
+        + "remove the space or line break that it starts with",
+    }
+  }
 }
 
 fn passages(page: Grid, font: Font, place: Str, wording: Wording) -> List<Section> {
@@ -229,7 +288,7 @@ fn passages(page: Grid, font: Font, place: Str, wording: Wording) -> List<Sectio
 }
 
 fn check_height(place: Str, block: Block, body: Body) {
-  rows = rows_of(block.lead + block.choices)
+  rows = rows_of(block.lead + block.choices + block.write_ins)
   if rows > body.rows {
     fail Mistake {
       message: "{place}: it needs {rows} rows and a column has {body.rows}: "
@@ -252,6 +311,9 @@ fn in_column(page: Grid, font: Font, indent: Int) -> Measure {
 fn Measure.wrap(self, place: Str, text: Str, face: Face) -> List<Line> {
   proved require @has(face)
   claim if succeeds { spell(result, text) and fit(result, @font, @em, @width) }
+  claim if succeeds {
+    every line in result { line.weight == face.weight }
+  }
 
   room = (@width * @font.units_per_em).floor_div(@em)
   lines.wrap(text, face, room) catch mistake {
@@ -269,6 +331,12 @@ fn Measure.both(
   proved require @has(nation_face) and @has(english_face)
   claim if succeeds {
     spell(result, in_both(wording)) and fit(result, @font, @em, @width)
+  }
+
+  claim if succeeds {
+    every line in result {
+      line.weight == nation_face.weight or line.weight == english_face.weight
+    }
   }
 
   nation = @wrap(place, wording.nation, nation_face)

@@ -66,3 +66,17 @@ test "a choice is refused if the line beside its oval would be blank" {
     message: "contest secretary: choice 2 would have a blank line beside its oval: remove the space or line break that it starts with",
   }
 }
+
+fn write_in_refusal(nation: wording.Words) -> Text {
+  sample = Election { ..samples.example(), write_in: Wording { nation, english: "Write-in" } }
+  _ = typeset(sample, samples.example_font()) catch mistake { return mistake.message }
+  "accepted"
+}
+
+test "the write-in wording is refused as a choice would be" {
+  place = "contest council-hills: write_in"
+  expect write_in_refusal("Ꮎ") == "{place}: the regular font has no width for U+13BE (Ꮎ)"
+  expect write_in_refusal("\nA").starts_with("{place} would have a blank line beside its oval")
+  expect write_in_refusal("W".repeat(18)) == "accepted"
+  expect write_in_refusal("W".repeat(19)).contains("is too wide for its column")
+}

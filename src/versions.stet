@@ -228,7 +228,7 @@ fn firsts_for(election: Election, district: Int, contest: Int) -> List<Int> {
   ballots = election.districts[district].ballots
   Contest { id, candidates, .. } = election.contests[contest]
 
-  // A question's answers never move.
+  // A question's answers never move, and nor do write-in lines.
   if candidates.is_empty() { return List.filled(ballots, 0) }
 
   direction = election.rotation.direction
