@@ -1,4 +1,5 @@
 // These tests run the real main on a simulated machine.
+import json
 import server/scenarios {
   CommandResult, check_all_or_nothing, check_concurrent, main_host, read_file, run_command,
   write_file,
@@ -197,5 +198,181 @@ test "of two runs that save to one folder at once, only one's files are there" w
     write_file("small.json", smallest)
     write_file("other.json", smallest.replace(`"A", "B"`, `"C", "D"`).replace(`"d"`, `"e"`))
     check_concurrent("small.json font.json -o out", "other.json font.json -o out")
+  })
+}
+
+// The cases below are those of the ticket for write-ins. In their JSON, `<Ha|Yes>` is short for a
+// wording. Their font has only the characters of the clerk's file.
+fn run_case(
+  contests: [Text],
+  districts: [Text],
+  pace: Str = "equal_batches",
+  more: Str = write_in,
+) -> CommandResult {
+  source = """
+    \{"title": <Leyoni|Ballot>, "instructions": <Wembi|Fill the oval>, "continued": <Nasi|Turn over>,
+    {more} "rotation": \{"pace": "{pace}", "direction": "first_to_last"},
+    "contests": [{contests.join(", ")}], "districts": [{districts.join(", ")}]}
+    """
+    .replace("<", `{"nation": "`)
+    .replace("|", `", "english": "`)
+    .replace(">", `"}`)
+  widths = Map.of(source.char_list(), c => ("{c}", 500))
+  write_file("case.json", source)
+  write_file("widths.json", json.encode(samples.Widths {
+    family: "Any",
+    units_per_em: 1_000,
+    regular: widths,
+    bold: widths,
+  }))
+
+  run_command("case.json widths.json --out out")
+}
+
+const write_in = `"write_in": <Yízhi|Write-in>,`
+
+fn chair(fields: Str) -> Text {
+  `{"id": "chair", "title": <Weko|Chair>, "instruction": <Lao|Vote for one>, ` + "{fields}}"
+}
+
+fn council(votes: Str, fields: Str) -> Text {
+  `{"id": "council", "title": <Hocani|Council>, "instruction": `
+    + "<Naki|Vote for up to {votes}>, {fields}}"
+}
+
+fn water(fields: Str) -> Text {
+  `{"id": "water", "title": <To|Water Code>, "instruction": <Ha dowe|Vote yes or no>, `
+    + `"answers": [<Ha|Yes>, <Dowe|No>], `
+    + "{fields}}"
+}
+
+fn river(ballots: Int, contests: [Text]) -> Text {
+  `{"id": "river", "name": <Towe|River>, ` + votes_on(ballots, contests)
+}
+
+fn hills(ballots: Int, contests: [Text]) -> Text {
+  `{"id": "hills", "name": <Dzilahe|Hills>, ` + votes_on(ballots, contests)
+}
+
+fn votes_on(ballots: Int, contests: [Text]) -> Text {
+  "\"ballots\": {ballots}, \"contests\": {json.encode(contests)}}"
+}
+
+fn in_batches(totals: Str, districts: Str) -> Text {
+  """
+    PRINT ORDER
+    {totals}
+    Rotation: the first name moves to the bottom with each of a district's equal batches.
+    Mix each district's batches evenly, or a low turnout will favor the top one.
+
+    {districts}
+    """
+}
+
+test "write-in lines make no more versions" with scenarios {
+  with_tool(() => {
+    contests = [
+      chair(`"vote_for": 1, "write_ins": true, "candidates": ["Ruth", "Lena"]`),
+      council(
+        "two",
+        `"vote_for": 2, "write_ins": true, "candidates": ["Sam", <Wáli|Grace>, "Irene"]`,
+      ),
+      water(`"vote_for": 1`),
+    ]
+    districts = [river(6, ["chair", "council", "water"]), hills(4, ["water", "chair"])]
+    stdout = in_batches(
+      "6 versions, 10 ballots",
+      """
+        river: chair, council, water
+          version 1: 2 copies
+          version 2: 1 copy
+          version 3: 1 copy
+          version 4: 2 copies
+
+        hills: water, chair
+          version 5: 2 copies
+          version 6: 2 copies
+
+        """,
+    )
+    expect run_case(contests, districts) == CommandResult { stdout }
+  })
+}
+
+test "a contest for which nobody filed has only write-in lines, and no rotation" with scenarios {
+  with_tool(() => {
+    contests = [
+      chair(`"candidates": ["Ruth", "Lena"]`),
+      council("two", `"vote_for": 2, "write_ins": true`),
+    ]
+    districts = [river(3, ["chair", "council"]), hills(5, ["council"])]
+    expect run_case(contests, districts, "each_ballot") == CommandResult {
+      stdout: """
+        PRINT ORDER
+        3 versions, 8 ballots
+        Rotation: the first name moves to the bottom with each ballot.
+        Stack each district's ballots in the order below, one of each at a time.
+
+        river: chair, council
+          version 1: 2 copies
+          version 2: 1 copy
+
+        hills: council
+          version 3: 5 copies
+
+        """,
+      stderr: """
+        ballots: warning: contest chair: the candidates aren't first on equally many ballots (2, 1)
+        ballots: warning: district river: 4 ballots would make every rotation whole
+
+        """,
+    }
+  })
+}
+
+test "a limit above the number of ovals gets a warning" with scenarios {
+  with_tool(() => {
+    contest = council("three", `"vote_for": 3, "candidates": ["Ruth", "Lena"]`)
+    expect run_case([contest], [river(4, ["council"])], more: "") == CommandResult {
+      stdout: in_batches(
+        "2 versions, 4 ballots",
+        "river: council\n  version 1: 2 copies\n  version 2: 2 copies\n",
+      ),
+      stderr: "ballots: warning: contest council: vote_for is 3, but it has only 2 to choose from\n",
+    }
+  })
+}
+
+test "write-in lines count toward a contest's height" with scenarios {
+  with_tool(() => {
+    start = `"vote_for": 3, "write_ins": true, `
+      + `"candidates": ["Ruth", "Lena", "Sam", "Irene", "Walter", "Marie", "Joseph", `
+    nine = council("three", start + `"Grace", "Daniel"]`)
+    expect run_case([nine], [river(9, ["council"])]) == CommandResult {
+      exit_code: 1,
+      stderr: "ballots: contest council: it needs 39 rows and a column has 38: "
+        + "use longer paper, fewer columns or smaller type\n",
+    }
+
+    eight = council("three", start + `<Wáli|Grace>]`)
+    copies = List.filled_by(8, done => "  version {done + 1}: 1 copy\n").join("")
+    expect run_case([eight], [river(8, ["council"])])
+      == CommandResult { stdout: in_batches("8 versions, 8 ballots", "river: council\n{copies}") }
+  })
+}
+
+fn refusal(message: Str) -> CommandResult {
+  CommandResult { exit_code: 1, stderr: "ballots: case.json: {message}\n" }
+}
+
+test "write-ins with answers or with no wording, and a repeated name, exit with 1" with scenarios {
+  with_tool(() => {
+    expect run_case([water(`"vote_for": 1, "write_ins": true`)], [river(2, ["water"])])
+      == refusal("contest water: it can't have both write_ins and answers")
+    unworded = chair(`"vote_for": 1, "write_ins": true, "candidates": ["Ruth", "Lena"]`)
+    expect run_case([unworded], [river(2, ["chair"])], more: "")
+      == refusal("contest chair: write_ins needs the election's write_in wording")
+    expect run_case([chair(`"candidates": ["Ruth", <Ruth|Ruth>]`)], [river(2, ["chair"])], more: "")
+      == refusal(`contest chair: "Ruth" is listed twice`)
   })
 }

@@ -1,4 +1,5 @@
 // These tests read the finished files back, and compare them with what the clerk supplied.
+import arrays
 import ./election { Contest, District, Mistake }
 import ./grid { Grid }
 import ./inspection
@@ -246,6 +247,35 @@ test "any election's write-in lines read back, below the names on every version"
 ) {
   sample = samples.with_write_ins(samples.generated(rule, sizes, [voters]), lines)
   expect_right_files(sample)
+}
+
+// Returns each contest's names and tally numbers on a version's sheets, from the top.
+fn names_on(files: Map<Text, Text>, folder: Str, version: Int) -> List<Text> {
+  texts =
+    pages_in(files, folder, version).flat_map(page => page.groups).flat_map(group => group.texts)
+  texts.map(it => it.text).filter(text => text.starts_with("Name") or text.to_int() is not none)
+}
+
+type FewCandidates = Int where 1 <= it <= 4
+
+test "write-in lines change no order, tally number, version or warning" (
+  rule: Rule,
+  sizes: [FewCandidates; 5],
+  lines: [WriteIns; 5],
+  districts: [Voters; 2],
+) {
+  plain = samples.generated(rule, arrays.map(sizes, size => Candidates(size)), districts)
+  sample = samples.with_write_ins(plain, lines)
+  before = files_of(plain, samples.example_widths())
+  after = files_of(sample, samples.example_widths())
+  expect after["print-order.txt"] == before["print-order.txt"]
+  plan = versions.plan(plain)
+  expect print_order.warnings(sample, versions.plan(sample)) == print_order.warnings(plain, plan)
+  for version in 1..=plan.versions.size {
+    for folder in ["ballots/d0", "ballots/d1", "overlays"] {
+      expect names_on(after, folder, version) == names_on(before, folder, version)
+    }
+  }
 }
 
 test "there's room to write in a name at every type size" {
