@@ -59,6 +59,13 @@ spec fn spell_name(lines: [Line], name: Name) -> Bool {
   }
 }
 
+// True if the lines are the name of the contest's choice at this position in the clerk's order.
+pub spec fn spell_choice(lines: [Line], contest: Contest, at: Int) -> Bool {
+  if contest.candidates.get(at) is some(name) { return spell_name(lines, name) }
+  contest.answers.get(at - contest.candidates.size) is some(answer)
+    and spell(lines, in_both(answer))
+}
+
 // True if the lead and the choices have all of the contest's wording, in order, and nothing else.
 spec fn is_worded_as(block: Block, contest: Contest) -> Bool {
   block.lead.size >= 1
@@ -70,13 +77,7 @@ spec fn is_worded_as(block: Block, contest: Contest) -> Bool {
     }
     and block.choices.size == contest.candidates.size + contest.answers.size
     and every at, choice in block.choices {
-      choice.role is :choice(number)
-        and number == at
-        and if at < contest.candidates.size {
-          spell_name(choice.lines, contest.candidates[at])
-        } else {
-          spell(choice.lines, in_both(contest.answers[at - contest.candidates.size]))
-        }
+      choice.role is :choice(number) and number == at and spell_choice(choice.lines, contest, at)
     }
 }
 
@@ -298,7 +299,7 @@ fn check_height(place: Str, block: Block, body: Body) {
 }
 
 // A type size, and the width that its lines may fill.
-type Measure { font: read Font, em: Int, width: Int } where em >= 1
+pub data Measure { font: read Font, em: Int, width: Int } where em >= 1
 
 spec fn Measure.has(self, face: Face) -> Bool {
   identical(face, @font.regular) or identical(face, @font.bold)
@@ -321,7 +322,7 @@ fn Measure.wrap(self, place: Str, text: Str, face: Face) -> List<Line> {
   }
 }
 
-fn Measure.both(
+pub fn Measure.both(
   self,
   place: Str,
   wording: Wording,
@@ -346,7 +347,7 @@ fn Measure.both(
 }
 
 // The weights differ so that a name in two languages doesn't look like two names.
-fn Measure.label(self, place: Str, wording: Wording) -> List<Line> {
+pub fn Measure.label(self, place: Str, wording: Wording) -> List<Line> {
   claim if succeeds {
     spell(result, in_both(wording)) and fit(result, @font, @em, @width)
   }
@@ -354,7 +355,7 @@ fn Measure.label(self, place: Str, wording: Wording) -> List<Line> {
   @both(place, wording, @font.bold, @font.regular)
 }
 
-fn Measure.name(self, place: Str, name: Name) -> List<Line> {
+pub fn Measure.name(self, place: Str, name: Name) -> List<Line> {
   claim if succeeds { spell_name(result, name) and fit(result, @font, @em, @width) }
 
   match name {
