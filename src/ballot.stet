@@ -26,6 +26,7 @@ pub fn draw(set: Typeset, district: Int, laid_out: Layout, label: Label) -> Text
   }
 
   parts.push(sheet.label_text(page, label.text(), "end"))
+  parts.push(sheet.corner_marks(page, ink))
   sheet.document(set, ink, parts)
 }
 
@@ -56,7 +57,8 @@ fn panel(set: Typeset, placed: Placed) -> Html {
       "<path d=\"M{left} {top}h{page.column_width()}\" stroke=\"#000\" stroke-width=\"35\"/>\n"
     )
     match section.role {
-      :heading => drawn.add(shading(page, left, top, section.rows()))
+      :heading =>
+        drawn.add(sheet.shading(left, top, page.column_width(), section.rows() * page.row_height()))
       :passage => {}
       :choice(_) => drawn.add(sheet.oval(page, placed, at, 0, ink))
       :write_in => {
@@ -77,11 +79,4 @@ fn writing_line(page: Grid, placed: Placed, at: Int) -> Html {
   foot = page.row_top(placed.text_row(at) + section.lines.size + section.writing_rows)
   width = page.column_width() - page.choice_indent() - page.padding()
   "<path d=\"M{left} {foot}h{width}\" stroke=\"#000\" stroke-width=\"70\"/>\n"
-}
-
-fn shading(page: Grid, left: Int, top: Int, rows: Int) -> Html {
-  """
-    <rect x="{left}" y="{top}" width="{page.column_width()}" height="{rows * page.row_height()}" fill="#e4e4e4"/>
-
-    """
 }

@@ -11,12 +11,17 @@ table size_of(paper: Paper) -> (Str, Str, Str) {
   :a4      => ("595.28pt", "841.89pt", "0 0 59528 84189")
 }
 
-// Printed at 100%, the sheet is as large as its paper, and has a cross near each corner.
-pub fn expect_paper(page: Page, paper: Paper) {
+// Printed at 100%, the sheet is as large as its paper.
+pub fn expect_size(page: Page, paper: Paper) {
   expect (page.width[..], page.height[..], page.view_box[..]) == size_of(paper)
 
   // A browser is told the paper too, and nothing else that could move or hide what's drawn.
   expect page.style_sheet == "@page \{ size: {page.width} {page.height}; margin: 0 }"
+}
+
+// A ballot or an overlay also has a cross near each corner.
+pub fn expect_paper(page: Page, paper: Paper) {
+  expect_size(page, paper)
   (right, bottom) = (page.whole().right - 3_000, page.whole().bottom - 3_000)
   corners = [(3_000, 3_000), (3_000, bottom), (right, 3_000), (right, bottom)]
   lines = frames_of(page.loose_shapes, :line)
@@ -59,17 +64,18 @@ const gray = "#e4e4e4"
 
 // Nothing is printed over a word or an oval, and nothing is too faint or too near the edge to
 // print.
-pub fn expect_clear(page: Page, ink: Str) {
+pub fn expect_clear(page: Page, ink: Str, smallest: Int = 500) {
   expect page.ink == ink
   printable = page.whole().grown(-1_800)
   texts = page.texts()
   shapes = page.shapes()
+  boxes = page.groups.flat_map(group => frames_of(group.shapes, :outline))
   for shape in shapes {
     if shape.color == white {
       expect shapes.all(other => other.layer >= shape.layer)
       expect texts.all(text => text.layer > shape.layer)
     } else if shape.color == gray {
-      expect shape.kind == :block and page.groups.any(group => group.frame().holds(shape.frame))
+      expect shape.kind == :block and boxes.any(box => box.holds(shape.frame))
       expect texts.all(text => text.layer > shape.layer or not shape.touches(text.frame()))
     } else {
       expect shape.color == ink and (shape.kind == :block or 25 <= shape.thickness <= 150)
@@ -84,7 +90,7 @@ pub fn expect_clear(page: Page, ink: Str) {
   inked = shapes.filter(shape => shape.color == ink)
   spaces = texts.map(text => text.frame())
   for at, space in spaces {
-    expect texts[at].size >= 500 and printable.holds(space)
+    expect texts[at].size >= smallest and printable.holds(space)
     expect not inked.any(shape => shape.touches(space))
     expect not spaces[..at].any(other => other.overlaps(space))
   }

@@ -6,6 +6,9 @@ import ./overlay
 import ./print_order
 import ./proofreading
 import ./sheet { Label }
+import ./tally
+import ./tally_layout
+import ./tally_sheet
 import ./typeset { Typeset }
 import ./versions { Plan }
 
@@ -23,6 +26,16 @@ pub fn each_file<E>(election: Election, set: Typeset, plan: Plan, save: fn(Str, 
         if not plan.stacks[at].has(version) { continue }
         save("ballots/{district.id}/{name}", ballot.draw(set, at, laid_out, label))
       }
+    }
+  }
+
+  sheets = tally.set(election, set.font)
+  for at, district in election.districts {
+    tables = election.contests_of(district).map(contest => sheets.tables[contest])
+    pages = tally_layout.flow(tables, sheets.em, sheets.room())
+    for page in 1..=pages.size {
+      name = sheet.page_file_name(page, pages.size)
+      save("tally/{district.id}/{name}", tally_sheet.draw(set, sheets, at, pages, page))
     }
   }
 }

@@ -6,6 +6,7 @@ import ./inspection
 import ./readback { Frame, Group, Page, joined }
 import ./rotation { Rule }
 import ./samples { Candidates, Voters, Widths, WriteIns }
+import ./tally_inspection
 import ./typeset
 import ./versions
 import ./wording { Name, Wording }
@@ -183,6 +184,7 @@ fn expect_right_files(sample: Election, widths: Widths = samples.example_widths(
   var page_count = 0
   for at, district in sample.districts {
     contests = sample.contests.filter(contest => district.contests.has(contest.id))
+    tally_inspection.expect_sheets(files, sample, district, widths)
     for version, _ in plan.stacks[at] {
       number = plan.number(version)
       pages = pages_in(files, "ballots/{district.id}", number)

@@ -20,6 +20,7 @@ pub fn draw(set: Typeset, laid_out: Layout, label: Label) -> Text {
 
   // This follows the ballot's own label, so that the two read as an equation.
   parts.push(sheet.label_text(set.grid, " = {label.text()}", "start"))
+  parts.push(sheet.corner_marks(set.grid, ink))
   sheet.document(set, ink, parts)
 }
 

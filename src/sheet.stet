@@ -1,4 +1,4 @@
-// What ballots and overlays both draw. The SVG's units are the grid's.
+// What more than one kind of sheet draws. The SVG's units are the grid's.
 import markup
 import ./font { Weight }
 import ./grid { Grid, Paper, margin }
@@ -15,8 +15,10 @@ pub fn Label.text(self) -> Text { "{@version} ({@page}/{@pages})" }
 // The numbers are padded so that the files of a run with this many `versions` sort in order.
 pub fn Label.file_name(self, versions: Int) -> Text {
   version = @version.zero_pad(max(figures(versions), 3))
-  "version-{version}-page-{@page.zero_pad(figures(@pages))}.svg"
+  "version-{version}-{page_file_name(@page, @pages)}"
 }
+
+pub fn page_file_name(page: Int, pages: Int) -> Text { "page-{page.zero_pad(figures(pages))}.svg" }
 
 fn figures(number: Int) -> Int { "{number}".size }
 
@@ -41,13 +43,13 @@ pub fn document(set: Typeset, ink: Literal, parts: [Html]) -> Text {
       font-family="'{set.font.family}', sans-serif" fill="{ink}" text-rendering="geometricPrecision"
       style="font-kerning: none; font-variant-ligatures: none">
     {print_style(paper)}
-    {parts}{corner_marks(set.grid, ink)}</svg>
+    {parts}</svg>
     """
   "<?xml version=\"1.0\" encoding=\"UTF-8\"?>\n{svg.xml()}\n"
 }
 
 // An overlay is lined up by these crosses. One has a ring, to show which way is up.
-fn corner_marks(page: Grid, ink: Literal) -> Html {
+pub fn corner_marks(page: Grid, ink: Literal) -> Html {
   inset = 3_000
   var crosses = ""
   for x in [inset, page.paper.width - inset] {
@@ -108,6 +110,14 @@ pub fn section_text(set: Typeset, placed: Placed, at: Int) -> Html {
 
   left = set.grid.column_left(placed.at.column) + indent
   text(set, section.lines, left, set.grid.row_top(placed.text_row(at)), set.grid.em())
+}
+
+// Draws the gray behind a heading.
+pub fn shading(left: Int, top: Int, width: Int, height: Int) -> Html {
+  """
+    <rect x="{left}" y="{top}" width="{width}" height="{height}" fill="#e4e4e4"/>
+
+    """
 }
 
 // Draws the box around a panel.

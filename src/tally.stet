@@ -43,6 +43,10 @@ const limit_width = 6_000
 // The extra point here and in a row's height is for the rules around the space.
 pub fn strokes_width(page: Grid) -> Int { page.paper.width.ceil_div(3) + 100 }
 
+pub fn name_width(page: Grid) -> Int {
+  page.full_width() - number_width - strokes_width(page) - total_width
+}
+
 pub fn Row.height(self, em: Int) -> Int {
   // The check's numbers are written above its blanks.
   if @purpose is :check(_) { return 3_600 }
@@ -117,8 +121,7 @@ fn table_for(contest: Contest, page: Grid, font: Font, em: Int) -> Table {
   claim if succeeds { counts_choices_of(result, contest) }
 
   heading = Measure { font, em, width: page.full_width() - limit_width - padding }
-  name_width = page.full_width() - number_width - strokes_width(page) - total_width
-  cell = Measure { font, em, width: name_width - 2 * padding }
+  cell = Measure { font, em, width: name_width(page) - 2 * padding }
   var rows = List<Row>()
   for at, name in contest.choices() {
     rows.push(Row { purpose: :choice(at), name: cell.name(contest.id, name) })
