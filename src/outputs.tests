@@ -351,6 +351,80 @@ test "tally numbers of two figures stay clear of the rings and the box" {
   expect_right_files(sample)
 }
 
+fn expect_tally_sheets(sample: Election, widths: Widths = samples.example_widths()) -> List<Text> {
+  files = files_of(sample, widths)
+  tally_inspection.expect_sheets(files, sample, sample.districts[0], widths)
+  names_in(files, "tally/d0")
+}
+
+fn one_district(contests: [Contest], page: Grid) -> Election {
+  ids = contests.map(contest => contest.id)
+  district = District { id: "d0", name: samples.both("Name"), contests: ids, ballots: 1 }
+  Election { ..samples.example(), page, contests: copy contests, districts: [district] }
+}
+
+type ManyCandidates = Int where 0 <= it <= 40
+
+test "a contest runs on to another tally sheet only if it's too tall for one" (
+  sizes: [ManyCandidates; 5],
+  lines: [WriteIns; 5],
+) {
+  contests = List.filled_by(5, at => samples.contest(at, sizes[at]))
+  _ = expect_tally_sheets(
+    samples.with_write_ins(one_district(contests, Grid { paper: :tabloid, type_size: 6 }), lines)
+  )
+}
+
+test "ten tally sheets are numbered from 01" {
+  contests = List.filled_by(5, at => samples.contest(at, 28))
+  names = expect_tally_sheets(one_district(contests, Grid { type_size: 6 }))
+  expect names.size == 10 and names[0] == "page-01.svg" and names[9] == "page-10.svg"
+}
+
+// Each line is one word of letters that are an em wide, and has as many as `width` has room for.
+fn slab(page: Grid, width: Int, more_lines: Int) -> Wording {
+  count = width / page.em()
+  Wording {
+    nation: "A".repeat(count),
+    english: "B".repeat(count) + "\n{"B".repeat(count)}".repeat(more_lines),
+  }
+}
+
+test "whatever fills a ballot fits its tally sheets, with widths for none of the program's words" {
+  page = Grid { paper: each(grid.Paper.all), columns: 1, type_size: each(6, 7, 11, 24) }
+  letters = Map<Text, Int>.of_pairs([("A", 1), ("B", 1)])
+  widths = Widths { family: "Any", units_per_em: 1, regular: letters, bold: letters }
+
+  // With narrow words, only their height can make the type shrink.
+  width = each(page.full_width(), 6 * page.em())
+  short = slab(page, page.em(), 0)
+  contest = Contest {
+    id: "c",
+    title: short,
+    instruction: short,
+    vote_for: 99,
+    candidates: [:both(short)],
+  }
+
+  var sample = Election {
+    ..one_district([contest], page),
+    title: short,
+    instructions: short,
+    continued: short,
+  }
+
+  sample.districts[0].name = short
+  spare = page.rows() - 16
+  match each("title", "district", "heading", "name") {
+    "title" => sample.title = slab(page, width * 10 / 14, spare * 10 / 14)
+    "district" => sample.districts[0].name = slab(page, width, spare)
+    "heading" => sample.contests[0].title = slab(page, width - 2 * page.padding(), spare)
+    else => sample.contests[0].candidates = [:both(slab(page, width - 5 * page.em(), spare))]
+  }
+
+  _ = expect_tally_sheets(sample, widths)
+}
+
 test "markup, double spaces and either way of typing an accent come through unchanged" {
   var sample = samples.example()
   sample.contests[1].candidates = [

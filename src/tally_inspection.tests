@@ -19,13 +19,13 @@ fn bands(group: Group) -> List<Band> {
   })
 }
 
-fn said(words: Wording) -> Text { "{words.nation} {words.english}" }
+fn said(words: Wording) -> Text { "{words.nation} {words.english}".replace("\n", " ") }
 
 // Returns what the boxes of each of a contest's rows have to say.
 fn rows_for(contest: Contest) -> List<List<Text>> {
   var rows = List<List<Text>>()
-  names =
-    contest.candidates.map(name => name.parts().join(" ")) + contest.answers.map(it => said(it))
+  names = contest.candidates.map(name => name.parts().join(" ").replace("\n", " "))
+    + contest.answers.map(it => said(it))
   for at, name in names { rows.push(["{at + 1}", name, "", ""]) }
   if contest.write_ins and contest.vote_for is some(limit) {
     rows.grow_by(limit + 2, ["W", "", "", ""])
