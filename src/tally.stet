@@ -124,6 +124,12 @@ fn table_for(contest: Contest, page: Grid, font: Font, em: Int) -> Table {
   cell = Measure { font, em, width: name_width(page) - 2 * padding }
   var rows = List<Row>()
   for at, name in contest.choices() {
+    invariant rows.size == at and every done, row in rows {
+      row.purpose is :choice(number)
+        and number == done
+        and typeset.spell_choice(row.name, contest, done)
+    }
+
     rows.push(Row { purpose: :choice(at), name: cell.name(contest.id, name) })
   }
 

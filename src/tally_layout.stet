@@ -12,7 +12,7 @@ spec fn titled_rows(tables: [Table]) -> [(List<Line>, Row)] {
 
 // A table that doesn't fit in the rest of a page starts the next one.
 pub fn flow(tables: [Table], em: Int, room: Int) -> List<Page> {
-  require tables.all(table => not table.rows.is_empty() and table.can_run_on(em, room))
+  require em >= 1, tables.all(table => not table.rows.is_empty() and table.can_run_on(em, room))
 
   // No row is lost, repeated, moved or put under another contest's title.
   claim titled_rows(result.flat_map(page => page)) == titled_rows(tables)
@@ -23,29 +23,56 @@ pub fn flow(tables: [Table], em: Int, room: Int) -> List<Page> {
   }
 
   var pages = List<Page>()
-  for table in tables {
+  for at, table in tables {
+    invariant titled_rows(pages.flat_map(page => page)) == titled_rows(tables[..at])
+    invariant every page in pages { page.size >= 1 and page.sum(each => each.height(em)) <= room }
+
     if pages.last() is some(page)
         and page.sum(above => above.height(em)) + table.height(em) <= room {
+      spec before = pages
       pages[pages.size - 1].push(table)
+      proof added_at_the_foot(before, pages, table)
     } else {
-      for piece in split(table, em, room) { pages.push([piece]) }
+      pages.append(own_pages(table, em, room))
     }
   }
 
   pages
 }
 
-// Breaks a table between rows, into pieces that each fit a page. The later ones repeat its title.
-fn split(table: Table, em: Int, room: Int) -> List<Table> {
-  var pieces = List<Table>(), piece = Table { ..table, rows: [] }
-  for row in table.rows {
+// A table that's added to the last page comes after all the others.
+proof fn added_at_the_foot(before: [Page], after: [Page], table: Table) {
+  spec last = before.size - 1
+
+  require last >= 0, after.size == before.size, identical(after[..last], before[..last])
+  require identical(after[last][..], before[last] + [table])
+
+  claim identical(after.flat_map(page => page), before.flat_map(page => page) + [table])
+
+  flat_map_join(before[..last], [before[last]], page => page)
+  flat_map_join(after[..last], [after[last]], page => page)
+}
+
+// Puts a table on a page of its own. If it's too tall, it runs on under its title again.
+fn own_pages(table: Table, em: Int, room: Int) -> List<Page> {
+  require em >= 1, not table.rows.is_empty() and table.can_run_on(em, room)
+  claim titled_rows(result.flat_map(page => page)) == titled_rows([table])
+  claim every page in result { page.size == 1 and page[0].height(em) <= room }
+
+  var pages = List<Page>(), piece = Table { ..table, rows: [] }
+  for at, row in table.rows {
+    invariant piece.title == table.title and piece.height(em) <= room
+    invariant titled_rows(pages.flat_map(page => page)) + titled_rows([piece])
+      == table.rows[..at].map(done => (table.title, done))
+
     if piece.height(em) + row.height(em) > room {
-      pieces.push(piece)
+      pages.push([piece])
       piece = Table { title: table.title }
     }
 
     piece.rows.push(row)
   }
 
-  pieces + [piece]
+  pages.push([piece])
+  pages
 }

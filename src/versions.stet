@@ -245,6 +245,16 @@ fn firsts_for(election: Election, district: Int, contest: Int) -> List<Int> {
   }
 }
 
+// Who is first on a ballot depends on neither write-ins nor limits, in this contest or any other.
+pub proof fn write_ins_move_no_name(one: Election, other: Election, district: Int, contest: Int) {
+  require 0 <= district < one.districts.size,
+    0 <= contest < min(one.contests.size, other.contests.size)
+  require one.rotation == other.rotation, identical(one.districts, other.districts)
+  require one.contests[contest].id == other.contests[contest].id
+  require one.contests[contest].candidates == other.contests[contest].candidates
+  claim firsts_for(one, district, contest) == firsts_for(other, district, contest)
+}
+
 // Counts the ballots that are alike. `firsts` has a list for each of `contests`.
 fn gather(contests: [Int], firsts: [List<Int>], ballots: Size) -> Stack {
   require firsts.size == contests.size, firsts.all(each_ballot => each_ballot.size == ballots)
