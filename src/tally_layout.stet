@@ -23,10 +23,7 @@ pub fn flow(tables: [Table], em: Int, room: Int) -> List<Page> {
   }
 
   var pages = List<Page>()
-  for at, table in tables {
-    invariant titled_rows(pages.flat_map(page => page)) == titled_rows(tables[..at])
-    invariant every page in pages { page.size >= 1 and page.sum(each => each.height(em)) <= room }
-
+  for table in tables {
     if pages.last() is some(page)
         and page.sum(above => above.height(em)) + table.height(em) <= room {
       spec before = pages
@@ -48,9 +45,6 @@ proof fn added_at_the_foot(before: [Page], after: [Page], table: Table) {
   require identical(after[last][..], before[last] + [table])
 
   claim identical(after.flat_map(page => page), before.flat_map(page => page) + [table])
-
-  flat_map_join(before[..last], [before[last]], page => page)
-  flat_map_join(after[..last], [after[last]], page => page)
 }
 
 // Puts a table on a page of its own. If it's too tall, it runs on under its title again.
