@@ -1,6 +1,7 @@
 #!/usr/bin/env python3
 """Runs the built program on a very large nation's election, and checks its files with a real XML
-parser. Who is first is counted from the pictures and the print order alone."""
+parser. Who is first, and who has which tally number, is read from the pictures and the print order
+alone."""
 import collections
 import glob
 import json
@@ -67,6 +68,21 @@ def contests_on(folder, version):
     ]
 
 
+def tally_numbers(lines):
+    """Returns each number with the name that follows it."""
+    return [(int(line), lines[at + 1]) for at, line in enumerate(lines) if line.isdigit()]
+
+
+def tally_rows(folder):
+    """Returns the title, the number and the name of each numbered row, over all the pages."""
+    rows = []
+    for page in sorted(glob.glob(f"{folder}/page-*.svg")):
+        for group in ElementTree.parse(page).iter(SVG + "g"):
+            lines = [text.text for text in group.iter(SVG + "text")]
+            rows += [(lines[0], *row) for row in tally_numbers(lines)]
+    return rows
+
+
 def check(out, supplied):
     with open("election.json", "w") as file:
         json.dump(supplied, file)
@@ -76,6 +92,7 @@ def check(out, supplied):
 
     contests = {each["id"]: each for each in supplied["contests"]}
     districts = {each["id"]: each for each in supplied["districts"]}
+    tallies = {district: tally_rows(f"{out}/tally/{district}") for district in districts}
     firsts = collections.Counter()
     stacks = list(copies_in(run.stdout))
     figures = max(3, len(str(max(number for _, number, _ in stacks))))
@@ -84,6 +101,8 @@ def check(out, supplied):
         ballot = contests_on(f"{out}/ballots/{district}", version)[1:]
         overlay = contests_on(f"{out}/overlays", version)
         assert [ovals for _, ovals in ballot] == [ovals for _, ovals in overlay]
+        ringed = [(lines[0], *row) for lines, _ in overlay for row in sorted(tally_numbers(lines))]
+        assert tallies[district] == ringed
         assert len(ballot) == len(districts[district]["contests"])
         for name, (lines, ovals) in zip(districts[district]["contests"], ballot):
             assert lines[:4] == [*both(name).values(), *both("Vote").values()], lines

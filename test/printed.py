@@ -1,5 +1,5 @@
 #!/usr/bin/env python3
-"""Prints a ballot and its overlay from Chromium, on each paper, and measures the PDF. The README
+"""Prints each kind of sheet from Chromium, on each paper, and measures the PDF. The README
 asks for 100%, and a contest is only whole if its page comes out on one sheet."""
 import json
 import os
@@ -63,6 +63,6 @@ with open("font.json", "w") as file:
 
 for paper, size in PAPERS.items():
     save_election(paper)
-    for folder in ["ballots/d", "overlays"]:
-        pdf = printed(os.path.abspath(f"{paper}/{folder}/version-001-page-1.svg"))
+    for start in ["ballots/d/version-001-", "overlays/version-001-", "tally/d/"]:
+        pdf = printed(os.path.abspath(f"{paper}/{start}page-1.svg"))
         assert (sheets(pdf), percent(pdf)) == ([size], 100), (paper, sheets(pdf), percent(pdf))
