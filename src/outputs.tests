@@ -1,5 +1,4 @@
 // These tests read the finished files back, and compare them with what the clerk supplied.
-import arrays
 import ./election { Contest, District, Mistake }
 import ./grid { Grid }
 import ./inspection
@@ -266,7 +265,7 @@ test "write-in lines change no order, tally number, version or warning" (
   lines: [WriteIns; 5],
   districts: [Voters; 2],
 ) {
-  plain = samples.generated(rule, arrays.map(sizes, size => Candidates(size)), districts)
+  plain = samples.generated(rule, [sizes[0], sizes[1], sizes[2], sizes[3], sizes[4]], districts)
   sample = samples.with_write_ins(plain, lines)
   before = files_of(plain, samples.example_widths())
   after = files_of(sample, samples.example_widths())
