@@ -13,9 +13,10 @@ The example's first language and its people are made up. The folder has to be ne
 | File | What it is |
 |-|-|
 | `ballots/DISTRICT/version-001-page-1.svg` | A ballot page. `1 (1/2)` at its foot means version 1, page 1 of 2. |
-| `overlays/version-001-page-1.svg` | Its counting overlay, for clear film. Line up the corner crosses. Each oval gets a ring and a tally number, which is the same for a candidate on every version. |
+| `overlays/version-001-page-1.svg` | Its counting overlay, for clear film. Line up the corner crosses. Each oval gets a ring and a tally number, which is the same for a candidate on every version, or `W` for a write-in. A contest's limit is on top of its box, as `max 2`. |
+| `tally/DISTRICT/page-1.svg` | A tally sheet, for all of the district's versions. It has rows for each tally number, for write-ins, and for unused votes and overvoted ballots. A contest with a limit also gets a check to fill in. |
 | `print-order.txt` | How many of each version every district needs, and how to stack them. |
-| `proofreading.txt` | All the wording, words with accents or apostrophes spelled out, each district's contests, how often each candidate is first, and where each oval is. |
+| `proofreading.txt` | All the wording and limits, words with accents or apostrophes spelled out, each district's contests, how often each candidate is first, and where each oval is. |
 
 The numbers in a file's name get more zeros if they need them to sort in order, as in
 `version-0001-page-01.svg`.
@@ -29,6 +30,11 @@ files, and 2 for a wrong option or a file that can't be read or saved.
 - `title`, `instructions` and `continued`, which is at the foot of every page but the last.
 - `contests`, in ballot order. Each has an `id`, a `title`, an `instruction`, perhaps a `question`,
   and either `candidates`, which rotate, or `answers`, which don't. A candidate is one name or a wording.
+  - `vote_for`, from 1 to 99, is how many ovals a voter may fill. If it's left out, as for the
+    example's secretary, no limit is shown. It adds no words to the ballot.
+  - `"write_ins": true` adds `vote_for` write-in lines below the candidates, of whom there may then
+    be none. It can't go with `answers`.
+- `write_in`, the wording beside each write-in oval. Give it just if some contest has write-ins.
 - `districts`. Each has an `id`, a `name`, the ids of its `contests`, and how many `ballots` to print.
 - `page`, which may be left out: `paper` (`letter`, `legal`, `tabloid` or `a4`), `columns` (1 to 4)
   and `type_size` (6 to 24 points). The default is letter, 2 and 11.
@@ -45,13 +51,14 @@ ballot or by batch, another gives each uneven district the next larger number th
 that's at most 1,000,000.
 
 Two districts with the same name in both languages are refused. Districts, or a contest's candidates,
-that share a name in one language get a warning. Warnings go to standard error, and don't change the
-files or the exit code.
+that share a name in one language get a warning, as does a limit above a contest's number of ovals.
+Warnings go to standard error, and don't change the files or the exit code.
 
 **The font** is like [example/font.json](example/font.json): its `family`, its `units_per_em`, and
 the width of each character in `regular` and in `bold`. A separate accent mark is a character too,
 usually of width 0. A character with no width, a word that's wider than its column and a contest
-that's taller than one are refused by name.
+that's taller than one are refused by name. Nothing is refused for the tally sheets' sake: their type
+shrinks if it has to, and the program's own words need no widths.
 
 ## What's proved, and what's only tested
 The proofs about ballots start once the clerk's files have been read, and stop before anything is
@@ -69,13 +76,21 @@ Proved:
   This counts districts, so if their sizes differ, the numbers of ballots may too.
 - **Order.** A laid-out contest has every choice once, in the clerk's order around a circle, starting
   from its version's first. A question's answers never move.
+- **Write-in lines.** A contest with write-ins is set with `vote_for` of them, and any other with
+  none. Each has the `write_in` wording in regular weight, and at least 18 points of rows below it.
+  They're laid out after all the choices. Who is worked out to be first on each ballot, and each
+  choice's number, are the same with them as without.
+- **Tally sheets.** A contest's table has each candidate or answer once, with the whole name and the
+  same number as on the ballots. Flowing tables onto pages keeps every row once, in order and under
+  its own contest's title, and leaves no page empty or overfull by the heights that the code gives
+  the rows. That a district is given its own contests' tables is only tested.
 - **Whole contests.** In a version's layout, every contest is whole within one column of one page,
   they come in reading order, and no two share a row. The columns' rows are below the title and
   every district's name, and above the `continued` wording. No page is empty.
-- **Wording.** The lines that are set for the title, the instructions, `continued`, each district's
+- **Wording.** A ballot's lines for the title, the instructions, `continued`, each district's
   name and each part of each contest are the clerk's text for that place, byte for byte, with the
   nation's language first. Some spaces become line breaks, and the clerk's own breaks stay.
-- **Fit.** Each line's width is the sum of its characters' widths, and is no more than the grid
+- **Fit.** Each ballot line's width is the sum of its characters' widths, and no more than the grid
   allows in its place, at the type size that's meant for it. These claims share the grid's
   measurements with the code, so that the drawing keeps to those is only tested.
 - **Fair numbers.** The number that's worked out for a district is the fewest, from its own up, that
@@ -92,6 +107,10 @@ Only tested:
   - that nothing is painted over a word or an oval, and that ovals are on the grid
   - that the overlay's crosses, rings, names and tally numbers match the ballot, and hide none of it
   - that the margins' marks count out the columns and rows that the proofreading list gives
+  - that a limit is by its heading and clear of all wording, and a write-in's space is blank
+  - the tally sheets' headings, rows and room for strokes, and that only a contest that's too tall for
+    a page runs on
+- That wording that fills a ballot still fits its tally sheets.
 - That Chromium prints a page on one sheet of its paper, at 100%. This is skipped without Chromium,
   and no other browser or real printer is tried.
 - That the proved steps are run on one another's results, and each page goes into the right file.
@@ -106,5 +125,6 @@ and that no two districts have the same name, is checked on every run. Which nam
 only tested. Letters that only look alike, such as `'` and `ʼ`, count as different.
 
 Nothing checks that the clerk's widths are the font's, or that the font draws stacked accents well.
+The program's own words are given room for characters that average seven tenths of the type size.
 In Chromium, the example's DejaVu Sans Bold all but hides the accent of Ę́, Į́ and Ǫ́ inside the letter.
 The tests work out where ink goes from the files, and don't look at the letters, so proofread on paper.
