@@ -1,9 +1,7 @@
 # Notes
 
 ## Open questions about the spec
-- **May a candidate be worded the same as the write-in lines?** The rules for choices apply to those
-  lines, so in a contest with write-ins, a candidate who reads as the `write_in` wording in both
-  languages is refused as a repeat. A match in one language is accepted, with no warning.
+None.
 
 ## Rules that must always hold
 1. My ballot has every contest of my district, once, and no other.
@@ -20,6 +18,8 @@
 10. Write-in lines never change any ballot's order of candidates, or anyone's tally number.
 11. A district's tally sheets have exactly its ballots' candidates and answers, once each, under the
     overlay's numbers.
+12. A district's page never changes any ballot's order of candidates, or anyone's tally number.
+13. An election in which no district gives a `page` saves the same files as before districts could.
 
 ## Other rules
 - The nation's language always comes first, and both are the same size. Text runs left to right.
@@ -43,13 +43,20 @@
   Rotating by district never moves a contest that only one district has.
 - The instructions open the first column. A contest that doesn't fit the rest of a column starts the
   next, and contests are never reordered to fill a gap.
-- Districts share a version, and so an overlay, when their contests and orders are the same. Their
-  ballots differ only in the district's name.
+- Districts share a version, and so an overlay, when their pages, contests and orders are the same.
+  Their ballots differ only in the district's name. Pages are the same if all three settings are as
+  they apply, whoever gave them.
+- Districts with the same page all leave room for the tallest of their names, and for no other's.
+- A refusal of wording starts with the first district that gives that page and prints that wording,
+  if there is one, as in `district elders: contest council: it needs 26 rows`. Pages are tried in the
+  order of their first districts.
 - An id is made of a to z, digits and hyphens. A district has 1 to 1,000,000 ballots.
 - A repeated id or choice, a district with no contests and a contest with no district are refused.
 - Choices are repeats if they differ only in spacing, unseen characters or how an accent was typed.
   A question's answers have to differ in each language. A single name counts as both languages, so
   `Ruth` repeats `Ruth / Ruth`. Letters that only look alike are different.
+- In a contest with write-ins, a candidate who reads as the `write_in` wording in both languages is
+  refused as a repeat. A match in one language is accepted, with no warning.
 - Districts' names are compared in the same way, nation with nation and English with English. Two
   that match in both are refused.
 - A district, or a candidate in a contest, whose name matches an earlier one's in either language
@@ -74,9 +81,9 @@
   box for its total.
 - A contest that doesn't fit the rest of a tally sheet starts the next, even if it's too tall for that
   one too. Only then does it run on, between rows, under its title alone.
-- Tally sheets have the ballots' type size, up to 12 points. If a word is then too wide, or a row
-  doesn't fit a page under its heading, all the clerk's wording on them shrinks by half points until
-  it does. The program's own words stay 11 points, and need no widths.
+- Tally sheets have the election's paper and type size, up to 12 points. If a word is then too wide,
+  or a row doesn't fit a page under its heading, all the clerk's wording on every district's sheets
+  shrinks by half points until it does. The program's own words stay 11 points, and need no widths.
 - In a file's name, the page number is padded with zeros to the length of the last in its version or
   its district's tally sheets, and the version number to that of the run's last, three figures at
   least. A sheet's label isn't.
