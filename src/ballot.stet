@@ -13,8 +13,8 @@ pub fn draw(set: Typeset, district: Int, laid_out: Layout, label: Label) -> Text
   var parts: List<Html> = [
     "<rect width=\"100%\" height=\"100%\" fill=\"#fff\"/>\n",
     grid_marks(set),
-    sheet.text(set, set.title, margin, margin, typeset.title_em(page)),
-    sheet.text(set, name, margin, page.row_top(set.body.first_row - name.size), page.em()),
+    sheet.text(set.font, set.title, margin, margin, typeset.title_em(page)),
+    sheet.text(set.font, name, margin, page.row_top(set.body.first_row - name.size), page.em()),
   ]
   for placed in laid_out.placed {
     if placed.at.page + 1 == label.page { parts.push(panel(set, placed)) }
@@ -22,12 +22,12 @@ pub fn draw(set: Typeset, district: Int, laid_out: Layout, label: Label) -> Text
 
   if label.page < label.pages {
     top = page.row_top(set.body.first_row + set.body.rows)
-    parts.push(sheet.text(set, set.continued, margin, top, page.em()))
+    parts.push(sheet.text(set.font, set.continued, margin, top, page.em()))
   }
 
   parts.push(sheet.label_text(page, label.text(), "end"))
   parts.push(sheet.corner_marks(page, ink))
-  sheet.document(set, ink, parts)
+  sheet.document(set.grid.paper, set.font, ink, parts)
 }
 
 // Marks each row in both side margins, and each column of ovals in the top one.

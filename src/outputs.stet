@@ -35,7 +35,7 @@ pub fn each_file<E>(election: Election, set: Typeset, plan: Plan, save: fn(Str, 
     pages = tally_layout.flow(tables, sheets.em, sheets.room())
     for page in 1..=pages.size {
       name = sheet.page_file_name(page, pages.size)
-      save("tally/{district.id}/{name}", tally_sheet.draw(set, sheets, at, pages, page))
+      save("tally/{district.id}/{name}", tally_sheet.draw(set.font, sheets, at, pages, page))
     }
   }
 }

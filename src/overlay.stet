@@ -11,7 +11,9 @@ import ./typeset { Typeset }
 const ink: Literal = "#c4161c"
 
 pub fn draw(set: Typeset, laid_out: Layout, label: Label) -> Text {
-  var parts: List<Html> = [sheet.text(set, set.title, margin, margin, typeset.title_em(set.grid))]
+  var parts: List<Html> = [
+    sheet.text(set.font, set.title, margin, margin, typeset.title_em(set.grid)),
+  ]
   for placed in laid_out.placed {
     if placed.at.page + 1 == label.page and placed.panel.contest is some(at) {
       parts.push(contest(set, placed, set.contests[at].vote_for))
@@ -21,7 +23,7 @@ pub fn draw(set: Typeset, laid_out: Layout, label: Label) -> Text {
   // This follows the ballot's own label, so that the two read as an equation.
   parts.push(sheet.label_text(set.grid, " = {label.text()}", "start"))
   parts.push(sheet.corner_marks(set.grid, ink))
-  sheet.document(set, ink, parts)
+  sheet.document(set.grid.paper, set.font, ink, parts)
 }
 
 fn contest(set: Typeset, placed: Placed, vote_for: Limit?) -> Html {

@@ -1,6 +1,6 @@
 // What more than one kind of sheet draws. The SVG's units are the grid's.
 import markup
-import ./font { Weight }
+import ./font { Font, Weight }
 import ./grid { Grid, Paper, margin }
 import ./layout { Placed }
 import ./lines { Line }
@@ -34,13 +34,12 @@ table print_style(paper: Paper) -> Html {
 }
 
 // Kerning and ligatures are off, because the clerk's widths know nothing of them.
-pub fn document(set: Typeset, ink: Literal, parts: [Html]) -> Text {
-  paper = set.grid.paper
+pub fn document(paper: Paper, font: Font, ink: Literal, parts: [Html]) -> Text {
   svg: Html = """
     <svg xmlns="http://www.w3.org/2000/svg"
       width="{Points.units(paper.width)}pt" height="{Points.units(paper.height)}pt"
       viewBox="0 0 {paper.width} {paper.height}"
-      font-family="'{set.font.family}', sans-serif" fill="{ink}" text-rendering="geometricPrecision"
+      font-family="'{font.family}', sans-serif" fill="{ink}" text-rendering="geometricPrecision"
       style="font-kerning: none; font-variant-ligatures: none">
     {print_style(paper)}
     {parts}</svg>
@@ -71,14 +70,14 @@ pub fn baseline(top: Int, em: Int) -> Int { top + em * 105 / 100 }
 // Draws lines one below another. `textLength` holds each to its measured width, so that a printer
 // that lacks the font can't push it into the next column. Chromium ignores an `xml:space` that
 // isn't on the text itself.
-pub fn text(set: Typeset, lines: [Line], left: Int, top: Int, em: Int) -> Html {
+pub fn text(font: Font, lines: [Line], left: Int, top: Int, em: Int) -> Html {
   var drawn: Html = ""
   for at, line in lines {
     if line.text.is_empty() { continue }
     y = baseline(top + at * grid.line_height(em), em)
     weight = font_weight(line.weight)
     drawn.add("""
-      <text x="{left}" y="{y}" font-size="{em}" font-weight="{weight}" textLength="{line.width * em / set.font.units_per_em}" lengthAdjust="spacingAndGlyphs" xml:space="preserve">{line.text}</text>
+      <text x="{left}" y="{y}" font-size="{em}" font-weight="{weight}" textLength="{line.width * em / font.units_per_em}" lengthAdjust="spacingAndGlyphs" xml:space="preserve">{line.text}</text>
 
       """)
   }
@@ -109,7 +108,7 @@ pub fn section_text(set: Typeset, placed: Placed, at: Int) -> Html {
   }
 
   left = set.grid.column_left(placed.at.column) + indent
-  text(set, section.lines, left, set.grid.row_top(placed.text_row(at)), set.grid.em())
+  text(set.font, section.lines, left, set.grid.row_top(placed.text_row(at)), set.grid.em())
 }
 
 // Draws the gray behind a heading.

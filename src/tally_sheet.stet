@@ -1,48 +1,48 @@
 // Draws one page of a district's tally sheets.
 import markup
+import ./font { Font }
 import ./grid { Grid, line_height, margin }
 import ./sheet
 import ./tally { Row, Table, Tally, number_width, own_em, padding, total_width }
 import ./tally_layout { Page }
-import ./typeset { Typeset }
 
 // `number` counts from 1.
-pub fn draw(set: Typeset, sheets: Tally, district: Int, pages: [Page], number: Int) -> Text {
+pub fn draw(font: Font, sheets: Tally, district: Int, pages: [Page], number: Int) -> Text {
   y = sheet.baseline(margin, own_em)
-  right = margin + set.grid.full_width()
+  right = margin + sheets.grid.full_width()
   header = sheets.title + sheets.district_names[district]
   var parts: List<Html> = [
     "<rect width=\"100%\" height=\"100%\" fill=\"#fff\"/>\n",
     sheet.own_text("Tally sheet", margin, y, own_em, :bold, "start"),
     sheet.own_text("page {number} of {pages.size}", right, y, own_em, :regular, "end"),
-    sheet.text(set, header, margin, margin + line_height(own_em), sheets.em),
+    sheet.text(font, header, margin, margin + line_height(own_em), sheets.em),
   ]
   var top = sheets.top
   for table in pages[number - 1] {
-    parts.push(contest(set, table, top + tally.gap_above_table, sheets.em))
+    parts.push(contest(sheets.grid, font, table, top + tally.gap_above_table, sheets.em))
     top += table.height(sheets.em)
   }
 
-  sheet.document(set, "#000", parts)
+  sheet.document(sheets.grid.paper, font, "#000", parts)
 }
 
-fn contest(set: Typeset, table: Table, top: Int, em: Int) -> Html {
-  var drawn = heading(set, table, top, em), row_top = top + table.heading_height(em)
+fn contest(page: Grid, font: Font, table: Table, top: Int, em: Int) -> Html {
+  var drawn = heading(page, font, table, top, em), row_top = top + table.heading_height(em)
   for row in table.rows {
-    drawn.add(rules(set.grid, row, row_top, row.height(em)))
-    drawn.add(row_text(set, row, row_top, em))
+    drawn.add(rules(page, row, row_top, row.height(em)))
+    drawn.add(row_text(font, row, row_top, em))
     row_top += row.height(em)
   }
 
   "<g>\n{drawn}</g>\n"
 }
 
-fn heading(set: Typeset, table: Table, top: Int, em: Int) -> Html {
-  (width, height) = (set.grid.full_width(), table.heading_height(em))
+fn heading(page: Grid, font: Font, table: Table, top: Int, em: Int) -> Html {
+  (width, height) = (page.full_width(), table.heading_height(em))
   lines = table.title + table.instruction
   var drawn = sheet.shading(margin, top, width, height)
   drawn.add(box(margin, top, width, height))
-  drawn.add(sheet.text(set, lines, margin + padding, centered(lines.size, em, top, height), em))
+  drawn.add(sheet.text(font, lines, margin + padding, centered(lines.size, em, top, height), em))
   if table.vote_for is some(limit) {
     y = own_baseline(top, height)
     drawn.add(sheet.own_text("max {limit}", margin + width - padding, y, own_em, :bold, "end"))
@@ -62,12 +62,12 @@ fn rules(page: Grid, row: Row, top: Int, height: Int) -> Html {
   drawn
 }
 
-fn row_text(set: Typeset, row: Row, top: Int, em: Int) -> Html {
+fn row_text(font: Font, row: Row, top: Int, em: Int) -> Html {
   height = row.height(em)
   (left, y) = (margin + number_width + padding, own_baseline(top, height))
   match row.purpose {
     :choice(choice) => {
-      name = sheet.text(set, row.name, left, centered(row.name.size, em, top, height), em)
+      name = sheet.text(font, row.name, left, centered(row.name.size, em, top, height), em)
       "{mark("{choice + 1}", y)}{name}"
     }
     :write_in => mark("W", y)
