@@ -35,10 +35,14 @@ pub fn Placed.text_row(self, section: Int) -> Int {
 }
 
 pub fn lay_out(set: Typeset, version: Version) -> Layout {
-  claim result.placed.size == 1 + version.size
+  require set.grid == version.page
+  claim result.placed.size == 1 + version.listings.size
   claim result.placed[0].panel == Panel { contest: none, sections: set.instructions.lead }
-  claim every at, listing in version { result.placed[1 + at].panel.contest == listing.contest }
-  claim every at, listing in version {
+  claim every at, listing in version.listings {
+    result.placed[1 + at].panel.contest == listing.contest
+  }
+
+  claim every at, listing in version.listings {
     result.placed[1 + at].panel.sections == rotated(set.contests[listing.contest], listing.first)
   }
 
@@ -64,7 +68,7 @@ pub fn lay_out(set: Typeset, version: Version) -> Layout {
   }
 
   var panels: List<Panel> = [Panel { contest: none, sections: set.instructions.lead }]
-  for listing in version {
+  for listing in version.listings {
     sections = rotated(set.contests[listing.contest], listing.first)
     panels.push(Panel { contest: listing.contest, sections })
   }

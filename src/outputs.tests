@@ -201,7 +201,7 @@ fn expect_right_files(sample: Election, widths: Widths = samples.example_widths(
       expect groups.size == 1 + contests.size
       expect joined(groups[0].texts) == said(sample.instructions)
       for slot, contest in contests {
-        expect_contest(groups[1 + slot], contest, version[slot].first)
+        expect_contest(groups[1 + slot], contest, version.listings[slot].first)
       }
 
       for done, page in pages {

@@ -56,7 +56,7 @@ fn firsts_as_printed(sample: Election, plan: Plan, contest: Int) -> List<Int> {
   for line in text(sample, plan).lines() {
     ["version", number, copies, _] = line.replace(":", "").words().list() else continue
     version = plan.versions.keys()[(number.to_int() else panic("it's a number")) - 1]
-    if version.first_where(listing => listing.contest == contest) is some(listing) {
+    if version.listings.first_where(listing => listing.contest == contest) is some(listing) {
       firsts.grow_by(copies.to_int() else panic("it's a number"), listing.first)
     }
   }

@@ -1,5 +1,6 @@
 // Works out the distinct ballot versions, and how many of each every district needs.
 import ./election { Ballots, Contest, District, Election, Id }
+import ./grid { Grid }
 import ./rotation { first_on_turn, is_fair_share, turns_first }
 
 part proofs/versions
@@ -7,13 +8,14 @@ part proofs/versions
 // A contest, by its position in the election, and the choice that's listed first in it.
 pub data Listing { contest: Int, first: Int }
 
-pub type Version = List<Listing>
+// Ballots can only share an overlay if they're set on the same page.
+pub data Version { page: Grid, listings: List<Listing> }
 
 // How many copies of each version a district needs, in the order of their first use.
 pub type Stack = Map<Version, Int>
 
 pub data Plan {
-  versions: Set<Version>,  // Districts share a version if its contests and orders are the same.
+  versions: Set<Version>,  // Districts share a version if its page and listings are the same.
   stacks: List<Stack>,     // There's one for each district.
 }
 
@@ -52,7 +54,7 @@ spec fn voting_on(districts: [District], contest: Id) -> Int {
 
 // True if the district has ballots, and every one of them has this listing.
 spec fn always_lists(stack: Stack, listing: Listing) -> Bool {
-  stack.size >= 1 and every version, _ in stack { version.has(listing) }
+  stack.size >= 1 and every version, _ in stack { version.listings.has(listing) }
 }
 
 spec fn districts_first(stacks: [Stack], listing: Listing) -> Int {
@@ -96,7 +98,7 @@ pub fn Plan.first_places(self, election: Election, contest: Int) -> List<Int> {
   var counts = List.filled(election.contests[contest].choices().size, 0)
   for stack in @stacks {
     for version, copies in stack {
-      for listing in version {
+      for listing in version.listings {
         if listing.contest == contest { counts[listing.first] += copies }
       }
     }
@@ -153,7 +155,7 @@ pub fn fair_number(election: Election, district: District) -> Ballots? {
 
 spec fn times_first(stack: Stack, slot: Int, candidate: Int) -> Int {
   stack.entry_list().sum(entry => {
-    if entry.key.get(slot) is some(listing) and listing.first == candidate {
+    if entry.key.listings.get(slot) is some(listing) and listing.first == candidate {
       entry.value
     } else {
       0
@@ -169,7 +171,7 @@ fn stack_for(election: Election, district: Int) -> Stack {
   claim every _, copies in result { copies >= 1 }
 
   // Each ballot carries exactly its district's contests.
-  claim every version, _ in result { version.map(listing => listing.contest) == eligible }
+  claim every version, _ in result { version.listings.map(listing => listing.contest) == eligible }
   claim if election.rotation.pace != :each_district {
     every slot, contest in eligible {
       every candidate in 0..election.contests[contest].candidates.size {
@@ -187,16 +189,16 @@ fn stack_for(election: Election, district: Int) -> Stack {
   // A question's answers stay in the clerk's order.
   claim every version, _ in result {
     every slot, contest in eligible {
-      if election.contests[contest].candidates.is_empty() { version[slot].first == 0 }
+      if election.contests[contest].candidates.is_empty() { version.listings[slot].first == 0 }
     }
   }
 
   contests = election.contests_of(election.districts[district])
   firsts = contests.map(contest => firsts_for(election, district, contest))
-  stack = gather(contests, firsts, election.districts[district].ballots)
+  stack = gather(election.page, contests, firsts, election.districts[district].ballots)
   prove if election.rotation.pace == :each_district {
     every version, _ in stack {
-      every slot, listing in version {
+      every slot, listing in version.listings {
         contest = election.contests[contests[slot]]
         turn = voting_on(election.districts[..district], contest.id)
         listing.contest == contests[slot]
@@ -256,11 +258,11 @@ pub proof fn write_ins_move_no_name(one: Election, other: Election, district: In
 }
 
 // Counts the ballots that are alike. `firsts` has a list for each of `contests`.
-fn gather(contests: [Int], firsts: [List<Int>], ballots: Size) -> Stack {
+fn gather(page: Grid, contests: [Int], firsts: [List<Int>], ballots: Size) -> Stack {
   require firsts.size == contests.size, firsts.all(each_ballot => each_ballot.size == ballots)
   claim result.values().sum() == ballots
   claim every _, copies in result { copies >= 1 }
-  claim every version, _ in result { version.map(listing => listing.contest) == contests }
+  claim every version, _ in result { version.listings.map(listing => listing.contest) == contests }
   claim every slot in 0..contests.size {
     every candidate: Int {
       times_first(result, slot, candidate) == firsts[slot].count_of(candidate)
@@ -268,7 +270,7 @@ fn gather(contests: [Int], firsts: [List<Int>], ballots: Size) -> Stack {
   }
 
   claim every version, _ in result {
-    every slot, listing in version { firsts[slot].has(listing.first) }
+    every slot, listing in version.listings { firsts[slot].has(listing.first) }
   }
 
   var stack: Stack = Map()
@@ -280,11 +282,11 @@ fn gather(contests: [Int], firsts: [List<Int>], ballots: Size) -> Stack {
       }
     }
 
-    version = List.filled_by(contests.size, slot => {
+    listings = List.filled_by(contests.size, slot => {
       Listing { contest: contests[slot], first: firsts[slot][ballot] }
     })
 
-    stack.get_or_insert(version, 0) += 1
+    stack.get_or_insert(Version { page, listings }, 0) += 1
   }
 
   stack

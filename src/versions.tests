@@ -40,7 +40,7 @@ fn model_ballot(
 }
 
 fn printed(sample: Election, version: Version) -> Printed {
-  version.map(listing => {
+  version.listings.map(listing => {
     (
       listing.contest,
       rotation.order(listing.first, sample.contests[listing.contest].choices().size),
