@@ -1,6 +1,6 @@
 // The election as the clerk describes it, and the checks that it has to pass.
 import json { Json }
-import ./grid { Grid }
+import ./grid { Columns, Grid, Paper, Points }
 import ./rotation
 import ./wording { Name, Wording }
 
@@ -31,7 +31,16 @@ pub data Contest {
 // More than this is a slip of the keyboard.
 pub type Ballots = Int where 1 <= it <= 1_000_000
 
-pub data District { id: Id, name: Wording, contests: List<Id>, ballots: Ballots }
+// The settings that a district gives in place of the election's.
+pub data OwnPage { paper: Paper? = none, columns: Columns? = none, type_size: Points? = none }
+
+pub data District {
+  id: Id,
+  name: Wording,
+  contests: List<Id>,
+  ballots: Ballots,
+  page: OwnPage? = none,
+}
 
 pub data Election {
   title: Wording,
@@ -53,6 +62,15 @@ pub fn Contest.choices(self) -> List<Name> {
 
 pub fn Contest.write_in_lines(self) -> Size {
   if @write_ins and @vote_for is some(limit) { limit } else { 0 }
+}
+
+// Returns the page that the district's ballots are set on.
+pub fn Election.page_of(self, district: District) -> Grid {
+  Grid {
+    paper: district.page?.paper else @page.paper,
+    columns: district.page?.columns else @page.columns,
+    type_size: district.page?.type_size else @page.type_size,
+  }
 }
 
 // Returns the positions in `contests` of those that the district votes on, in order.

@@ -116,8 +116,27 @@ test "a mistake in the file's shape says where it is" {
   expect mistake_after(`"english": "Chairperson"`, `"english": " "`).contains("can't be blank")
   expect mistake_after(`, "english": "Chairperson"`, "").contains("contests[0].title.english")
   expect mistake_after(`"ballots": 240`, `"ballots": 0`).contains("districts[1].ballots")
+  expect mistake_after(`"ballots": 240`, `"ballots": 240, "page": {"size": 18}`)
+    .contains("districts[1].page")
   expect mistake_after(`"question"`, `"qestion"`).contains("qestion")
   expect mistake_after(`"answers"`, `"candidates": ["A"], "answers"`).contains("but not both")
+}
+
+test "a district's page takes the election's settings, in the same ranges" {
+  (setting, is_accepted) = each(
+    (`"paper": "a4"`, true),
+    (`"columns": 1, "type_size": 24`, true),
+    (`"columns": 4, "type_size": 6`, true),
+    (`"paper": "a5"`, false),
+    (`"columns": 0`, false),
+    (`"columns": 5`, false),
+    (`"type_size": 5`, false),
+    (`"type_size": 25`, false),
+  )
+  own = mistake_after(`"ballots": 240`, "\"ballots\": 240, \"page\": \{{setting}}")
+  expect (own == "accepted") == is_accepted
+  expect own == mistake_after(`"paper": "letter", "columns": 2, "type_size": 11`, setting)
+    .replace(`"page`, `"districts[1].page`)
 }
 
 test "a limit is a whole number from 1 to 99" {

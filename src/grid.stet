@@ -1,4 +1,4 @@
-// The fixed grid of columns and rows that every page of an election shares. Lengths are in
+// The fixed grid of columns and rows that every page of a ballot shares. Lengths are in
 // hundredths of a point, from the page's top left corner. A row is one line of type.
 import json { Json }
 

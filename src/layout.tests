@@ -26,7 +26,7 @@ test "after the last column comes a new page, and no column is left empty" {
 }
 
 test "a rotated name takes its own rows with it" {
-  set = typeset.typeset(samples.example(), samples.example_font())
+  set = typeset.typeset(samples.example(), samples.example_font())[samples.example().page]
   version = Version { page: set.grid, listings: [Listing { contest: 0, first: 1 }] }
   chair = lay_out(set, version).placed[1]
   expect chair.panel.sections.map(section => section.role)

@@ -5,10 +5,10 @@ import file_trees
 import io
 import system
 import ./election { Election, Mistake }
-import ./font
+import ./font { Font }
 import ./outputs
 import ./print_order
-import ./typeset { Typeset }
+import ./typeset { Typesets }
 import ./versions { Plan }
 
 // Lays out two-language ballots for each voting district, and prints how many of each to print.
@@ -28,7 +28,7 @@ fn in_file(file: cli.File, mistake: Mistake) -> Mistake {
 
 // The folder appears whole or not at all. One that has files in it is refused, since a ballot
 // that's left from an earlier run could be printed with the wrong overlay.
-fn save(folder: Path, parsed: Election, set: Typeset, plan: Plan) {
+fn save(folder: Path, parsed: Election, widths: Font, sets: Typesets, plan: Plan) {
   options = system.TreeOptions {
     max_total_bytes: Size.largest(),
     max_entries: Size.largest(),
@@ -39,7 +39,8 @@ fn save(folder: Path, parsed: Election, set: Typeset, plan: Plan) {
   file_trees.save_tree_with(folder, options, (edit tree) => {
     outputs.each_file(
       parsed,
-      set,
+      widths,
+      sets,
       plan,
       (name, contents) => tree.add_file(name, add => add(contents)),
     )
@@ -58,10 +59,10 @@ fn run(options: Options) {
     fail in_file(options.font, mistake)
   }
 
-  set = typeset.typeset(parsed, widths)
+  sets = typeset.typeset(parsed, widths)
   plan = versions.plan(parsed)
   if options.out is some(folder) {
-    save(folder.path(), parsed, set, plan) catch e {
+    save(folder.path(), parsed, widths, sets, plan) catch e {
       // With this code the folder may be in place, as when only its last sync failed.
       if e.code == "other" { warn(parsed, plan) }
       fail e

@@ -122,9 +122,10 @@ test "nothing is saved if any wording can't be set" with scenarios {
 }
 
 fn expect_saved(sample: Election) {
-  set = typeset.typeset(sample, samples.example_font())
+  widths = samples.example_font()
+  sets = typeset.typeset(sample, widths)
   var count = 0
-  outputs.each_file(sample, set, versions.plan(sample), (name, contents) => {
+  outputs.each_file(sample, widths, sets, versions.plan(sample), (name, contents) => {
     expect read_file("out/{name}") == contents
     count += 1
   })

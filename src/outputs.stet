@@ -1,6 +1,7 @@
 // Makes the files of an election, one at a time, so that they needn't all be in memory.
 import ./ballot
 import ./election { Election }
+import ./font { Font }
 import ./layout
 import ./overlay
 import ./print_order
@@ -9,14 +10,21 @@ import ./sheet { Label }
 import ./tally
 import ./tally_layout
 import ./tally_sheet
-import ./typeset { Typeset }
+import ./typeset { Typesets }
 import ./versions { Plan }
 
 // Passes each file's path and contents to `save`.
-pub fn each_file<E>(election: Election, set: Typeset, plan: Plan, save: fn(Str, Str) fails E) {
+pub fn each_file<E>(
+  election: Election,
+  font: Font,
+  sets: Typesets,
+  plan: Plan,
+  save: fn(Str, Str) fails E,
+) {
   save("print-order.txt", print_order.text(election, plan))
-  save("proofreading.txt", proofreading.text(election, set, plan))
+  save("proofreading.txt", proofreading.text(election, sets, plan))
   for version in plan.versions {
+    set = sets[version.page]
     laid_out = layout.lay_out(set, version)
     for page in 1..=laid_out.pages {
       label = Label { version: plan.number(version), page, pages: laid_out.pages }
@@ -29,13 +37,13 @@ pub fn each_file<E>(election: Election, set: Typeset, plan: Plan, save: fn(Str, 
     }
   }
 
-  sheets = tally.set(election, set.font)
+  sheets = tally.set(election, font)
   for at, district in election.districts {
     tables = election.contests_of(district).map(contest => sheets.tables[contest])
     pages = tally_layout.flow(tables, sheets.em, sheets.room())
     for page in 1..=pages.size {
       name = sheet.page_file_name(page, pages.size)
-      save("tally/{district.id}/{name}", tally_sheet.draw(set.font, sheets, at, pages, page))
+      save("tally/{district.id}/{name}", tally_sheet.draw(font, sheets, at, pages, page))
     }
   }
 }

@@ -1,5 +1,5 @@
 // These tests read the finished files back, and compare them with what the clerk supplied.
-import ./election { Contest, District, Mistake }
+import ./election { Contest, District, Mistake, OwnPage }
 import ./grid { Grid }
 import ./inspection
 import ./readback { Frame, Group, Page, joined }
@@ -12,8 +12,8 @@ import ./wording { Name, Wording }
 
 fn files_of(sample: Election, widths: Widths) -> Map<Text, Text> {
   var files = Map<Text, Text>()
-  set = typeset.typeset(sample, widths.font())
-  each_file(sample, set, versions.plan(sample), (name, contents) => {
+  sets = typeset.typeset(sample, widths.font())
+  each_file(sample, widths.font(), sets, versions.plan(sample), (name, contents) => {
     expect files.put(name, contents) is none
   })
 
@@ -58,6 +58,7 @@ fn expect_tidy(page: Page, format: Grid) {
   for at, group in page.groups {
     frame = group.frame()
     expect 4_800 <= frame.left and frame.right <= format.paper.width - 4_800
+    expect frame.width() == (format.paper.width - 8_700) / format.columns - 900
     expect frame.bottom <= format.paper.height - 4_800
     expect page.groups[..at].all(earlier => are_apart(earlier.frame(), frame))
     expect page.loose_texts.all(text => text.y < frame.top or text.y - row > frame.bottom)
@@ -177,12 +178,23 @@ fn in_size(page: Page, size: Int) -> Text {
   joined(page.loose_texts.filter(text => text.size == size and text.width is not none))
 }
 
+// Starts from the election's page, and changes each setting that the district gives.
+fn model_page(sample: Election, district: District) -> Grid {
+  var page = sample.page
+  own = district.page else return page
+  if own.paper is some(paper) { page.paper = paper }
+  if own.columns is some(columns) { page.columns = columns }
+  if own.type_size is some(type_size) { page.type_size = type_size }
+  page
+}
+
 fn expect_right_files(sample: Election, widths: Widths = samples.example_widths()) {
   files = files_of(sample, widths)
   plan = versions.plan(sample)
   var page_count = 0
   for at, district in sample.districts {
     contests = sample.contests.filter(contest => district.contests.has(contest.id))
+    format = model_page(sample, district)
     tally_inspection.expect_sheets(files, sample, district, widths)
     for version, _ in plan.stacks[at] {
       number = plan.number(version)
@@ -193,7 +205,7 @@ fn expect_right_files(sample: Election, widths: Widths = samples.example_widths(
       expect listed(files, number)
         == (districts_with(files, sample, number), ovals_on(pages, contests))
       for page in pages + overlays {
-        inspection.expect_paper(page, sample.page.paper)
+        inspection.expect_paper(page, format.paper)
         inspection.expect_true_to_font(page, widths)
       }
 
@@ -205,13 +217,13 @@ fn expect_right_files(sample: Election, widths: Widths = samples.example_widths(
       }
 
       for done, page in pages {
-        expect_tidy(page, sample.page)
+        expect_tidy(page, format)
         foot = if done + 1 < pages.size { "{said(sample.continued)} " } else { "" }
         label = "{number} ({done + 1}/{pages.size})"
         expect joined(page.loose_texts)
           == "{said(sample.title)} {said(district.name)} {foot}{label}"
-        expect in_size(page, sample.page.type_size * 140) == said(sample.title)
-        expect in_size(page, sample.page.type_size * 100) == "{said(district.name)} {foot}".trim()
+        expect in_size(page, format.type_size * 140) == said(sample.title)
+        expect in_size(page, format.type_size * 100) == "{said(district.name)} {foot}".trim()
       }
     }
   }
@@ -238,6 +250,29 @@ test "any election's ballots and overlays read back" (
   format: Format,
 ) {
   expect_right_files(Election { ..samples.generated(rule, sizes, districts), page: format.page })
+}
+
+// Any mix of these has room for a generated contest.
+table Choice     | page: OwnPage? {
+  no_page        | none
+  no_settings    | OwnPage {}
+  large_print    | OwnPage { paper: :legal, columns: 1, type_size: 18 }
+  only_paper     | OwnPage { paper: :tabloid }
+  only_columns   | OwnPage { columns: 2 }
+  only_type_size | OwnPage { type_size: 10 }
+}
+
+test "each district's ballots and overlays read back on its own page" (
+  rule: Rule,
+  sizes: [Candidates; 5],
+  voters: Voters,
+  choices: [Choice; 3],
+  format: Format,
+) {
+  // With the same contests, only their pages keep the districts from sharing an overlay.
+  var sample = Election { ..samples.generated(rule, sizes, [voters; 3]), page: format.page }
+  for at, choice in choices { sample.districts[at].page = choice.page }
+  expect_right_files(sample)
 }
 
 test "any election's write-in lines read back, below the names on every version" (

@@ -3,14 +3,14 @@ import unicode
 import ./election { Contest, Election }
 import ./font
 import ./layout { Placed }
-import ./typeset { Typeset }
+import ./typeset { Typeset, Typesets }
 import ./versions { Plan, Version }
 import ./wording { Name, Wording }
 
 // Something to tick off, with its text in each language.
 data Entry { label: Text, parts: List<Text> }
 
-pub fn text(election: Election, set: Typeset, plan: Plan) -> Text {
+pub fn text(election: Election, sets: Typesets, plan: Plan) -> Text {
   entries = all_wording(election)
   var out = "PROOFREADING LIST\n\n1. WORDING\n"
   for entry in entries {
@@ -24,7 +24,10 @@ pub fn text(election: Election, set: Typeset, plan: Plan) -> Text {
   out.add(
     "\n5. VERSIONS\nEach oval's row is counted by the marks in the side margins, from the top.\n"
   )
-  for version in plan.versions { out.add(version_text(election, set, plan, version)) }
+  for version in plan.versions {
+    out.add(version_text(election, sets[version.page], plan, version))
+  }
+
   out
 }
 

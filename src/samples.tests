@@ -1,7 +1,7 @@
 // Elections for the tests.
 import json { Json }
 import unicode
-import ./election { Contest, District, Election }
+import ./election { Contest, District, Election, OwnPage }
 import ./font { Font }
 import ./rotation { Rule }
 import ./wording { Name, Wording }
@@ -76,6 +76,8 @@ pub fn with_write_ins(take sample: Election, lines: [WriteIns; 5]) -> Election {
 
   sample
 }
+
+pub const large_print = OwnPage { columns: 1, type_size: 18 }
 
 fn district(at: Int, voters: Voters) -> District {
   District {

@@ -1,5 +1,5 @@
-// Sets all of an election's wording in lines, once for every version. Whatever can't fit is refused
-// here, before anything is printed or saved.
+// Sets an election's wording in lines, once for all the versions that share a page. Whatever can't
+// fit where it's printed is refused here, before anything is printed or saved.
 import ./election { Contest, Election, Limit, Mistake }
 import ./font { Face, Font, width_in }
 import ./grid { Grid }
@@ -28,16 +28,21 @@ pub fn rows_of(sections: [Section]) -> Int { sections.sum(section => section.row
 // The columns of every page run from `first_row`, below the header, for `rows` rows.
 pub data Body { first_row: Int, rows: Int }
 
+// What's printed on one kind of page. Its districts and contests go by their positions in the
+// election.
 pub data Typeset {
   grid: Grid,
   font: Font,
   body: Body,
   title: List<Line>,
-  district_names: List<List<Line>>,
+  district_names: Map<Int, List<Line>>,
   continued: List<Line>,
   instructions: Block,
-  contests: List<Block>,
+  contests: Map<Int, Block>,
 }
+
+// There's one for each page that some district uses.
+pub type Typesets = Map<Grid, Typeset>
 
 pub fn title_em(page: Grid) -> Int { page.em() * 14 / 10 }
 
@@ -82,16 +87,16 @@ spec fn is_worded_as(block: Block, contest: Contest) -> Bool {
 }
 
 // True if a contest with write-ins has a line for each vote, and any other has none.
-spec fn has_write_ins_for(block: Block, contest: Contest, election: Election) -> Bool {
+spec fn has_write_ins_for(block: Block, contest: Contest, election: Election, page: Grid) -> Bool {
   block.write_ins.size == (if contest.write_ins { contest.vote_for else 0 } else { 0 })
-    and every section in block.write_ins { is_write_in(section, election) }
+    and every section in block.write_ins { is_write_in(section, election, page) }
 }
 
-spec fn is_write_in(section: Section, election: Election) -> Bool {
+spec fn is_write_in(section: Section, election: Election, page: Grid) -> Bool {
   section.role == :write_in
     and election.write_in is some(wording)
     and spell(section.lines, in_both(wording))
-    and section.writing_rows * election.page.row_height() >= 1_800
+    and section.writing_rows * page.row_height() >= 1_800
     and every line in section.lines { line.weight == :regular }
 }
 
@@ -133,7 +138,17 @@ spec fn fits_a_column(block: Block, page: Grid, font: Font, body: Body) -> Bool 
     ) <= body.rows
 }
 
-pub fn typeset(election: Election, font: Font) -> Typeset {
+pub fn typeset(election: Election, font: Font) -> Typesets {
+  var sets: Typesets = Map()
+  for district in election.districts {
+    page = election.page_of(district)
+    if not sets.has(page) { sets[page] = set_on(election, page, font) }
+  }
+
+  sets
+}
+
+fn set_on(election: Election, page: Grid, font: Font) -> Typeset {
   // Each place gets the clerk's wording for it.
   claim if succeeds {
     spell(result.title, in_both(election.title))
@@ -142,62 +157,76 @@ pub fn typeset(election: Election, font: Font) -> Typeset {
   }
 
   claim if succeeds {
-    result.district_names.size == election.districts.size
-      and every at, name in result.district_names {
-        spell(name, in_both(election.districts[at].name))
+    every at, name in result.district_names {
+      election.districts.get(at) is some(district) and spell(name, in_both(district.name))
+    }
+  }
+
+  claim if succeeds {
+    every at, block in result.contests {
+      election.contests.get(at) is some(contest)
+        and is_worded_as(block, contest)
+        and has_write_ins_for(block, contest, election, page)
+    }
+  }
+
+  // A page has the names and the contests of its own districts, and no others.
+  claim if succeeds {
+    every at, district in election.districts {
+      result.district_names.has(at) == (election.page_of(district) == page)
+    }
+  }
+
+  claim if succeeds {
+    every at, contest in election.contests {
+      result.contests.has(at) == any district in election.districts {
+        election.page_of(district) == page and district.contests.has(contest.id)
       }
+    }
   }
 
   claim if succeeds {
-    result.contests.size == election.contests.size
-      and every at, block in result.contests { is_worded_as(block, election.contests[at]) }
-  }
-
-  claim if succeeds {
-    every at, block in result.contests { has_write_ins_for(block, election.contests[at], election) }
-  }
-
-  claim if succeeds {
-    every block in result.contests { names_each_oval(block) }
+    every _, block in result.contests { names_each_oval(block) }
   }
 
   // No line is wider than its place, at the size that it's meant for, and no block is too tall.
   claim if succeeds {
-    result.grid == election.page
+    result.grid == page
       and identical(result.font, font)
-      and fit(result.title, font, title_em(election.page), election.page.full_width())
-      and every name in result.district_names + [result.continued] {
-        fit(name, font, election.page.em(), election.page.full_width())
-      }
+      and fit(result.title, font, title_em(page), page.full_width())
+      and fit(result.continued, font, page.em(), page.full_width())
+      and every _, name in result.district_names { fit(name, font, page.em(), page.full_width()) }
   }
 
   claim if succeeds {
-    every block in result.contests + [result.instructions] {
-      fits_a_column(block, election.page, font, result.body)
-    }
+    fits_a_column(result.instructions, page, font, result.body)
+      and every _, block in result.contests { fits_a_column(block, page, font, result.body) }
   }
 
   // The columns start below the title and any district's name, and end above the `continued` lines.
   claim if succeeds {
-    result.body.first_row + result.body.rows + result.continued.size <= election.page.rows()
-      and every name in result.district_names {
-        result.title.size * grid.line_height(title_em(election.page))
-          <= (result.body.first_row - name.size) * election.page.row_height()
+    result.body.first_row + result.body.rows + result.continued.size <= page.rows()
+      and every _, name in result.district_names {
+        result.title.size * grid.line_height(title_em(page))
+          <= (result.body.first_row - name.size) * page.row_height()
       }
   }
 
-  page = election.page
+  districts = election.districts.filter(district => election.page_of(district) == page)
   full_width = Measure { font, em: page.em(), width: page.full_width() }
   title = Measure { ..full_width, em: title_em(page) }.label("title", election.title)
-  district_names = election.districts.map(district => {
-    full_width.label("district {district.id}", district.name)
-  })
+  var district_names = Map<Int, List<Line>>()
+  for at, district in election.districts {
+    if election.page_of(district) == page {
+      district_names[at] = full_width.label("district {district.id}", district.name)
+    }
+  }
 
   continued = full_width.label("continued", election.continued)
 
-  // Every district's header takes the same rows, so that districts can share an overlay.
+  // Every header on this page takes the same rows, so that its districts can share an overlay.
   title_rows = (title.size * grid.line_height(title_em(page))).ceil_div(page.row_height())
-  name_rows = district_names.map(name => name.size).max() else panic("an election has a district")
+  name_rows = district_names.map((_, name) => name.size).max() else panic("a page has a district")
   first_row = title_rows + name_rows
   body = Body { first_row, rows: page.rows() - first_row - continued.size }
   if body.rows <= 0 {
@@ -208,19 +237,30 @@ pub fn typeset(election: Election, font: Font) -> Typeset {
 
   instructions = Block { lead: passages(page, font, "instructions", election.instructions) }
   check_height("instructions", instructions, body)
-  contests = election.contests.map(contest => contest_block(election, font, contest, body))
+  var contests = Map<Int, Block>()
+  for at, contest in election.contests {
+    if districts.any(district => district.contests.has(contest.id)) {
+      contests[at] = contest_block(election, page, font, contest, body)
+    }
+  }
+
   Typeset { grid: page, font, body, title, district_names, continued, instructions, contests }
 }
 
-fn contest_block(election: Election, font: Font, contest: Contest, body: Body) -> Block {
+fn contest_block(
+  election: Election,
+  page: Grid,
+  font: Font,
+  contest: Contest,
+  body: Body,
+) -> Block {
   claim if succeeds {
     is_worded_as(result, contest)
-      and has_write_ins_for(result, contest, election)
+      and has_write_ins_for(result, contest, election, page)
       and names_each_oval(result)
-      and fits_a_column(result, election.page, font, body)
+      and fits_a_column(result, page, font, body)
   }
 
-  page = election.page
   place = "contest {contest.id}"
   column = in_column(page, font, page.padding())
   title = column.both(place, contest.title, font.bold, font.bold)
@@ -245,7 +285,7 @@ fn contest_block(election: Election, font: Font, contest: Contest, body: Body) -
   var block = Block { lead, choices, vote_for: contest.vote_for }
   if contest.write_ins {
     block.write_ins =
-      List.filled(contest.write_in_lines(), write_in(election, font, "{place}: write_in"))
+      List.filled(contest.write_in_lines(), write_in(election, page, font, "{place}: write_in"))
   }
 
   check_height(place, block, body)
@@ -253,14 +293,13 @@ fn contest_block(election: Election, font: Font, contest: Contest, body: Body) -
 }
 
 // Every name starts in bold, so wording that's all regular can't pass for one.
-fn write_in(election: Election, font: Font, place: Str) -> Section {
+fn write_in(election: Election, page: Grid, font: Font, place: Str) -> Section {
   claim if succeeds {
-    is_write_in(result, election)
+    is_write_in(result, election, page)
       and has_ink(result.lines[0].text)
-      and fit_across([result], election.page, font)
+      and fit_across([result], page, font)
   }
 
-  page = election.page
   wording = election.write_in else panic("write-ins are refused without their wording")
   words =
     in_column(page, font, page.choice_indent()).both(place, wording, font.regular, font.regular)

@@ -1,9 +1,11 @@
+import ./election { OwnPage }
 import ./samples
+import ./wording { Words }
 
 fn texts(section: Section) -> List<Text> { section.lines.map(line => line.text) }
 
 test "a contest has both languages, the nation's first" {
-  set = typeset(samples.example(), samples.example_font())
+  set = typeset(samples.example(), samples.example_font())[Grid {}]
   chair = set.contests[0]
   expect texts(chair.lead[0]) == ["Nátʼąhni Wékʼo", "Chairperson", "Łáʼo nį́hosi", "Vote for one"]
   expect texts(chair.choices[0]) == ["Ruth Alder"]
@@ -12,7 +14,7 @@ test "a contest has both languages, the nation's first" {
 }
 
 test "a contest's title is bold in both languages, and each name starts in bold" {
-  chair = typeset(samples.example(), samples.example_font()).contests[0]
+  chair = typeset(samples.example(), samples.example_font())[Grid {}].contests[0]
   weights = (chair.lead + chair.choices[..2]).map(section => section.lines.map(line => line.weight))
   expect weights == [[:bold, :bold, :regular, :regular], [:bold], [:bold, :regular]]
 }
@@ -26,7 +28,7 @@ fn with_lines_in_name(count: Int) -> Election {
 }
 
 test "a contest may fill a column, but one more row is refused" {
-  set = typeset(with_lines_in_name(31), samples.example_font())
+  set = typeset(with_lines_in_name(31), samples.example_font())[Grid {}]
   expect rows_of(set.contests[1].lead + set.contests[1].choices) == set.body.rows
   expect typeset(with_lines_in_name(32), samples.example_font()) fails Mistake {
     message: "contest secretary: it needs 39 rows and a column has 38: use longer paper, fewer columns or smaller type",
@@ -79,4 +81,34 @@ test "the write-in wording is refused as a choice would be" {
   expect write_in_refusal("\nA").starts_with("{place} would have a blank line beside its oval")
   expect write_in_refusal("W".repeat(18)) == "accepted"
   expect write_in_refusal("W".repeat(19)).contains("is too wide for its column")
+}
+
+// On the example's page, each of these is too wide or too tall.
+table Oversized | text: Str {
+  wide          | "W".repeat(50)
+  tall          | "A\n".repeat(45) + "A"
+}
+
+const roomy = OwnPage { paper: :tabloid, columns: 1, type_size: 6 }
+
+test "a district's name and contests needn't fit the election's page, and take no room on it" {
+  var sample = samples.example()
+  usual = typeset(sample, samples.example_font())[sample.page]
+  words = Words(each(Oversized.all).text)
+  match each("name", "candidate", "write_in") {
+    "name" => sample.districts[2].name.english = words
+    "candidate" => sample.contests[3].candidates[0] = :same(words)
+    else => sample.write_in = Wording { nation: "A", english: words }
+  }
+
+  expect typeset(sample, samples.example_font()) fails Mistake { .. }
+  sample.districts[2].page = roomy
+  expect typeset(sample, samples.example_font())[sample.page].body == usual.body
+}
+
+test "nothing has to fit the election's page if no district uses it" {
+  var sample = Election { ..samples.example(), page: Grid { columns: 4, type_size: 24 } }
+  sample.title.english = Words(each(Oversized.all).text)
+  for edit district in sample.districts { district.page = roomy }
+  expect typeset(sample, samples.example_font()).size == 1
 }

@@ -195,7 +195,8 @@ fn stack_for(election: Election, district: Int) -> Stack {
 
   contests = election.contests_of(election.districts[district])
   firsts = contests.map(contest => firsts_for(election, district, contest))
-  stack = gather(election.page, contests, firsts, election.districts[district].ballots)
+  page = election.page_of(election.districts[district])
+  stack = gather(page, contests, firsts, election.districts[district].ballots)
   prove if election.rotation.pace == :each_district {
     every version, _ in stack {
       every slot, listing in version.listings {

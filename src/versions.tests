@@ -1,3 +1,4 @@
+import ./election { OwnPage }
 import ./rotation { Rule }
 import ./samples { Candidates, Voters }
 
@@ -76,6 +77,22 @@ test "districts with the same contests share their versions" {
   numbers = planned.stacks.map(stack => stack.map((version, _) => planned.number(version)))
   expect numbers == [[1, 2, 3, 4, 5, 6], [1, 2, 3, 4, 5, 6], [7, 8, 9, 10], [11, 12, 13, 14]]
   expect planned.stacks[0].values() == [90, 30, 60, 60, 30, 90]
+}
+
+test "they share them only if their pages are the same, whoever gave the settings" {
+  var sample = samples.example()
+  (river, lake, is_shared) = each(
+    (OwnPage { columns: 2 }, OwnPage { paper: :letter, type_size: 11 }, true),
+    (samples.large_print, OwnPage { ..samples.large_print, paper: :letter }, true),
+    (OwnPage {}, OwnPage { paper: :legal }, false),
+    (OwnPage {}, OwnPage { columns: 1 }, false),
+    (OwnPage {}, OwnPage { type_size: 12 }, false),
+  )
+  sample.districts[0].page = river
+  sample.districts[1].page = lake
+  planned = plan(sample)
+  expect planned.stacks[1].map((version, _) => planned.number(version))
+    == if is_shared { [1, 2, 3, 4, 5, 6] } else { [7, 8, 9, 10, 11, 12] }
 }
 
 test "a full rotation by district puts everyone first equally often" {
