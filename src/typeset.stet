@@ -1,6 +1,6 @@
 // Sets an election's wording in lines, once for all the versions that share a page. Whatever can't
 // fit where it's printed is refused here, before anything is printed or saved.
-import ./election { Contest, Election, Limit, Mistake }
+import ./election { Contest, District, Election, Limit, Mistake }
 import ./font { Face, Font, width_in }
 import ./grid { Grid }
 import ./lines { Line, spell }
@@ -213,8 +213,9 @@ fn set_on(election: Election, page: Grid, font: Font) -> Typeset {
   }
 
   districts = election.districts.filter(district => election.page_of(district) == page)
+  owner = page_owner(districts, _ => true)
   full_width = Measure { font, em: page.em(), width: page.full_width() }
-  title = Measure { ..full_width, em: title_em(page) }.label("title", election.title)
+  title = Measure { ..full_width, em: title_em(page) }.label("{owner}title", election.title)
   var district_names = Map<Int, List<Line>>()
   for at, district in election.districts {
     if election.page_of(district) == page {
@@ -222,7 +223,7 @@ fn set_on(election: Election, page: Grid, font: Font) -> Typeset {
     }
   }
 
-  continued = full_width.label("continued", election.continued)
+  continued = full_width.label("{owner}continued", election.continued)
 
   // Every header on this page takes the same rows, so that its districts can share an overlay.
   title_rows = (title.size * grid.line_height(title_em(page))).ceil_div(page.row_height())
@@ -230,27 +231,40 @@ fn set_on(election: Election, page: Grid, font: Font) -> Typeset {
   first_row = title_rows + name_rows
   body = Body { first_row, rows: page.rows() - first_row - continued.size }
   if body.rows <= 0 {
+    tallest = district_names.filter((_, name) => name.size == name_rows)
     fail Mistake {
-      message: "the title, district name and \"continued\" wording fill the whole page",
+      message: page_owner(tallest.map((at, _) => election.districts[at]), _ => true)
+        + "the title, district name and \"continued\" wording fill the whole page",
     }
   }
 
-  instructions = Block { lead: passages(page, font, "instructions", election.instructions) }
-  check_height("instructions", instructions, body)
+  instructions = Block { lead: passages(page, font, "{owner}instructions", election.instructions) }
+  check_height("{owner}instructions", instructions, body)
   var contests = Map<Int, Block>()
   for at, contest in election.contests {
     if districts.any(district => district.contests.has(contest.id)) {
-      contests[at] = contest_block(election, page, font, contest, body)
+      place = page_owner(districts, district => district.contests.has(contest.id))
+        + "contest {contest.id}"
+      contests[at] = contest_block(election, page, font, place, contest, body)
     }
   }
 
   Typeset { grid: page, font, body, title, district_names, continued, instructions, contests }
 }
 
+// Returns the start of a refusal, which tells the clerk whose `page` to change. It's empty if only
+// districts that follow the election's print the wording.
+fn page_owner(districts: [District], prints: fn(District) -> Bool) -> Text {
+  owner =
+    districts.first_where(district => district.page is not none and prints(district)) else return ""
+  "district {owner.id}: "
+}
+
 fn contest_block(
   election: Election,
   page: Grid,
   font: Font,
+  place: Str,
   contest: Contest,
   body: Body,
 ) -> Block {
@@ -261,7 +275,6 @@ fn contest_block(
       and fits_a_column(result, page, font, body)
   }
 
-  place = "contest {contest.id}"
   column = in_column(page, font, page.padding())
   title = column.both(place, contest.title, font.bold, font.bold)
   instruction = column.both(place, contest.instruction, font.regular, font.regular)

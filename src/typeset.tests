@@ -70,9 +70,7 @@ test "a choice is refused if the line beside its oval would be blank" {
 }
 
 fn write_in_refusal(nation: wording.Words) -> Text {
-  sample = Election { ..samples.example(), write_in: Wording { nation, english: "Write-in" } }
-  _ = typeset(sample, samples.example_font()) catch mistake { return mistake.message }
-  "accepted"
+  refusal(Election { ..samples.example(), write_in: Wording { nation, english: "Write-in" } })
 }
 
 test "the write-in wording is refused as a choice would be" {
@@ -111,4 +109,51 @@ test "nothing has to fit the election's page if no district uses it" {
   sample.title.english = Words(each(Oversized.all).text)
   for edit district in sample.districts { district.page = roomy }
   expect typeset(sample, samples.example_font()).size == 1
+}
+
+fn refusal(sample: Election) -> Text {
+  _ = typeset(sample, samples.example_font()) catch mistake { return mistake.message }
+  "accepted"
+}
+
+test "what doesn't fit a district's page is refused as on the election's, with the district" {
+  var sample = Election {
+    ..samples.example(),
+    page: Grid { paper: :tabloid, columns: 1, type_size: 6 },
+  }
+
+  words = Wording { nation: "A", english: Words(each(Oversized.all).text) }
+  match each("title", "instructions", "continued", "name", "candidate", "question", "write_in") {
+    "title" => sample.title = words
+    "instructions" => sample.instructions = words
+    "continued" => sample.continued = words
+    "name" => sample.districts[2].name = words
+    "candidate" => sample.contests[0].candidates[0] = :both(words)
+    "question" => sample.contests[4].question = words
+    else => sample.write_in = words
+  }
+
+  expect refusal(sample) == "accepted"
+  usual = refusal(Election { ..sample, page: Grid {} }).trim_prefix("district hills: ")
+  sample.districts[2].page = OwnPage { paper: :letter, columns: 2, type_size: 11 }
+  expect refusal(sample) == "district hills: {usual}"
+}
+
+test "of the districts that share a page, a refusal names one that gives it and prints the wording" {
+  var sample = samples.example()
+  tall = Words(Oversized.tall.text)
+  match each("name", "candidate") {
+    "name" => for edit district in sample.districts[..2] { district.name.english = tall }
+    else => sample.contests[2].candidates[0] = :same(tall)
+  }
+
+  // Now away and hills come first, and only lake and river print it.
+  sample.districts.reverse()
+  usual = refusal(sample)
+  sample.districts[0].page = OwnPage {}
+  expect refusal(sample) == usual
+  sample.districts[3].page = OwnPage {}
+  expect refusal(sample) == "district river: {usual}"
+  sample.districts[2].page = OwnPage {}
+  expect refusal(sample) == "district lake: {usual}"
 }
