@@ -101,6 +101,12 @@ fn eligibility(election: Election) -> Text {
   var out = ""
   for district in election.districts {
     out.add("\n[ ] {district.id}: {one_line(:both(district.name))}\n")
+    if district.page is not none {
+      page = election.page_of(district)
+      columns = page.columns.with_noun("column", "columns")
+      out.add("      page: {page.paper.name}, {columns}, {page.type_size} points\n")
+    }
+
     for at in election.contests_of(district) { out.add("      {heading(election.contests[at])}\n") }
   }
 

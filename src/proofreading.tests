@@ -1,3 +1,4 @@
+import ./election { OwnPage }
 import ./samples
 
 fn list_for(sample: Election) -> Text {
@@ -99,6 +100,20 @@ test "it shows who votes on what, and how often each candidate is first" {
   sample.districts[2].ballots = 3
   expect list_for(sample)
     .contains("Hills (NOT EQUAL)\n           2  Irene Stone\n           1  Walter")
+}
+
+test "a district that gives a page has all three settings under its name, and no other has" {
+  var sample = samples.example()
+  sample.page.type_size = 10
+  (own, settings) = each(
+    (samples.large_print, "letter, 1 column, 18 points"),
+    (OwnPage { paper: :a4 }, "a4, 2 columns, 10 points"),
+    (OwnPage {}, "letter, 2 columns, 10 points"),
+  )
+  sample.districts[3].page = own
+  list = list_for(sample)
+  expect list.contains("/ Voters Living Away\n      page: {settings}\n      chair: ")
+  expect list.count("page: ") == 1
 }
 
 // The rows here were counted on a picture of the ballot.
