@@ -314,6 +314,37 @@ test "write-in lines change no order, tally number, version or warning" (
   }
 }
 
+// Returns the copies, the names and the overlay's numbers of each version in a district's stack.
+fn stack_on_paper(files: Map<Text, Text>, district: Str) -> List<List<Text>> {
+  rest = files["print-order.txt"].cut_text("\n{district}: ").1 else panic("the district is listed")
+  rest.cut_text("\n\n").0.lines()[1..].map(line => {
+    ["version", number, copies, _] = line.words().list() else panic("the line is a version's")
+    version = number.trim_suffix(":").to_int() else panic("it's a number")
+    names_on(files, "ballots/{district}", version) + names_on(files, "overlays", version) + [copies]
+  })
+}
+
+test "districts' pages change no order, tally number, tally sheet or warning" (
+  rule: Rule,
+  sizes: [FewCandidates; 5],
+  districts: [Voters; 3],
+  choices: [Choice; 3],
+) {
+  plain = samples.generated(rule, [sizes[0], sizes[1], sizes[2], sizes[3], sizes[4]], districts)
+  var sample = copy plain
+  for at, choice in choices { sample.districts[at].page = choice.page }
+  before = files_of(plain, samples.example_widths())
+  after = files_of(sample, samples.example_widths())
+  for district in plain.districts {
+    expect stack_on_paper(after, district.id) == stack_on_paper(before, district.id)
+  }
+
+  expect after.filter((name, _) => name.starts_with("tally/"))
+    == before.filter((name, _) => name.starts_with("tally/"))
+  expect print_order.warnings(sample, versions.plan(sample))
+    == print_order.warnings(plain, versions.plan(plain))
+}
+
 test "there's room to write in a name at every type size" {
   plain = samples.generated(
     samples.example().rotation,
@@ -321,7 +352,10 @@ test "there's room to write in a name at every type size" {
     [Voters { contests: 7, ballots: 2 }],
   )
   page = Grid { paper: :tabloid, columns: 1, type_size: each(6..=24) }
-  expect_right_files(Election { ..samples.with_write_ins(plain, [1, 2, 0, 0, 0]), page })
+  var sample = samples.with_write_ins(plain, [1, 2, 0, 0, 0])
+  expect_right_files(Election { ..sample, page })
+  sample.districts[0].page = OwnPage { ..samples.roomy, type_size: page.type_size }
+  expect_right_files(sample)
 }
 
 // The words are as narrow as words can be, so a line would use any room that it wrongly got.
@@ -424,10 +458,13 @@ fn slab(page: Grid, width: Int, more_lines: Int) -> Wording {
   }
 }
 
+fn slab_widths() -> Widths {
+  letters = Map<Text, Int>.of_pairs([("A", 1), ("B", 1)])
+  Widths { family: "Any", units_per_em: 1, regular: letters, bold: letters }
+}
+
 test "whatever fills a ballot fits its tally sheets, with widths for none of the program's words" {
   page = Grid { paper: each(grid.Paper.all), columns: 1, type_size: each(6, 7, 11, 24) }
-  letters = Map<Text, Int>.of_pairs([("A", 1), ("B", 1)])
-  widths = Widths { family: "Any", units_per_em: 1, regular: letters, bold: letters }
 
   // With narrow words, only their height can make the type shrink.
   width = each(page.full_width(), 6 * page.em())
@@ -456,7 +493,38 @@ test "whatever fills a ballot fits its tally sheets, with widths for none of the
     else => sample.contests[0].candidates = [:both(slab(page, width - 5 * page.em(), spare))]
   }
 
-  _ = expect_tally_sheets(sample, widths)
+  _ = expect_tally_sheets(sample, slab_widths())
+}
+
+// Every sheet leaves room for the tallest name, so it has to hold two ballots' worth of lines.
+test "a name and a contest that each fill a page of their own still fit the election's tally sheets" {
+  wide = Grid { paper: :tabloid, columns: 1, type_size: 6 }
+  short = slab(wide, wide.em(), 0)
+  name = slab(wide, wide.full_width() - 5 * wide.em(), wide.rows() - 16)
+  small = Contest { id: "small", title: short, instruction: short, candidates: [:same("A")] }
+  large = Contest { ..small, id: "large", vote_for: 99, candidates: [:both(name)] }
+  page = Grid { paper: each(grid.Paper.all), columns: 4, type_size: 24 }
+  sample = Election {
+    ..one_district([small, large], page),
+    title: short,
+    instructions: short,
+    continued: short,
+    districts: [
+      District { id: "d0", name: short, contests: ["large"], ballots: 1, page: samples.roomy },
+      District {
+        id: "d1",
+        name: slab(wide, wide.full_width(), wide.rows() - 15),
+        contests: ["small"],
+        ballots: 1,
+        page: OwnPage { ..samples.roomy, columns: 2 },
+      },
+    ],
+  }
+
+  files = files_of(sample, slab_widths())
+  for district in sample.districts {
+    tally_inspection.expect_sheets(files, sample, district, slab_widths(), smallest: 150)
+  }
 }
 
 test "markup, double spaces and either way of typing an accent come through unchanged" {

@@ -79,6 +79,9 @@ pub fn with_write_ins(take sample: Election, lines: [WriteIns; 5]) -> Election {
 
 pub const large_print = OwnPage { columns: 1, type_size: 18 }
 
+// No other page holds as much.
+pub const roomy = OwnPage { paper: :tabloid, columns: 1, type_size: 6 }
+
 fn district(at: Int, voters: Voters) -> District {
   District {
     id: "d{at}",

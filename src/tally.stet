@@ -84,8 +84,9 @@ spec fn counts_choices_of(table: Table, contest: Contest) -> Bool {
   }
 }
 
-// The election's ballots have to have been set. Then some size fits, since at four tenths of their
-// size a name's cell holds more than a column did, and a page over twice what a ballot's did.
+// The election's ballots have to have been set, on whatever pages. Then some size fits, since at
+// 1.5 points a name's cell holds more than any ballot's column, and a sheet over twice any ballot's
+// rows.
 pub fn set(election: Election, font: Font) -> Tally {
   claim result.tables.size == election.contests.size
   claim every at, table in result.tables { counts_choices_of(table, election.contests[at]) }

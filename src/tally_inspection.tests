@@ -105,7 +105,13 @@ fn expect_contests(pieces: [Piece], contests: [Contest]) {
   expect next == pieces.size
 }
 
-pub fn expect_sheets(files: Map<Text, Text>, sample: Election, district: District, widths: Widths) {
+pub fn expect_sheets(
+  files: Map<Text, Text>,
+  sample: Election,
+  district: District,
+  widths: Widths,
+  smallest: Int = 250,
+) {
   folder = "tally/{district.id}/"
   count = files.count((name, _) => name.starts_with(folder))
   var pieces = List<Piece>()
@@ -113,7 +119,7 @@ pub fn expect_sheets(files: Map<Text, Text>, sample: Election, district: Distric
     page = readback.page(files["{folder}page-{number.zero_pad("{count}".size)}.svg"])
     inspection.expect_size(page, sample.page.paper)
     inspection.expect_true_to_font(page, widths)
-    inspection.expect_clear(page, "#000", smallest: 250)
+    inspection.expect_clear(page, "#000", smallest)
     expect page.texts().all(text => text.width is not none or text.size == 1_100)
     expect page.shapes().all(shape => shape.kind is :block | :outline)
     expect joined(page.loose_texts)

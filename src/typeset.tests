@@ -87,8 +87,6 @@ table Oversized | text: Str {
   tall          | "A\n".repeat(45) + "A"
 }
 
-const roomy = OwnPage { paper: :tabloid, columns: 1, type_size: 6 }
-
 test "a district's name and contests needn't fit the election's page, and take no room on it" {
   var sample = samples.example()
   usual = typeset(sample, samples.example_font())[sample.page]
@@ -100,14 +98,14 @@ test "a district's name and contests needn't fit the election's page, and take n
   }
 
   expect typeset(sample, samples.example_font()) fails Mistake { .. }
-  sample.districts[2].page = roomy
+  sample.districts[2].page = samples.roomy
   expect typeset(sample, samples.example_font())[sample.page].body == usual.body
 }
 
 test "nothing has to fit the election's page if no district uses it" {
   var sample = Election { ..samples.example(), page: Grid { columns: 4, type_size: 24 } }
   sample.title.english = Words(each(Oversized.all).text)
-  for edit district in sample.districts { district.page = roomy }
+  for edit district in sample.districts { district.page = samples.roomy }
   expect typeset(sample, samples.example_font()).size == 1
 }
 
