@@ -209,9 +209,10 @@ fn run_case(
   districts: [Text],
   pace: Str = "equal_batches",
   more: Str = write_in,
+  common: Str = plain_wording,
 ) -> CommandResult {
   source = """
-    \{"title": <Leyoni|Ballot>, "instructions": <Wembi|Fill the oval>, "continued": <Nasi|Turn over>,
+    \{{common},
     {more} "rotation": \{"pace": "{pace}", "direction": "first_to_last"},
     "contests": [{contests.join(", ")}], "districts": [{districts.join(", ")}]}
     """
@@ -229,6 +230,9 @@ fn run_case(
 
   run_command("case.json widths.json --out out")
 }
+
+const plain_wording =
+  `"title": <Leyoni|Ballot>, "instructions": <Wembi|Fill the oval>, "continued": <Nasi|Turn over>`
 
 const write_in = `"write_in": <Yízhi|Write-in>,`
 
@@ -375,5 +379,200 @@ test "write-ins with answers or with no wording, and a repeated name, exit with 
       == refusal("contest chair: write_ins needs the election's write_in wording")
     expect run_case([chair(`"candidates": ["Ruth", <Ruth|Ruth>]`)], [river(2, ["chair"])], more: "")
       == refusal(`contest chair: "Ruth" is listed twice`)
+  })
+}
+
+// The cases below are those of the ticket for a district's own page.
+fn run_paged(
+  contests: [Text],
+  districts: [Text],
+  pace: Str = "equal_batches",
+  more: Str = "",
+) -> CommandResult {
+  common =
+    `"title": <Łéyoni|Ballot>, "instructions": <Kʼéwa|Fill the oval>, "continued": <Wémbi|Go on>`
+  run_case(contests, districts, pace, more, common)
+}
+
+fn race(id: Str, title: Str, names: [Text]) -> Text {
+  """
+    \{"id": "{id}", "title": <{title}>, "instruction": <Łáʼo|Vote for one>,
+    "candidates": {json.encode(names)}}
+    """
+}
+
+fn chair_of_three() -> Text {
+  race("chair", "Nátʼa|Chair", ["Ruth Alder", "Lena Birch", "Sam Ford"])
+}
+
+fn clerk_of_two() -> Text { race("clerk", "Béšo|Clerk", ["Marie Fontaine", "Joe Peña"]) }
+
+fn council_of(candidates: Size) -> Text {
+  letters = "ABCDEFGHIJKLMNOPQRST"[..candidates].char_list()
+  race("council", "Hóčʼa|Council", letters.map(letter => "Name {letter}"))
+}
+
+const yes_or_no = """
+  \{"id": "water", "title": <Tóʼ|Water>, "instruction": <Łáʼo|Yes or no>,
+  "answers": [<Hąʼ|Yes>, <Dóʼwe|No>]}
+  """
+
+table Area | wording: Str {
+  river    | "Tóʼwę|River"
+  elders   | "Sáʼni|Elders"
+  hills    | "Dzíła|Hills"
+}
+
+fn district(area: Area, ballots: Int, contests: [Text], page: Str? = none) -> Text {
+  own = page.map(settings => "\"page\": {settings}, ") else ""
+  "\{\"id\": \"{area.name}\", \"name\": <{area.wording}>, {own}" + votes_on(ballots, contests)
+}
+
+fn version_lines(first: Int, last: Int, copies: Str) -> Text {
+  List.filled_by(last - first + 1, done => "  version {first + done}: {copies}\n").join("")
+}
+
+test "one district gets large print, and the other keeps the election's" with scenarios {
+  with_tool(() => {
+    districts = [
+      district(:river, 60, ["chair", "clerk", "water"]),
+      district(:elders, 30, ["chair", "water"], `{"columns": 1, "type_size": 18}`),
+    ]
+    stdout = in_batches(
+      "7 versions, 90 ballots",
+      """
+        river: chair, clerk, water
+          version 1: 20 copies
+          version 2: 10 copies
+          version 3: 10 copies
+          version 4: 20 copies
+
+        elders: chair, water
+        {version_lines(5, 7, "10 copies")}
+        """,
+    )
+    expect run_paged([chair_of_three(), clerk_of_two(), yes_or_no], districts)
+      == CommandResult { stdout }
+    expect read_file("out/ballots/river/version-001-page-1.svg") is some(usual)
+      and usual.contains(`font-size="1100"`)
+    expect read_file("out/ballots/elders/version-005-page-1.svg") is some(large)
+      and large.contains(`font-size="1800"`)
+  })
+}
+
+test "a district with its own page still takes its turn in a rotation by district" with scenarios {
+  with_tool(() => {
+    districts = [
+      district(:river, 10, ["chair", "water"]),
+      district(:elders, 20, ["chair"], `{"paper": "legal", "columns": 1, "type_size": 24}`),
+      district(:hills, 30, ["chair", "council"]),
+    ]
+    contests = [chair_of_three(), yes_or_no, council_of(1)]
+    expect run_paged(contests, districts, "each_district") == CommandResult {
+      stdout: """
+        PRINT ORDER
+        3 versions, 60 ballots
+        Rotation: the first name moves to the bottom with each district that votes on the contest.
+        Each district has one version.
+
+        river: chair, water
+          version 1: 10 copies
+
+        elders: chair
+          version 2: 20 copies
+
+        hills: chair, council
+          version 3: 30 copies
+
+        """,
+      stderr: "ballots: warning: contest chair: the candidates aren't first on "
+        + "equally many ballots (10, 20, 30)\n",
+    }
+  })
+}
+
+test "a contest is too tall for a district's page only if it's printed there" with scenarios {
+  with_tool(() => {
+    (contests, page) = ([chair_of_three(), council_of(10)], `{"columns": 1, "type_size": 24}`)
+    together = [
+      district(:river, 30, ["chair", "council"]),
+      district(:elders, 10, ["council"], page),
+    ]
+    expect run_paged(contests, together) == CommandResult {
+      exit_code: 1,
+      stderr: "ballots: district elders: contest council: it needs 26 rows and a column has 13: "
+        + "use longer paper, fewer columns or smaller type\n",
+    }
+
+    expect read_file("out/print-order.txt") is none
+    apart = [district(:river, 10, ["council"]), district(:elders, 6, ["chair"], page)]
+    stdout = in_batches(
+      "13 versions, 16 ballots",
+      "river: council\n{version_lines(1, 10, "1 copy")}\n"
+        + "elders: chair\n{version_lines(11, 13, "2 copies")}",
+    )
+    expect run_paged(contests, apart) == CommandResult { stdout }
+  })
+}
+
+test "a contest that's only on longer paper may be too tall for the election's" with scenarios {
+  with_tool(() => {
+    districts = [
+      district(:river, 6, ["chair"]),
+      district(:hills, 20, ["council"], `{"paper": "legal"}`),
+    ]
+    expect run_paged([chair_of_three(), council_of(20)], districts, "each_ballot")
+      == CommandResult {
+        stdout: """
+          PRINT ORDER
+          23 versions, 26 ballots
+          Rotation: the first name moves to the bottom with each ballot.
+          Stack each district's ballots in the order below, one of each at a time.
+
+          river: chair
+          {version_lines(1, 3, "2 copies")}
+          hills: council
+          {version_lines(4, 23, "1 copy")}
+          """,
+      }
+  })
+}
+
+test "a district that gives only a type size keeps the election's columns" with scenarios {
+  with_tool(() => {
+    districts = [
+      district(:river, 6, ["chair", "clerk"]),
+      district(:elders, 4, ["clerk"], `{"type_size": 18}`),
+    ]
+    more = `"page": {"columns": 4, "type_size": 8},`
+    expect run_paged([chair_of_three(), clerk_of_two()], districts, more: more) == CommandResult {
+      exit_code: 1,
+      stderr: `ballots: district elders: contest clerk: "Marie" is too wide for its column: `
+        + "use fewer columns or smaller type\n",
+    }
+  })
+}
+
+test "a district that gives only a type size keeps the election's paper" with scenarios {
+  with_tool(() => {
+    districts = [
+      district(:river, 6, ["chair"]),
+      district(:elders, 12, ["council"], `{"type_size": 18}`),
+    ]
+    more = `"page": {"paper": "tabloid"},`
+    stdout = in_batches(
+      "15 versions, 18 ballots",
+      "river: chair\n{version_lines(1, 3, "2 copies")}\n"
+        + "elders: council\n{version_lines(4, 15, "1 copy")}",
+    )
+    expect run_paged([chair_of_three(), council_of(12)], districts, more: more)
+      == CommandResult { stdout }
+  })
+}
+
+test "a district's type size above 24 exits with 1" with scenarios {
+  with_tool(() => {
+    expect run_paged([chair_of_three()], [district(:elders, 6, ["chair"], `{"type_size": 25}`)])
+      == refusal(`"districts[0].page.type_size": must be 6 to 24`)
   })
 }
