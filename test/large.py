@@ -125,3 +125,9 @@ with open("font.json", "w") as file:
 
 check("batches", election("equal_batches", [1200] * 109 + [999_960]))
 check("ballots", election("each_ballot", [600] * 24))
+
+# Districts 24 apart have the same contests, so some differ only in their pages.
+mixed = election("equal_batches", [1200] * 48)
+for district in mixed["districts"][::5]:
+    district["page"] = {"paper": "tabloid", "columns": 1, "type_size": 18}
+check("pages", mixed)
