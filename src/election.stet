@@ -66,6 +66,9 @@ pub fn Contest.write_in_lines(self) -> Size {
 
 // Returns the page that the district's ballots are set on.
 pub fn Election.page_of(self, district: District) -> Grid {
+  // One district's large print is never another's.
+  claim if district.page is none { result == @page }
+
   Grid {
     paper: district.page?.paper else @page.paper,
     columns: district.page?.columns else @page.columns,

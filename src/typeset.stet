@@ -138,7 +138,24 @@ spec fn fits_a_column(block: Block, page: Grid, font: Font, body: Body) -> Bool 
     ) <= body.rows
 }
 
+spec fn is_printed_on(election: Election, page: Grid, contest: Contest) -> Bool {
+  any district in election.districts {
+    election.page_of(district) == page and district.contests.has(contest.id)
+  }
+}
+
 pub fn typeset(election: Election, font: Font) -> Typesets {
+  // Each district's own page is set, and what's claimed of `set_on` holds for it.
+  claim if succeeds {
+    every district in election.districts { result.has(election.page_of(district)) }
+  }
+
+  claim if succeeds {
+    every page, set in result {
+      set_on(election, page, font) succeeds and identical(set, set_on(election, page, font))
+    }
+  }
+
   var sets: Typesets = Map()
   for district in election.districts {
     page = election.page_of(district)
@@ -179,9 +196,7 @@ fn set_on(election: Election, page: Grid, font: Font) -> Typeset {
 
   claim if succeeds {
     every at, contest in election.contests {
-      result.contests.has(at) == any district in election.districts {
-        election.page_of(district) == page and district.contests.has(contest.id)
-      }
+      result.contests.has(at) == is_printed_on(election, page, contest)
     }
   }
 
@@ -216,13 +231,7 @@ fn set_on(election: Election, page: Grid, font: Font) -> Typeset {
   owner = page_owner(districts, _ => true)
   full_width = Measure { font, em: page.em(), width: page.full_width() }
   title = Measure { ..full_width, em: title_em(page) }.label("{owner}title", election.title)
-  var district_names = Map<Int, List<Line>>()
-  for at, district in election.districts {
-    if election.page_of(district) == page {
-      district_names[at] = full_width.label("district {district.id}", district.name)
-    }
-  }
-
+  district_names = names_on(election, page, full_width)
   continued = full_width.label("{owner}continued", election.continued)
 
   // Every header on this page takes the same rows, so that its districts can share an overlay.
@@ -240,16 +249,67 @@ fn set_on(election: Election, page: Grid, font: Font) -> Typeset {
 
   instructions = Block { lead: passages(page, font, "{owner}instructions", election.instructions) }
   check_height("{owner}instructions", instructions, body)
-  var contests = Map<Int, Block>()
-  for at, contest in election.contests {
-    if districts.any(district => district.contests.has(contest.id)) {
-      place = page_owner(districts, district => district.contests.has(contest.id))
-        + "contest {contest.id}"
-      contests[at] = contest_block(election, page, font, place, contest, body)
+  contests = contests_for(election, page, font, districts, body)
+  Typeset { grid: page, font, body, title, district_names, continued, instructions, contests }
+}
+
+fn names_on(election: Election, page: Grid, across: Measure) -> Map<Int, List<Line>> {
+  claim if succeeds {
+    every at, district in election.districts {
+      result.has(at) == (election.page_of(district) == page)
     }
   }
 
-  Typeset { grid: page, font, body, title, district_names, continued, instructions, contests }
+  claim if succeeds {
+    every at, name in result {
+      election.districts.get(at) is some(district)
+        and spell(name, in_both(district.name))
+        and fit(name, across.font, across.em, across.width)
+    }
+  }
+
+  var names = Map<Int, List<Line>>()
+  for at, district in election.districts {
+    if election.page_of(district) == page {
+      names[at] = across.label("district {district.id}", district.name)
+    }
+  }
+
+  names
+}
+
+// Sets just the contests that `districts` vote on.
+fn contests_for(
+  election: Election,
+  page: Grid,
+  font: Font,
+  districts: [District],
+  body: Body,
+) -> Map<Int, Block> {
+  claim if succeeds {
+    every at, contest in election.contests {
+      result.has(at) == any district in districts { district.contests.has(contest.id) }
+    }
+  }
+
+  claim if succeeds {
+    every at, block in result {
+      election.contests.get(at) is some(contest)
+        and is_worded_as(block, contest)
+        and has_write_ins_for(block, contest, election, page)
+        and names_each_oval(block)
+        and fits_a_column(block, page, font, body)
+    }
+  }
+
+  var blocks = Map<Int, Block>()
+  for at, contest in election.contests {
+    if not districts.any(district => district.contests.has(contest.id)) { continue }
+    owner = page_owner(districts, district => district.contests.has(contest.id))
+    blocks[at] = contest_block(election, page, font, "{owner}contest {contest.id}", contest, body)
+  }
+
+  blocks
 }
 
 // Returns the start of a refusal, which tells the clerk whose `page` to change. It's empty if only

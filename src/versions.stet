@@ -170,6 +170,11 @@ fn stack_for(election: Election, district: Int) -> Stack {
   claim result.values().sum() == ballots
   claim every _, copies in result { copies >= 1 }
 
+  // Each ballot is on its district's page, so districts whose pages differ share no overlay.
+  claim every version, _ in result {
+    version.page == election.page_of(election.districts[district])
+  }
+
   // Each ballot carries exactly its district's contests.
   claim every version, _ in result { version.listings.map(listing => listing.contest) == eligible }
   claim if election.rotation.pace != :each_district {
@@ -255,6 +260,18 @@ pub proof fn write_ins_move_no_name(one: Election, other: Election, district: In
   require one.rotation == other.rotation, identical(one.districts, other.districts)
   require one.contests[contest].id == other.contests[contest].id
   require one.contests[contest].candidates == other.contests[contest].candidates
+  claim firsts_for(one, district, contest) == firsts_for(other, district, contest)
+}
+
+// Who is first on a ballot depends on no page: not its district's, another's or the election's.
+pub proof fn pages_move_no_name(one: Election, other: Election, district: Int, contest: Int) {
+  require 0 <= district < one.districts.size, 0 <= contest < one.contests.size
+  require one.rotation == other.rotation, identical(one.contests, other.contests)
+  require one.districts.size == other.districts.size
+  require every at, each in one.districts {
+    identical(other.districts[at], District { ..each, page: other.districts[at].page })
+  }
+
   claim firsts_for(one, district, contest) == firsts_for(other, district, contest)
 }
 
