@@ -16,7 +16,7 @@ The example's first language and its people are made up. The folder has to be ne
 | `overlays/version-001-page-1.svg` | Its counting overlay, for clear film. Line up the corner crosses. Each oval gets a ring and a tally number, which is the same for a candidate on every version, or `W` for a write-in. A contest's limit is on top of its box, as `max 2`. |
 | `tally/DISTRICT/page-1.svg` | A tally sheet, for all of the district's versions. It has rows for each tally number, for write-ins, and for unused votes and overvoted ballots. A contest with a limit also gets a check to fill in. |
 | `print-order.txt` | How many of each version every district needs, and how to stack them. |
-| `proofreading.txt` | All the wording and limits, words with accents or apostrophes spelled out, each district's contests, how often each candidate is first, and where each oval is. |
+| `proofreading.txt` | All the wording and limits, words with accents or apostrophes spelled out, each district's contests and any `page` that it gives, how often each candidate is first, and where each oval is. |
 
 The numbers in a file's name get more zeros if they need them to sort in order, as in
 `version-0001-page-01.svg`.
@@ -36,6 +36,7 @@ files, and 2 for a wrong option or a file that can't be read or saved.
     be none. It can't go with `answers`.
 - `write_in`, the wording beside each write-in oval. Give it just if some contest has write-ins.
 - `districts`. Each has an `id`, a `name`, the ids of its `contests`, and how many `ballots` to print.
+  It may also give a `page` of its own, as described below.
 - `page`, which may be left out: `paper` (`letter`, `legal`, `tabloid` or `a4`), `columns` (1 to 4)
   and `type_size` (6 to 24 points). The default is letter, 2 and 11.
 - `rotation`. Its `direction` is `first_to_last` or `last_to_first`, and its `pace` is one of these:
@@ -53,6 +54,18 @@ that's at most 1,000,000.
 Two districts with the same name in both languages are refused. Districts, or a contest's candidates,
 that share a name in one language get a warning, as does a limit above a contest's number of ovals.
 Warnings go to standard error, and don't change the files or the exit code.
+
+**A district's own page** gives it large print, say, while the others keep the election's:
+
+    "page": { "columns": 1, "type_size": 18 }
+
+It takes the same three settings. One that's left out comes from the election's `page`, or else from
+the default. Districts whose pages differ get different versions and overlays. The proofreading list
+has all three settings under the district's name, as in `page: letter, 1 column, 18 points`, so look
+there for which paper to load. Tally sheets always follow the election's `page`.
+
+Wording only has to fit the pages that it's printed on. If it doesn't fit a district's own page, the
+refusal names the district too.
 
 **The font** is like [example/font.json](example/font.json): its `family`, its `units_per_em`, and
 the width of each character in `regular` and in `bold`. A separate accent mark is a character too,
@@ -80,13 +93,17 @@ Proved:
   none. Each has the `write_in` wording in regular weight, and at least 18 points of rows below it.
   They're laid out after all the choices. Who is worked out to be first on each ballot, and each
   choice's number, are the same with them as without.
+- **Districts' pages.** Every version that's planned for a district is on that district's page, which
+  is the election's if it gives none. Each page is set with the names and contests of its own
+  districts, and no others. Who is worked out to be first on each ballot, and each choice's number,
+  are the same whatever the pages. Working out a district's page from its settings is only tested.
 - **Tally sheets.** A contest's table has each candidate or answer once, with the whole name and the
   same number as on the ballots. Flowing tables onto pages keeps every row once, in order and under
   its own contest's title, and leaves no page empty or overfull by the heights that the code gives
   the rows. That a district is given its own contests' tables is only tested.
 - **Whole contests.** In a version's layout, every contest is whole within one column of one page,
   they come in reading order, and no two share a row. The columns' rows are below the title and
-  every district's name, and above the `continued` wording. No page is empty.
+  the name of every district with that page, and above the `continued` wording. No page is empty.
 - **Wording.** A ballot's lines for the title, the instructions, `continued`, each district's
   name and each part of each contest are the clerk's text for that place, byte for byte, with the
   nation's language first. Some spaces become line breaks, and the clerk's own breaks stay.
@@ -110,7 +127,8 @@ Only tested:
   - that a limit is by its heading and clear of all wording, and a write-in's space is blank
   - the tally sheets' headings, rows and room for strokes, and that only a contest that's too tall for
     a page runs on
-- That wording that fills a ballot still fits its tally sheets.
+- That wording that fills a ballot still fits its tally sheets, even from a district's larger page,
+  and that districts' pages change no tally sheet.
 - That Chromium prints a page on one sheet of its paper, at 100%. This is skipped without Chromium,
   and no other browser or real printer is tried.
 - That the proved steps are run on one another's results, and each page goes into the right file.
