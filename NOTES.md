@@ -46,6 +46,7 @@ None.
 - Districts share a version, and so an overlay, when their pages, contests and orders are the same.
   Their ballots differ only in the district's name. Pages are the same if all three settings are as
   they apply, whoever gave them.
+- A district's `page`, or a setting in it, counts as left out if it's `null`. `{}` counts as given.
 - Districts with the same page all leave room for the tallest of their names, and for no other's.
 - A refusal of wording starts with the first district that gives that page and prints that wording,
   if there is one, as in `district elders: contest council: it needs 26 rows`. Pages are tried in the
