@@ -75,46 +75,47 @@ shrinks if it has to, and the program's own words need no widths.
 
 ## What's proved, and what's only tested
 The proofs about ballots start once the clerk's files have been read, and stop before anything is
-drawn or saved. They say that an answer is right if there is one. That a good election is accepted is
-only tested.
+drawn or saved. They cover an election that's accepted, and take the sizes of a page's rows and
+columns from the code. That a good election is accepted, and that the drawing keeps to those sizes,
+is only tested.
 
 Proved:
-- **Contests.** Every version that's planned for a district has exactly its contests, once each and
-  in order, and the copies add up to its number of ballots. The plan's versions are just those that
-  some district prints.
-- **First places, by ballot or by batch.** Each candidate is first equally often in each district if
-  the ballots divide evenly, and otherwise the counts differ by at most one.
+- **Contests.** Each of a district's versions has exactly its contests, once each and in order, and
+  the copies add up to its number of ballots. There's no version that no district prints.
+- **First places, by ballot or by batch.** In each district, each candidate is first equally often if
+  the ballots divide evenly, and otherwise the counts differ by at most one. Over several districts,
+  those differences can add up.
 - **First places, by district.** Each candidate is first on all the ballots of equally many districts
   if those that vote on the contest divide evenly, and otherwise the counts differ by at most one.
   This counts districts, so if their sizes differ, the numbers of ballots may too.
-- **Order.** A laid-out contest has every choice once, in the clerk's order around a circle, starting
-  from its version's first. A question's answers never move.
-- **Write-in lines.** A contest with write-ins is set with `vote_for` of them, and any other with
-  none. Each has the `write_in` wording in regular weight, and at least 18 points of rows below it.
-  They're laid out after all the choices. Who is worked out to be first on each ballot, and each
-  choice's number, are the same with them as without.
-- **Districts' pages.** Every version that's planned for a district is on that district's page, which
-  is the election's if it gives none. Each page is set with the names and contests of its own
-  districts, and no others. Who is worked out to be first on each ballot, and each choice's number,
-  are the same whatever the pages. Working out a district's page from its settings is only tested.
+- **Order.** A contest lists every choice once, in the clerk's order, starting from whoever is first
+  on that version and wrapping around. A question's answers never move.
+- **Write-in lines.** A contest with write-ins has `vote_for` of them, after all its candidates, and
+  any other has none. Each has the `write_in` wording in regular weight, and at least 18 points of
+  room below it.
+- **Write-ins and page settings move no name.** They change no tally number, and make no difference to
+  the step that picks who is first on each ballot. That the versions follow those picks, ballot for
+  ballot, is only tested.
+- **Districts' pages.** All of a district's versions have the same page settings, which are the
+  election's if it gives none. A contest or a district's name is set only for the pages of districts
+  that print it. That a district gets the settings that it asks for is only tested.
 - **Tally sheets.** A contest's table has each candidate or answer once, with the whole name and the
-  same number as on the ballots. Flowing tables onto pages keeps every row once, in order and under
-  its own contest's title, and leaves no page empty or overfull by the heights that the code gives
-  the rows. That a district is given its own contests' tables is only tested.
-- **Whole contests.** In a version's layout, every contest is whole within one column of one page,
-  they come in reading order, and no two share a row. The columns' rows are below the title and
-  the name of every district with that page, and above the `continued` wording. No page is empty.
+  same tally number as on the overlays. Flowing tables onto pages keeps every row once, in order and
+  under its table's title, and leaves no page empty or overfull. That a table has its contest's title
+  and the right other rows, and that a district gets its own contests' tables, is only tested.
+- **Whole contests.** Every contest is whole within one column of one page, they come in reading
+  order, and no two overlap. The columns are below the title and the district's name, and above the
+  `continued` wording. No page is empty.
 - **Wording.** A ballot's lines for the title, the instructions, `continued`, each district's
   name and each part of each contest are the clerk's text for that place, byte for byte, with the
   nation's language first. Some spaces become line breaks, and the clerk's own breaks stay.
-- **Fit.** Each ballot line's width is the sum of its characters' widths, and no more than the grid
-  allows in its place, at the type size that's meant for it. These claims share the grid's
-  measurements with the code, so that the drawing keeps to those is only tested.
-- **Fair numbers.** The number that's worked out for a district is the fewest, from its own up, that
-  the candidates of each of its contests can share equally. There's none only if no number up to
+- **Fit.** By the clerk's character widths, no line on a ballot is too wide for its place, at the
+  type size that's meant for it.
+- **Fair numbers.** The number of ballots to suggest for a district is the fewest, from its own up,
+  that the candidates of each of its contests can share equally. There's none only if no number up to
   1,000,000 would do. That the warning gives this number is only tested.
-- **Warnings.** A run whose save succeeds goes on to look for what to warn of, even if its output
-  fails, unless it's killed. What it finds and prints is only tested.
+- **Warnings.** Once the folder is saved, the program always checks for warnings, even if the print
+  order can't be printed, unless it's killed. That it finds and prints the right ones is only tested.
 
 Only tested:
 - Everything about drawing. The tests read the SVG files back, with generated elections, two fonts
