@@ -58,3 +58,50 @@ the example, and the run succeeds with no warning.
 - Size: 110 districts of 1,000,000 ballots save in 4 s, 20,000 districts on 72 kinds of page in 4 s,
   and 60,060 versions in 14 s.
 - Ballots under their overlays at 6, 11 and 18 points, and a tally sheet, in Chromium.
+
+## 2027-01-07, at ed9a71e, a second look at the same code
+One small bug, a repeated name that gets through. The bug above is still open.
+
+### Bugs
+1. **A candidate can be listed twice if one of the two names lacks a space.**
+   - Input: the example, with `secretary`'s candidates as
+     `["Marie Fontaine", "J.R. Peña", "Ann Bell", "J. R. Peña"]`.
+   - Right answer: exit code 1, as a name that's listed twice. NOTES.md says that choices are repeats
+     if they differ only in spacing. If that isn't meant to cover a missing space, it promises too much.
+   - The program exits with 0 and no warning. He gets tally numbers 2 and 4, which splits his votes.
+     `Ann LaFleur` beside `Ann La Fleur` gets through too. Districts with the same `nation` name,
+     and `Lake District` and `LakeDistrict` in English, get only the warning for one language.
+
+### For the owner to decide
+Each of these was seen. The input is the example, changed as described, and the run succeeds with no
+warning.
+1. **Should there be a warning when a version number can identify a voter?** With `each_ballot`,
+   contests of 5, 7 and 8 candidates, and 280 ballots in each district, `lake` has 280 versions of one
+   copy each. The print order says to stack them in order, and each has its number at its foot. Anyone
+   who knows the order in which voters signed in can then find each one's ballot.
+2. **Should a sheet show which run it's from?** Giving `river` one column at 18 points renumbers the
+   other districts' versions. An `away` ballot that was printed before then reads
+   `13 (1/1) = 13 (1/1)` under the new overlay 13, which is for `hills`, and Joseph Peña's oval gets
+   Marie Fontaine's number. The names do show as a jumble. README.md doesn't say to reprint everything.
+3. **Should a `?` that stands for a lost letter be pointed out?** With the file saved as ASCII, the
+   title prints as `????kwe Nah?t?i ??yoni 2027`, and the proofreading list spells out no word. If just
+   `ʼáwęhsa` becomes `?áwęhsa`, it's spelled out as `áwęhsa`, without the `?` that's printed.
+4. **Should two contests with the same title get a warning?** A copy of `chair` under a new id is
+   printed twice on one ballot. Two different questions with the same title, instruction and answers
+   get identical tally tables, which only their order tells apart.
+5. **Should a yes-or-no question with `"vote_for": 2` get a warning?** A ballot with both ovals filled
+   is then within the limit.
+
+### What was tried
+- 151,098 different characters in a question. Each came back unchanged from the SVG through an XML
+  parser, and each that's outside ASCII was spelled out by its number.
+- Five refused texts in every wording and name of the example, as typed, as JSON escapes, after a
+  byte-order mark and with Windows line ends. All 1,100 messages gave the right character and position.
+- Pasted tabs and line breaks, Windows-1252, half a surrogate pair, malformed candidates, and numbers
+  such as `1,200` and `1.000`. All were refused with exit code 1.
+- Closed standard streams, a full standard error, limits on open files and file size, and an output
+  folder that ends in a slash or is the working folder. The folder was whole, or nothing was saved.
+- Many contests: 5,010 in 1,000 districts save in 2.4 s. A check of 100 contests on 1,000,000 ballots
+  takes 1.4 s and 821 MB, and one of 165,000 versions takes 4.3 s.
+- In Chromium: 24 points, four columns, two-figure tally numbers, eight write-in lines, a font that
+  isn't installed, soft hyphens and doubled spaces.
