@@ -576,3 +576,30 @@ test "a district's type size above 24 exits with 1" with scenarios {
       == refusal(`"districts[0].page.type_size": must be 6 to 24`)
   })
 }
+
+// The cases below are those of the ticket for split votes and stale sheets.
+fn river_and_elders() -> List<Text> {
+  [
+    district(:river, 60, ["chair", "clerk", "water"]),
+    district(:elders, 30, ["chair", "water"], `{"columns": 1, "type_size": 18}`),
+  ]
+}
+
+test "a name that's listed again with a space missing is refused" with scenarios {
+  with_tool(() => {
+    twice = race("chair", "Nátʼa|Chair", ["J.R. Peña", "Lena Birch", "J. R. Peña"])
+    expect run_paged([twice, clerk_of_two(), yes_or_no], river_and_elders())
+      == refusal(`contest chair: "J. R. Peña" is listed twice`)
+  })
+}
+
+test "a district's name that's another's with a space missing gets a warning" with scenarios {
+  with_tool(() => {
+    districts = river_and_elders()
+      .map(each => each.replace("River", "Lake District").replace("Elders", "LakeDistrict"))
+    result = run_paged([chair_of_three(), clerk_of_two(), yes_or_no], districts)
+    expect result.exit_code == 0 and result.stdout.contains("7 versions, 90 ballots\n")
+    expect result.stderr
+      == "ballots: warning: districts river and elders have the same name in one language\n"
+  })
+}
