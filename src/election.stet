@@ -101,7 +101,24 @@ spec fn have_different_names(districts: [District]) -> Bool {
   }
 }
 
+spec fn read_differently(texts: [Text]) -> Bool {
+  every later, text in texts {
+    every earlier in 0..later { wording.as_read(texts[earlier]) != wording.as_read(text) }
+  }
+}
+
+spec fn has_different_choices(contest: Contest) -> Bool {
+  read_differently(contest.candidates.map(name => name.in_full()))
+    and read_differently(contest.answers.map(answer => Text(answer.nation)))
+    and read_differently(contest.answers.map(answer => Text(answer.english)))
+}
+
 pub fn parse(source: [u8]) -> Election {
+  // With `wording.spacing_is_ignored`, no contest lists two names that differ only in spacing.
+  claim if succeeds {
+    every contest in result.contests { has_different_choices(contest) }
+  }
+
   // No two districts' ballots carry the same name.
   claim if succeeds { have_different_names(result.districts) }
 
@@ -169,6 +186,8 @@ fn check_district(election: Election, district: District) {
 }
 
 fn check_contest(election: Election, contest: Contest) {
+  claim if succeeds { has_different_choices(contest) }
+
   place = "contest {contest.id}"
   if contest.write_ins { check_write_ins(place, contest, election.write_in) }
   refuse_repeated_names(place, contest.candidates)
@@ -199,7 +218,7 @@ fn check_write_ins(place: Str, contest: Contest, write_in: Wording?) {
 
 // Names are repeats if they read the same from top to bottom, or in each of the languages.
 fn refuse_repeated_names(place: Str, names: [Name]) {
-  refuse_repeats(place, names.map(name => name.parts().join(" ")))
+  refuse_repeats(place, names.map(name => name.in_full()))
   var seen = Set<(Text, Text)>()
   for name in names {
     if not seen.add(name.readings()) { fail listed_twice(place, name.parts()[0]) }
@@ -211,8 +230,13 @@ fn listed_twice(place: Str, name: Str) -> Mistake {
 }
 
 fn refuse_repeats(place: Str, names: [Text]) {
+  claim if succeeds { read_differently(names) }
+
   var seen = Set<Text>()
-  for name in names {
+  for at, name in names {
+    invariant read_differently(names[..at])
+    invariant every earlier in names[..at] { seen.has(wording.as_read(earlier)) }
+
     if not seen.add(wording.as_read(name)) { fail listed_twice(place, name) }
   }
 }

@@ -98,7 +98,7 @@ pub table Reading | text: Str {
   accented        | "R\u{e9}a Lo"
   plain           | "Rea Lo"
   small           | "r\u{e9}a Lo"
-  one_word        | "R\u{e9}aLo"
+  hyphenated      | "R\u{e9}a-Lo"
 }
 
 pub table Gap | text: Str {
@@ -107,6 +107,7 @@ pub table Gap | text: Str {
   no_break    | "\u{a0}"
   new_line    | "\n"
   unseen      | " \u{200b}"
+  missing     | ""
 }
 
 // None of this changes how a text reads.

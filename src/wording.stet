@@ -24,6 +24,8 @@ pub fn Name.parts(self) -> List<Text> {
   }
 }
 
+pub fn Name.in_full(self) -> Text { @parts().join(" ") }
+
 // Texts that read the same on paper give the same result, however their spaces and accents were
 // typed. Case still counts, since some languages spell different sounds with it.
 pub fn as_read(text: Str) -> Text {
@@ -33,6 +35,14 @@ pub fn as_read(text: Str) -> Text {
   }
 
   unicode.nfc(unicode.words(seen).join(" "))
+}
+
+spec fn without_spaces(text: Str) -> [Char] { text.char_list().filter(c => not c.is_space()) }
+
+// Adding, removing or changing spaces and line breaks never changes how a text reads.
+pub proof fn spacing_is_ignored(one: Str, other: Str) {
+  require without_spaces(one) == without_spaces(other)
+  claim as_read(one) == as_read(other)
 }
 
 // Returns how the name reads in the nation's language and in English. A single name counts as both.
