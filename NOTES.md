@@ -20,6 +20,7 @@ None.
     overlay's numbers.
 12. A district's page never changes any ballot's order of candidates, or anyone's tally number.
 13. An election in which no district gives a `page` saves the same files as before districts could.
+14. No contest lists two names that differ only in spacing.
 
 ## Other rules
 - The nation's language always comes first, and both are the same size. Text runs left to right.
@@ -53,9 +54,10 @@ None.
   order of their first districts.
 - An id is made of a to z, digits and hyphens. A district has 1 to 1,000,000 ballots.
 - A repeated id or choice, a district with no contests and a contest with no district are refused.
-- Choices are repeats if they differ only in spacing, unseen characters or how an accent was typed.
-  A question's answers have to differ in each language. A single name counts as both languages, so
-  `Ruth` repeats `Ruth / Ruth`. Letters that only look alike are different.
+- Choices are repeats if they differ only in spacing, even a missing space, or in unseen characters or
+  how an accent was typed. A question's answers have to differ in each language. A single name counts
+  as both languages, so `Ruth` repeats `Ruth / Ruth`. The break between a name's two languages is
+  spacing too, so `Ann Lee` repeats `Ann / Lee`. Letters that only look alike are different.
 - In a contest with write-ins, a candidate who reads as the `write_in` wording in both languages is
   refused as a repeat. A match in one language is accepted, with no warning.
 - Districts' names are compared in the same way, nation with nation and English with English. Two

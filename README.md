@@ -51,8 +51,11 @@ If a contest's candidates don't end up first on equally many ballots, a warning 
 ballot or by batch, another gives each uneven district the next larger number that would be fair, if
 that's at most 1,000,000.
 
-Two districts with the same name in both languages are refused. Districts, or a contest's candidates,
-that share a name in one language get a warning, as does a limit above a contest's number of ovals.
+A choice that's listed twice in a contest is refused, as are two districts with the same name in both
+languages. Districts, or a contest's candidates, that share a name in one language get a warning, as
+does a limit above a contest's number of ovals. Spaces never tell names apart, so `LakeDistrict` reads
+as `Lake District`.
+
 Warnings go to standard error, and don't change the files or the exit code.
 
 **A district's own page** gives it large print, say, while the others keep the election's:
@@ -90,6 +93,8 @@ Proved:
   This counts districts, so if their sizes differ, the numbers of ballots may too.
 - **Order.** A contest lists every choice once, in the clerk's order, starting from whoever is first
   on that version and wrapping around. A question's answers never move.
+- **Repeats.** No contest has two candidates whose whole names differ only in spacing, or two answers
+  that do so in either language.
 - **Write-in lines.** A contest with write-ins has `vote_for` of them, after all its candidates, and
   any other has none. Each has the `write_in` wording in regular weight, and at least 18 points of
   room below it.
@@ -140,8 +145,8 @@ Only tested:
   run's files if two save at once. If a failing disk leaves it there, the warnings are still given.
 
 That each contest is short enough for a column, that each choice has some wording on its oval's line,
-and that no two districts have the same name, is checked on every run. Which names read the same is
-only tested. Letters that only look alike, such as `'` and `ʼ`, count as different.
+and that no two districts have the same name, is checked on every run. Apart from spacing, which names
+read the same is only tested. Letters that only look alike, such as `'` and `ʼ`, count as different.
 
 Nothing checks that the clerk's widths are the font's, or that the font draws stacked accents well.
 The program's own words are given room for characters that average seven tenths of the type size.

@@ -26,15 +26,11 @@ pub fn Name.parts(self) -> List<Text> {
 
 pub fn Name.in_full(self) -> Text { @parts().join(" ") }
 
-// Texts that read the same on paper give the same result, however their spaces and accents were
-// typed. Case still counts, since some languages spell different sounds with it.
+// Texts that read the same on paper give the same result, wherever their spaces are and however
+// their accents were typed. Case still counts, since some languages spell different sounds with it.
 pub fn as_read(text: Str) -> Text {
-  var seen = ""
-  for c in text.chars {
-    if not unicode.is_default_ignorable(c) { seen.push_char(c) }
-  }
-
-  unicode.nfc(unicode.words(seen).join(" "))
+  unspaced = text.char_list().filter(c => not c.is_space())
+  unicode.nfc(Text.from_chars(unspaced.filter(c => not unicode.is_default_ignorable(c))))
 }
 
 spec fn without_spaces(text: Str) -> [Char] { text.char_list().filter(c => not c.is_space()) }
