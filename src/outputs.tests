@@ -618,3 +618,22 @@ test "files sort in the order of their versions, however many the run has" {
   expect_sorted_as_printed(files, sample)
   expect names_in(files, "ballots/d0") == [first]
 }
+
+// Returns the label at the foot of a ballot or an overlay, without an overlay's equals sign.
+fn label_on(svg: Str) -> Text {
+  label = readback.page(svg).loose_texts.last() else panic("it has a label")
+  label.text.trim_prefix(" = ")
+}
+
+fn labels_in(files: Map<Text, Text>, folder: Str) -> Set<Text> {
+  Set.of(names_in(files, folder).map(name => label_on(files["{folder}/{name}"])))
+}
+
+test "once another district gets large print, no new overlay has an old ballot's label" {
+  var sample = samples.example()
+  before = files_of(sample, samples.example_widths())
+  sample.districts[0].page = samples.large_print
+  after = files_of(sample, samples.example_widths())
+  label = label_on(before["ballots/away/version-013-page-1.svg"])
+  expect not labels_in(after, "overlays").has(label)
+}
