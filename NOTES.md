@@ -19,12 +19,15 @@ None.
 11. A district's tally sheets have exactly its ballots' candidates and answers, once each, under the
     overlay's numbers.
 12. A district's page never changes any ballot's order of candidates, or anyone's tally number.
-13. An election in which no district gives a `page` saves the same files as before districts could.
+13. If a ballot's and an overlay's labels match, the overlay counts each oval for the name beside it,
+    barring a chance of about one in a million that two runs share a mark.
 14. No contest lists two names that differ only in spacing.
 
 ## Other rules
 - The nation's language always comes first, and both are the same size. Text runs left to right.
-- The program puts no words of its own on a ballot, only the version and page numbers.
+- The program puts no words of its own on a ballot, only the version and page numbers and the run mark.
+- The run mark may start with zeros. It comes from all that the two files say, and not from their names
+  or how they're indented.
 - A line breaks only at a space or where the clerk broke it. A word is never hyphenated.
 - Wording that leaves no ink is refused, as are control characters, those that set the text's
   direction, and U+FFFD. Other unseen characters, such as joiners, are kept.

@@ -12,14 +12,22 @@ The example's first language and its people are made up. The folder has to be ne
 
 | File | What it is |
 |-|-|
-| `ballots/DISTRICT/version-001-page-1.svg` | A ballot page. `1 (1/2)` at its foot means version 1, page 1 of 2. |
+| `ballots/DISTRICT/version-001-page-1.svg` | A ballot page. The label `1 (1/2) 402917` at its foot means version 1, page 1 of 2, from the run with that mark. |
 | `overlays/version-001-page-1.svg` | Its counting overlay, for clear film. Line up the corner crosses. Each oval gets a ring and a tally number, which is the same for a candidate on every version, or `W` for a write-in. A contest's limit is on top of its box, as `max 2`. |
 | `tally/DISTRICT/page-1.svg` | A tally sheet, for all of the district's versions. It has rows for each tally number, for write-ins, and for unused votes and overvoted ballots. A contest with a limit also gets a check to fill in. |
 | `print-order.txt` | How many of each version every district needs, and how to stack them. |
-| `proofreading.txt` | All the wording and limits, words with accents or apostrophes spelled out, each district's contests and any `page` that it gives, how often each candidate is first, and where each oval is. |
+| `proofreading.txt` | The run mark, all the wording and limits, words with accents or apostrophes spelled out, each district's contests and any `page` that it gives, how often each candidate is first, and where each oval is. |
 
 The numbers in a file's name get more zeros if they need them to sort in order, as in
 `version-0001-page-01.svg`.
+
+**Count a ballot only under an overlay with its whole label,** run mark and all. Together they read:
+
+    13 (1/1) 402917 = 13 (1/1) 402917
+
+The same two files always give the same mark. Any change to what they say, even to a number of ballots,
+gives another, apart from a chance of about one in a million. So after a change, reprint all the ballots
+and overlays, or keep the old overlays for the old ballots.
 
 Print at 100%, on a computer that has the font. The exit code is 1 for a mistake in the clerk's
 files, and 2 for a wrong option or a file that can't be read or saved.
@@ -138,6 +146,8 @@ Only tested:
 - That Chromium prints a page on one sheet of its paper, at 100%. This is skipped without Chromium,
   and no other browser or real printer is tried.
 - That the proved steps are run on one another's results, and each page goes into the right file.
+- That a run's ballots, overlays and proofreading list have one mark, and that runs whose ballots or
+  overlays differ share no label.
 - That the files' names sort in the order of their versions and pages.
 - The direction of rotation and the sharing of versions, against a simple model.
 - The print order, the warnings, the proofreading list, and reading or refusing the clerk's files.

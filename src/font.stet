@@ -29,6 +29,8 @@ pub data Face { weight: Weight, widths: Map<Char, Width> }
 pub data Font { family: Text, units_per_em: Width, regular: Face, bold: Face }
   where units_per_em >= 1, regular.weight == :regular, bold.weight == :bold
 
+pub Font is Json
+
 pub fn parse(source: [u8]) -> Font {
   file = json.decode_strict<FontFile>(source) catch e { fail Mistake { message: "{e}" } }
   Font {

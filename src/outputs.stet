@@ -6,6 +6,7 @@ import ./layout
 import ./overlay
 import ./print_order
 import ./proofreading
+import ./run_mark
 import ./sheet { Label }
 import ./tally
 import ./tally_layout
@@ -21,13 +22,14 @@ pub fn each_file<E>(
   plan: Plan,
   save: fn(Str, Str) fails E,
 ) {
+  mark = run_mark.of(election, font)
   save("print-order.txt", print_order.text(election, plan))
-  save("proofreading.txt", proofreading.text(election, sets, plan))
+  save("proofreading.txt", proofreading.text(election, sets, plan, mark))
   for version in plan.versions {
     set = sets[version.page]
     laid_out = layout.lay_out(set, version)
     for page in 1..=laid_out.pages {
-      label = Label { version: plan.number(version), page, pages: laid_out.pages }
+      label = Label { version: plan.number(version), page, pages: laid_out.pages, run_mark: mark }
       name = label.file_name(plan.versions.size)
       save("overlays/{name}", overlay.draw(set, laid_out, label))
       for at, district in election.districts {

@@ -1,4 +1,5 @@
 // These tests read the finished files back, and compare them with what the clerk supplied.
+import xxh
 import ./election { Contest, District, Mistake, OwnPage }
 import ./grid { Grid }
 import ./inspection
@@ -166,6 +167,12 @@ fn listed(files: Map<Text, Text>, version: Int) -> (Text, Text) {
   (districts, ovals else "")
 }
 
+fn listed_mark(files: Map<Text, Text>) -> Text {
+  mark = files["proofreading.txt"].lines()[1].strip_prefix("run mark: ") else panic("it's listed")
+  expect mark.size == 6 and mark.bytes.all(byte => byte.is_digit())
+  mark
+}
+
 // Returns the districts that have a ballot of this version.
 fn districts_with(files: Map<Text, Text>, sample: Election, version: Int) -> Text {
   start = "version-{version.zero_pad(3)}-page-"
@@ -191,6 +198,7 @@ fn model_page(sample: Election, district: District) -> Grid {
 fn expect_right_files(sample: Election, widths: Widths = samples.example_widths()) {
   files = files_of(sample, widths)
   plan = versions.plan(sample)
+  mark = listed_mark(files)
   var page_count = 0
   for at, district in sample.districts {
     contests = sample.contests.filter(contest => district.contests.has(contest.id))
@@ -219,7 +227,7 @@ fn expect_right_files(sample: Election, widths: Widths = samples.example_widths(
       for done, page in pages {
         expect_tidy(page, format)
         foot = if done + 1 < pages.size { "{said(sample.continued)} " } else { "" }
-        label = "{number} ({done + 1}/{pages.size})"
+        label = "{number} ({done + 1}/{pages.size}) {mark}"
         expect joined(page.loose_texts)
           == "{said(sample.title)} {said(district.name)} {foot}{label}"
         expect in_size(page, format.type_size * 140) == said(sample.title)
@@ -581,12 +589,12 @@ test "a ten-page ballot's files are numbered from 01" {
 
 // Returns the version and the page that are printed at the foot of a sheet.
 fn numbers_on(svg: Str) -> (Int, Int) {
-  label = svg.lines().last_where(line => line.ends_with(")</text>")) else panic("it has a label")
-  numbers = label.split_in(around_numbers).filter_map(part => part.to_int()).last_items(3)
+  label = svg.lines().last_where(line => line.ends_with("</text>")) else panic("it has a label")
+  numbers = label.split_in(around_numbers).filter_map(part => part.to_int()).last_items(4)
   (numbers[0], numbers[1])
 }
 
-const around_numbers = ascii_set("> (/)")
+const around_numbers = ascii_set("> (/)<")
 
 fn expect_sorted_as_printed(files: Map<Text, Text>, sample: Election) {
   for folder in sample.districts.map(district => "ballots/{district.id}") + ["overlays"] {
@@ -698,4 +706,11 @@ test "a ballot has the label of another run's overlay only if the two runs' shee
     are_the_same = ballots_and_overlays(after) == ballots_and_overlays(before)
     expect labels_in(after, "overlays").has_any(ballots) == are_the_same
   }
+}
+
+// If the checksum changes and the mark doesn't, raise `run_mark.edition`.
+test "the example's mark stands for the same sheets in every release" {
+  files = files_of(samples.example(), samples.example_widths())
+  checksum = xxh.xxh32(ballots_and_overlays(files).values().join(""))
+  expect (listed_mark(files), checksum) == ("665026", 1_071_067_235)
 }

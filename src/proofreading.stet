@@ -10,9 +10,9 @@ import ./wording { Name, Wording }
 // Something to tick off, with its text in each language.
 data Entry { label: Text, parts: List<Text> }
 
-pub fn text(election: Election, sets: Typesets, plan: Plan) -> Text {
+pub fn text(election: Election, sets: Typesets, plan: Plan, run_mark: Str) -> Text {
   entries = all_wording(election)
-  var out = "PROOFREADING LIST\n\n1. WORDING\n"
+  var out = "PROOFREADING LIST\nrun mark: {run_mark}\n\n1. WORDING\n"
   for entry in entries {
     out.add("\n[ ] {entry.label}\n")
     for part in entry.parts { out.add("      {part.replace("\n", "\n      ")}\n") }

@@ -2,7 +2,12 @@ import ./election { OwnPage }
 import ./samples
 
 fn list_for(sample: Election) -> Text {
-  text(sample, typeset.typeset(sample, samples.example_font()), versions.plan(sample))
+  text(sample, typeset.typeset(sample, samples.example_font()), versions.plan(sample), "402917")
+}
+
+test "the second line is the run mark" {
+  expect list_for(samples.example())
+    .starts_with("PROOFREADING LIST\nrun mark: 402917\n\n1. WORDING\n")
 }
 
 test "every wording in the file is listed" {

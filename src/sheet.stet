@@ -6,11 +6,11 @@ import ./layout { Placed }
 import ./lines { Line }
 import ./typeset { Typeset }
 
-// Says which page of which version a sheet is. Both numbers count from 1.
-pub data Label { version: Int, page: Int, pages: Int }
+// Says which page of which version a sheet is, and which run it's from. Both numbers count from 1.
+pub data Label { version: Int, page: Int, pages: Int, run_mark: Str }
 
 // It has only figures, since every word on a ballot has to be approved.
-pub fn Label.text(self) -> Text { "{@version} ({@page}/{@pages})" }
+pub fn Label.text(self) -> Text { "{@version} ({@page}/{@pages}) {@run_mark}" }
 
 // The numbers are padded so that the files of a run with this many `versions` sort in order.
 pub fn Label.file_name(self, versions: Int) -> Text {

@@ -116,6 +116,12 @@ def check(out, supplied):
             for candidate in names:
                 assert firsts[district["id"], name, candidate] * len(names) == district["ballots"]
 
+    with open(f"{out}/proofreading.txt", encoding="utf-8") as file:
+        mark = re.fullmatch(r"run mark: (\d{6})\n", file.readlines()[1])[1]
+    for page in glob.glob(f"{out}/ballots/*/*.svg") + glob.glob(f"{out}/overlays/*.svg"):
+        with open(page, encoding="utf-8") as file:
+            assert f") {mark}</text>" in file.read()
+
     shutil.rmtree(out)
 
 
