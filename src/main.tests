@@ -421,6 +421,7 @@ table Area | wording: Str {
   river    | "Tóʼwę|River"
   elders   | "Sáʼni|Elders"
   hills    | "Dzíła|Hills"
+  lake     | "Síʼkwa|Lake"
 }
 
 fn district(area: Area, ballots: Int, contests: [Text], page: Str? = none) -> Text {
@@ -601,5 +602,21 @@ test "a district's name that's another's with a space missing gets a warning" wi
     expect result.exit_code == 0 and result.stdout.contains("7 versions, 90 ballots\n")
     expect result.stderr
       == "ballots: warning: districts river and elders have the same name in one language\n"
+  })
+}
+
+fn few_copies(district: Str, version: Int) -> Text {
+  "ballots: warning: district {district}: version {version} has fewer than 5 copies, "
+    + "so its number could identify a voter\n"
+}
+
+test "a version with 4 copies gets a warning, whatever other districts print" with scenarios {
+  with_tool(() => {
+    ids: List<Text> = ["chair", "clerk", "water"]
+    districts = [district(:river, 60, ids), district(:lake, 29, ids)]
+    result = run_paged([chair_of_three(), clerk_of_two(), yes_or_no], districts, "each_ballot")
+    expect result.exit_code == 0
+    expect result.stdout.ends_with(version_lines(1, 5, "5 copies") + "  version 6: 4 copies\n")
+    expect result.stderr.ends_with("every rotation whole\n" + few_copies("lake", 6))
   })
 }
