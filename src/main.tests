@@ -274,6 +274,11 @@ fn in_batches(totals: Str, districts: Str) -> Text {
     """
 }
 
+fn few_copies(district: Str, version: Int) -> Text {
+  "ballots: warning: district {district}: version {version} has fewer than 5 copies, "
+    + "so its number could identify a voter\n"
+}
+
 test "write-in lines make no more versions" with scenarios {
   with_tool(() => {
     contests = [
@@ -300,7 +305,8 @@ test "write-in lines make no more versions" with scenarios {
 
         """,
     )
-    expect run_case(contests, districts) == CommandResult { stdout }
+    expect run_case(contests, districts)
+      == CommandResult { stdout, stderr: few_copies("river", 1) + few_copies("hills", 5) }
   })
 }
 
@@ -329,7 +335,7 @@ test "a contest for which nobody filed has only write-in lines, and no rotation"
       stderr: """
         ballots: warning: contest chair: the candidates aren't first on equally many ballots (2, 1)
         ballots: warning: district river: 4 ballots would make every rotation whole
-
+        {few_copies("river", 1)}
         """,
     }
   })
@@ -343,7 +349,8 @@ test "a limit above the number of ovals gets a warning" with scenarios {
         "2 versions, 4 ballots",
         "river: council\n  version 1: 2 copies\n  version 2: 2 copies\n",
       ),
-      stderr: "ballots: warning: contest council: vote_for is 3, but it has only 2 to choose from\n",
+      stderr: "ballots: warning: contest council: vote_for is 3, but it has only 2 to choose from\n"
+        + few_copies("river", 1),
     }
   })
 }
@@ -361,8 +368,10 @@ test "write-in lines count toward a contest's height" with scenarios {
 
     eight = council("three", start + `<Wáli|Grace>]`)
     copies = List.filled_by(8, done => "  version {done + 1}: 1 copy\n").join("")
-    expect run_case([eight], [river(8, ["council"])])
-      == CommandResult { stdout: in_batches("8 versions, 8 ballots", "river: council\n{copies}") }
+    expect run_case([eight], [river(8, ["council"])]) == CommandResult {
+      stdout: in_batches("8 versions, 8 ballots", "river: council\n{copies}"),
+      stderr: few_copies("river", 1),
+    }
   })
 }
 
@@ -512,7 +521,8 @@ test "a contest is too tall for a district's page only if it's printed there" wi
       "river: council\n{version_lines(1, 10, "1 copy")}\n"
         + "elders: chair\n{version_lines(11, 13, "2 copies")}",
     )
-    expect run_paged(contests, apart) == CommandResult { stdout }
+    expect run_paged(contests, apart)
+      == CommandResult { stdout, stderr: few_copies("river", 1) + few_copies("elders", 11) }
   })
 }
 
@@ -535,6 +545,7 @@ test "a contest that's only on longer paper may be too tall for the election's" 
           hills: council
           {version_lines(4, 23, "1 copy")}
           """,
+        stderr: few_copies("river", 1) + few_copies("hills", 4),
       }
   })
 }
@@ -567,7 +578,7 @@ test "a district that gives only a type size keeps the election's paper" with sc
         + "elders: council\n{version_lines(4, 15, "1 copy")}",
     )
     expect run_paged([chair_of_three(), council_of(12)], districts, more: more)
-      == CommandResult { stdout }
+      == CommandResult { stdout, stderr: few_copies("river", 1) + few_copies("elders", 4) }
   })
 }
 
@@ -603,11 +614,6 @@ test "a district's name that's another's with a space missing gets a warning" wi
     expect result.stderr
       == "ballots: warning: districts river and elders have the same name in one language\n"
   })
-}
-
-fn few_copies(district: Str, version: Int) -> Text {
-  "ballots: warning: district {district}: version {version} has fewer than 5 copies, "
-    + "so its number could identify a voter\n"
 }
 
 test "a version with 4 copies gets a warning, whatever other districts print" with scenarios {

@@ -332,6 +332,17 @@ fn stack_on_paper(files: Map<Text, Text>, district: Str) -> List<List<Text>> {
   })
 }
 
+// Pages renumber the versions, so this names each by its order of candidates.
+fn warnings_by_order(sample: Election) -> Text {
+  plan = versions.plan(sample)
+  var given = print_order.warnings(sample, plan).join("\n")
+  for version in plan.versions {
+    given = given.replace("version {plan.number(version)} ", "{version.listings} ")
+  }
+
+  given
+}
+
 test "districts' pages change no order, tally number, tally sheet or warning" (
   rule: Rule,
   sizes: [FewCandidates; 5],
@@ -349,8 +360,7 @@ test "districts' pages change no order, tally number, tally sheet or warning" (
 
   expect after.filter((name, _) => name.starts_with("tally/"))
     == before.filter((name, _) => name.starts_with("tally/"))
-  expect print_order.warnings(sample, versions.plan(sample))
-    == print_order.warnings(plain, versions.plan(plain))
+  expect warnings_by_order(sample) == warnings_by_order(plain)
 }
 
 test "there's room to write in a name at every type size" {

@@ -81,6 +81,48 @@ fn suggestions_by_counting(sample: Election) -> List<Text> {
   lines
 }
 
+// Reads each district's versions off the print order, as the clerk would.
+fn rare_as_printed(sample: Election) -> List<Text> {
+  var found = List<Text>()
+  for part in text(sample, versions.plan(sample)).split_text("\n\n").list()[1..] {
+    lines = part.lines()
+    if lines.size == 2 { continue }
+    for line in lines[1..] {
+      ["version", number, "1" | "2" | "3" | "4", _] =
+        line.replace(":", "").words().list() else continue
+      found.push(
+        "district {lines[0].cut(':').0}: version {number} has fewer than 5 copies, "
+          + "so its number could identify a voter"
+      )
+      break
+    }
+  }
+
+  found
+}
+
+test "the last warnings name each district's first version that could identify a voter" (
+  rule: Rule,
+  sizes: [Candidates; 2],
+  districts: [Voters; 4],
+) {
+  // With two contests to rotate, districts often share versions, and print about 5 of each.
+  sample = samples.generated(rule, [sizes[0], sizes[1], 0, 1, 1], districts)
+  given = warnings(sample, versions.plan(sample))
+  first = given.find_where(warning => warning.contains("identify")) else given.size
+  expect given[first..] == rare_as_printed(sample)
+}
+
+test "a version is too rare with 4 copies but not with 5, and never if it's the only one" {
+  (candidates, ballots, version) =
+    each((2, 10, 0), (2, 9, 2), (2, 8, 1), (2, 2, 1), (2, 1, 0), (1, 4, 0))
+  rule = Rule { pace: each(:each_ballot, :equal_batches), direction: :first_to_last }
+  sample = samples.generated(rule, [candidates, 1, 1, 1, 1], [Voters { contests: 31, ballots }])
+  given = warnings(sample, versions.plan(sample)).filter(warning => warning.contains("identify"))
+  expect given.size == Int(version > 0)
+  expect given.all(warning => warning.starts_with("district d0: version {version} has"))
+}
+
 test "there's a warning for just those contests whose first places would be printed unequally" (
   rule: Rule,
   sizes: [Candidates; 5],
@@ -100,7 +142,8 @@ test "there's a warning for just those contests whose first places would be prin
     }
   }
 
-  expect warnings(sample, plan) == expected + suggestions_by_counting(sample)
+  expect warnings(sample, plan)
+    == expected + suggestions_by_counting(sample) + rare_as_printed(sample)
 }
 
 // The warnings go by the totals, so one district's extra ballots mustn't make up for another's.
@@ -127,13 +170,13 @@ test "printing the suggested numbers puts every candidate first equally often" (
   rule = Rule { pace: each(:each_ballot, :equal_batches), direction }
   var sample = samples.generated(rule, sizes, districts)
   for warning in warnings(sample, versions.plan(sample)) {
-    ["district", id, number, ..] = warning.words().list() else continue
+    ["district", id, number, "ballots", ..] = warning.words().list() else continue
     edit district = sample.districts.first_where(it => "{it.id}:" == id) else panic("it's listed")
     district.ballots = number.to_int() else panic("it's a number")
   }
 
   plan = versions.plan(sample)
-  expect warnings(sample, plan).is_empty()
+  expect warnings(sample, plan) == rare_as_printed(sample)
   for contest, size in sizes {
     firsts = firsts_as_printed(sample, plan, contest)
     for candidate in 0..size {
@@ -173,7 +216,8 @@ test "a limit gets a warning just if it's above the number of ovals" {
   var sample = samples.generated(samples.example().rotation, [1, candidates, 1, 1, 1], [voters])
   sample.contests[1].vote_for = election.Limit(limit)
   warning = "contest c1: vote_for is {limit}, but it has only {ovals} to choose from"
-  expect warnings(sample, versions.plan(sample)) == List.filled(Int(limit > ovals), warning)
+  expect warnings(sample, versions.plan(sample))
+    == List.filled(Int(limit > ovals), warning) + rare_as_printed(sample)
 }
 
 // Pairs each name with the earliest before it that says the same in either language.
@@ -219,5 +263,5 @@ test "each name that shares a language with an earlier one gets a warning, in th
     }
   }
 
-  expect warnings(sample, versions.plan(sample)) == expected
+  expect warnings(sample, versions.plan(sample)) == expected + rare_as_printed(sample)
 }
