@@ -70,9 +70,11 @@ None.
 - By ballot or by batch, a district whose ballots can't be shared equally among the candidates of
   each of its contests gets a warning with the next larger number that can, unless that's above
   1,000,000. Answers don't count.
+- A district gets one warning for versions with too few copies, which names the first in its print
+  order. Other districts' copies don't count.
 - The warnings come in this order, and each kind in the clerk's: districts' names, candidates' names,
-  limits above the number of ovals, contests with unequal first places, and districts' suggested
-  numbers.
+  limits above the number of ovals, contests with unequal first places, districts' suggested numbers,
+  and districts' versions with too few copies.
 - The warnings are given after the print order, and also if that can't be written, or if the disk
   fails in a way that may have left the folder in place.
 - The proofreading list spells out each word, in either language, that has a plain apostrophe or a

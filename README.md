@@ -59,6 +59,11 @@ If a contest's candidates don't end up first on equally many ballots, a warning 
 ballot or by batch, another gives each uneven district the next larger number that would be fair, if
 that's at most 1,000,000.
 
+**A version's number can give away a vote,** if few voters get that version and the sign-in book shows
+who they were. A district that has more than one version, and prints fewer than 5 copies of any, gets a
+warning. A low turnout can do the same harm with no warning, since the program counts the ballots that
+are printed, and not those that are cast.
+
 A choice that's listed twice in a contest is refused, as are two districts with the same name in both
 languages. Districts, or a contest's candidates, that share a name in one language get a warning, as
 does a limit above a contest's number of ovals. Spaces never tell names apart, so `LakeDistrict` reads

@@ -35,6 +35,7 @@ pub fn warnings(election: Election, plan: Plan) -> List<Text> {
     + high_limits(election)
     + unequal_contests(election, plan)
     + fair_numbers(election)
+    + rare_versions(election, plan)
 }
 
 // A name that's shared in one language may be meant, so it isn't refused.
@@ -100,4 +101,25 @@ fn fair_numbers(election: Election) -> List<Text> {
     if ballots == district.ballots { return none }
     "district {district.id}: {ballots.with_commas()} ballots would make every rotation whole"
   })
+}
+
+const fewest_safe_copies = 5
+
+// A ballot shows its district's name, so other districts' copies hide nobody, and a district's only
+// version tells nothing more.
+fn rare_versions(election: Election, plan: Plan) -> List<Text> {
+  var found = List<Text>()
+  for at, stack in plan.stacks {
+    if stack.size == 1 { continue }
+    for version, copies in stack {
+      if copies >= fewest_safe_copies { continue }
+      found.push(
+        "district {election.districts[at].id}: version {plan.number(version)} has fewer than "
+          + "{fewest_safe_copies} copies, so its number could identify a voter"
+      )
+      break
+    }
+  }
+
+  found
 }
