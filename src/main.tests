@@ -397,9 +397,10 @@ fn run_paged(
   districts: [Text],
   pace: Str = "equal_batches",
   more: Str = "",
+  continued: Str = "Wémbi",
 ) -> CommandResult {
-  common =
-    `"title": <Łéyoni|Ballot>, "instructions": <Kʼéwa|Fill the oval>, "continued": <Wémbi|Go on>`
+  common = `"title": <Łéyoni|Ballot>, "instructions": <Kʼéwa|Fill the oval>, `
+    + "\"continued\": <{continued}|Go on>"
   run_case(contests, districts, pace, more, common)
 }
 
@@ -431,6 +432,7 @@ table Area | wording: Str {
   elders   | "Sáʼni|Elders"
   hills    | "Dzíła|Hills"
   lake     | "Síʼkwa|Lake"
+  away     | "Nęʼzahi|Away"
 }
 
 fn district(area: Area, ballots: Int, contests: [Text], page: Str? = none) -> Text {
@@ -624,5 +626,26 @@ test "a version with 4 copies gets a warning, whatever other districts print" wi
     expect result.exit_code == 0
     expect result.stdout.ends_with(version_lines(1, 5, "5 copies") + "  version 6: 4 copies\n")
     expect result.stderr.ends_with("every rotation whole\n" + few_copies("lake", 6))
+  })
+}
+
+test "a word of continued is too wide only for a district that has a second page" with scenarios {
+  with_tool(() => {
+    contests = [chair_of_three(), clerk_of_two(), yes_or_no]
+    (word, page) = ("Wémbi".repeat(9), `{"paper": "legal", "columns": 1, "type_size": 24}`)
+    var districts: List<Text> = [
+      district(:river, 60, ["chair", "clerk", "water"]),
+      district(:elders, 30, ["clerk"], page),
+    ]
+    result = run_paged(contests, districts, continued: word)
+    expect result.stderr == "" and result.exit_code == 0
+    expect result.stdout.ends_with("elders: clerk\n{version_lines(5, 6, "15 copies")}")
+
+    districts.push(district(:away, 60, ["chair", "clerk"], page))
+    expect run_paged(contests, districts, continued: word) == CommandResult {
+      exit_code: 1,
+      stderr: "ballots: district away: continued: \"{word}\" is too wide for its column: "
+        + "use fewer columns or smaller type\n",
+    }
   })
 }
