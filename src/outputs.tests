@@ -283,6 +283,51 @@ test "each district's ballots and overlays read back on its own page" (
   expect_right_files(sample)
 }
 
+// In bold, these fit some of the tests' pages, fewer of them, and none.
+table LongWord | letters: Int {
+  long         | 30
+  longer       | 45
+  longest      | 120
+}
+
+test "a wide word of continued is refused just where a ballot would print it" (
+  sizes: [Candidates; 5],
+  districts: [(Voters, Choice); 3],
+  format: Format,
+  long: LongWord,
+) {
+  rule = Rule { pace: :each_district, direction: :first_to_last }
+  var sample = samples.generated(rule, sizes, districts.map(district => district.0))
+  sample.page = format.page
+  for at, (_, choice) in districts { sample.districts[at].page = choice.page }
+
+  // A short word takes a line too, so it shows which ballots run to a second page.
+  sample.continued = Wording { nation: "W", english: "More" }
+  widths = samples.example_widths()
+  files = files_of(sample, widths)
+  spoiled = sample.districts.filter(district => {
+    page = model_page(sample, district)
+    long.letters * widths.bold["W"] * page.type_size * 100 > (page.paper.width - 9_600) * 2_048
+      and names_in(files, "ballots/{district.id}").size > 1
+  })
+
+  word = "W".repeat(long.letters)
+  sample.continued.nation = word
+  for page in sample.districts.map(district => model_page(sample, district)) {
+    on_page = spoiled.filter(district => model_page(sample, district) == page)
+    if on_page.is_empty() { continue }
+    owner = on_page.first_where(it => it.page is not none).map(it => "district {it.id}: ") else ""
+    expect files_of(sample, widths) fails Mistake {
+      message: "{owner}continued: \"{word}\" is too wide for its column: "
+        + "use fewer columns or smaller type",
+    }
+
+    return
+  }
+
+  expect_right_files(sample)
+}
+
 test "any election's write-in lines read back, below the names on every version" (
   rule: Rule,
   sizes: [Candidates; 5],
