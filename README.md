@@ -81,7 +81,7 @@ has all three settings under the district's name, as in `page: letter, 1 column,
 there for which paper to load. Tally sheets always follow the election's `page`.
 
 Wording only has to fit the pages that it's printed on. If it doesn't fit a district's own page, the
-refusal names the district too.
+refusal names the district too. A one-page ballot doesn't print `continued`, but still leaves room for it.
 
 **The font** is like [example/font.json](example/font.json): its `family`, its `units_per_em`, and
 the width of each character in `regular` and in `bold`. A separate accent mark is a character too,
@@ -128,7 +128,8 @@ Proved:
   name and each part of each contest are the clerk's text for that place, byte for byte, with the
   nation's language first. Some spaces become line breaks, and the clerk's own breaks stay.
 - **Fit.** By the clerk's character widths, no line on a ballot is too wide for its place, at the
-  type size that's meant for it.
+  type size that's meant for it. That covers `continued` on every version that has a second page. That
+  the others don't print it, and aren't refused for its width, is only tested.
 - **Fair numbers.** The number of ballots to suggest for a district is the fewest, from its own up,
   that the candidates of each of its contests can share equally. There's none only if no number up to
   1,000,000 would do. That the warning gives this number is only tested.

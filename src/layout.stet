@@ -3,7 +3,7 @@
 import ./grid { Columns }
 import ./rotation
 import ./typeset { Block, Body, Section, Typeset, rows_of }
-import ./versions { Version }
+import ./versions { Listing, Version }
 
 // A contest as this version lists it. The instructions have no `contest`.
 pub data Panel { contest: Int?, sections: List<Section> }
@@ -60,6 +60,9 @@ pub fn lay_out(set: Typeset, version: Version) -> Layout {
     any placed in result.placed { placed.at.page == page }
   }
 
+  // Whether there's a second page doesn't depend on who is first.
+  claim (result.pages > 1) == runs_on(set, version.listings.map(listing => listing.contest))
+
   // The harm: no row of the paper belongs to two panels.
   claim every a, one in result.placed {
     every b, other in result.placed {
@@ -74,6 +77,31 @@ pub fn lay_out(set: Typeset, version: Version) -> Layout {
   }
 
   flow(panels, set.body, set.grid.columns)
+}
+
+pub fn has_second_page(set: Typeset, contests: [Int]) -> Bool {
+  claim result == runs_on(set, contests)
+
+  listings = contests.map(contest => Listing { contest, first: 0 })
+  lay_out(set, Version { page: set.grid, listings }).pages > 1
+}
+
+// True if the instructions and these contests need more columns than a page has.
+pub spec fn runs_on(set: Typeset, contests: [Int]) -> Bool {
+  heights = contests.map(contest => contest_height(set, contest))
+  filled([height(set.instructions.lead)] + heights, set.body.rows).0 > set.grid.columns
+}
+
+spec fn contest_height(set: Typeset, contest: Int) -> Int {
+  block = set.contests.get(contest) else return 0
+  height(block.lead + block.choices + block.write_ins)
+}
+
+// Returns how many columns are begun by panels of these heights, and the rows used in the last.
+spec fn filled(heights: [Int], rows: Int) -> (Int, Int) {
+  last = heights.last() else return (1, 0)
+  (columns, used) = filled(heights[..heights.size - 1], rows)
+  if used + last > rows { (columns + 1, last) } else { (columns, used + last) }
 }
 
 fn rotated(block: Block, first: Int) -> List<Section> {
@@ -131,13 +159,18 @@ fn flow(panels: [Panel], body: Body, columns: Columns) -> Layout {
     any placed in result.placed { placed.at.page == page }
   }
 
+  spec heights = panels.map(panel => height(panel.sections))
+  claim (result.pages > 1) == (filled(heights, body.rows).0 > columns)
+
   // The panels are in reading order, so none is printed over another.
   claim every later in 0..result.placed.size {
     every earlier in 0..later { ends_before(result.placed[earlier], result.placed[later].at) }
   }
 
   var placed = List<Placed>(), next = Cell { page: 0, column: 0, row: body.first_row }
-  for panel in panels {
+  for done, panel in panels {
+    invariant filled(heights[..done], body.rows)
+      == (next.page * columns + next.column + 1, next.row - body.first_row)
     invariant next.page >= 0 and 0 <= next.column < columns and next.row >= body.first_row
     invariant every each in placed {
       each.at.page >= 0 and is_in_one_column(each, body, columns) and ends_before(each, next)

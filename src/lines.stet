@@ -33,13 +33,12 @@ pub spec fn spell(lines: [Line], text: [u8]) -> Bool {
     and every line in lines { not line.text.bytes.has('\n') }
 }
 
+// A word that's wider than `room` takes a line of its own, which `check_widths` refuses.
 pub fn wrap(text: Str, face: Face, room: Int) -> List<Line> {
   claim if succeeds { spell(result, text) }
   claim if succeeds {
     every line in result {
-      line.weight == face.weight
-        and line.width == font.width_in(face, line.text)
-        and line.width <= room
+      line.weight == face.weight and line.width == font.width_in(face, line.text)
     }
   }
 
@@ -71,13 +70,20 @@ pub fn wrap(text: Str, face: Face, room: Int) -> List<Line> {
   lines
 }
 
+pub fn check_widths(lines: [Line], room: Int) {
+  claim succeeds == every line in lines { line.width <= room }
+
+  if lines.first_where(line => line.width > room) is some(word) {
+    fail Mistake {
+      message: "\"{word.text}\" is too wide for its column: use fewer columns or smaller type",
+    }
+  }
+}
+
 fn wrap_paragraph(paragraph: Str, face: Face, room: Int) -> List<Text> {
   // Each break stands for one space, and nothing else changes.
-  claim if succeeds { result.join(" ") == paragraph }
-  claim if succeeds { result.size >= 1 }
-  claim if succeeds {
-    every line in result { face.width(line) <= room }
-  }
+  claim result.join(" ") == paragraph
+  claim result.size >= 1
 
   words = paragraph.split(' ').list()
   var lines = List<Text>()
@@ -90,12 +96,6 @@ fn wrap_paragraph(paragraph: Str, face: Face, room: Int) -> List<Text> {
       if face.width(longer) <= room {
         lines[lines.size - 1] = longer
         continue
-      }
-    }
-
-    if face.width(word) > room {
-      fail Mistake {
-        message: "\"{word}\" is too wide for its column: use fewer columns or smaller type",
       }
     }
 

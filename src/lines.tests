@@ -3,7 +3,11 @@ const face = Face {
   widths: Map.of_pairs([(' ', 1), ('i', 1), ('w', 3), ('\u{301}', 0), ('\u{a0}', 1)]),
 }
 
-fn texts(text: Str, room: Int) -> List<Text> { wrap(text, face, room).map(line => line.text) }
+fn texts(text: Str, room: Int) -> List<Text> {
+  lines = wrap(text, face, room)
+  check_widths(lines, room)
+  lines.map(line => line.text)
+}
 
 test "a line takes all the words that fit, to the last unit" {
   expect texts("ww i wi", 8) == ["ww i", "wi"]

@@ -3,6 +3,7 @@
 import ./election { Contest, District, Election, Limit, Mistake }
 import ./font { Face, Font, width_in }
 import ./grid { Grid }
+import ./layout
 import ./lines { Line, spell }
 import ./wording { Name, Wording, has_ink }
 
@@ -209,8 +210,17 @@ fn set_on(election: Election, page: Grid, font: Font) -> Typeset {
     result.grid == page
       and identical(result.font, font)
       and fit(result.title, font, title_em(page), page.full_width())
-      and fit(result.continued, font, page.em(), page.full_width())
       and every _, name in result.district_names { fit(name, font, page.em(), page.full_width()) }
+  }
+
+  // Only a ballot with a second page prints `continued`.
+  claim if succeeds {
+    every district in election.districts {
+      if election.page_of(district) == page
+          and layout.runs_on(result, election.contests_of(district)) {
+        fit(result.continued, font, page.em(), page.full_width())
+      }
+    }
   }
 
   claim if succeeds {
@@ -232,7 +242,7 @@ fn set_on(election: Election, page: Grid, font: Font) -> Typeset {
   full_width = Measure { font, em: page.em(), width: page.full_width() }
   title = Measure { ..full_width, em: title_em(page) }.label("{owner}title", election.title)
   district_names = names_on(election, page, full_width)
-  continued = full_width.label("{owner}continued", election.continued)
+  continued = full_width.unchecked_label("{owner}continued", election.continued)
 
   // Every header on this page takes the same rows, so that its districts can share an overlay.
   title_rows = (title.size * grid.line_height(title_em(page))).ceil_div(page.row_height())
@@ -250,7 +260,22 @@ fn set_on(election: Election, page: Grid, font: Font) -> Typeset {
   instructions = Block { lead: passages(page, font, "{owner}instructions", election.instructions) }
   check_height("{owner}instructions", instructions, body)
   contests = contests_for(election, page, font, districts, body)
-  Typeset { grid: page, font, body, title, district_names, continued, instructions, contests }
+  set = Typeset { grid: page, font, body, title, district_names, continued, instructions, contests }
+  check_continued(election, set, districts, full_width)
+  set
+}
+
+fn check_continued(election: Election, set: Typeset, districts: [District], across: Measure) {
+  claim fails
+    == (set.continued.any(line => line.width > across.room())
+      and any district in districts { layout.runs_on(set, election.contests_of(district)) })
+
+  if set.continued.all(line => line.width <= across.room()) { return }
+  printing =
+    districts.filter(district => layout.has_second_page(set, election.contests_of(district)))
+  if not printing.is_empty() {
+    across.check_widths("{page_owner(printing, _ => true)}continued", set.continued)
+  }
 }
 
 fn names_on(election: Election, page: Grid, across: Measure) -> Map<Int, List<Line>> {
@@ -421,6 +446,21 @@ fn in_column(page: Grid, font: Font, indent: Int) -> Measure {
   Measure { font, em: page.em(), width: page.column_width() - indent - page.padding() }
 }
 
+// In the font's units.
+fn Measure.room(self) -> Int { (@width * @font.units_per_em).floor_div(@em) }
+
+fn Measure.unchecked_wrap(self, place: Str, text: Str, face: Face) -> List<Line> {
+  lines.wrap(text, face, @room()) catch mistake {
+    fail Mistake { message: "{place}: {mistake.message}" }
+  }
+}
+
+fn Measure.check_widths(self, place: Str, wrapped: [Line]) {
+  lines.check_widths(wrapped, @room()) catch mistake {
+    fail Mistake { message: "{place}: {mistake.message}" }
+  }
+}
+
 fn Measure.wrap(self, place: Str, text: Str, face: Face) -> List<Line> {
   proved require @has(face)
   claim if succeeds { spell(result, text) and fit(result, @font, @em, @width) }
@@ -428,10 +468,9 @@ fn Measure.wrap(self, place: Str, text: Str, face: Face) -> List<Line> {
     every line in result { line.weight == face.weight }
   }
 
-  room = (@width * @font.units_per_em).floor_div(@em)
-  lines.wrap(text, face, room) catch mistake {
-    fail Mistake { message: "{place}: {mistake.message}" }
-  }
+  wrapped = @unchecked_wrap(place, text, face)
+  @check_widths(place, wrapped)
+  wrapped
 }
 
 pub fn Measure.both(
@@ -465,6 +504,19 @@ pub fn Measure.label(self, place: Str, wording: Wording) -> List<Line> {
   }
 
   @both(place, wording, @font.bold, @font.regular)
+}
+
+// Like `label`, but a word that's too wide takes a line of its own, and isn't refused.
+fn Measure.unchecked_label(self, place: Str, wording: Wording) -> List<Line> {
+  claim if succeeds { spell(result, in_both(wording)) }
+  claim if succeeds and result.all(line => line.width <= @room()) {
+    fit(result, @font, @em, @width)
+  }
+
+  nation = @unchecked_wrap(place, wording.nation, @font.bold)
+  english = @unchecked_wrap(place, wording.english, @font.regular)
+  proof lines.spelled_in_turn(nation, wording.nation, english, wording.english)
+  nation + english
 }
 
 pub fn Measure.name(self, place: Str, name: Name) -> List<Line> {

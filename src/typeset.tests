@@ -115,8 +115,9 @@ fn refusal(sample: Election) -> Text {
 }
 
 test "what doesn't fit a district's page is refused as on the election's, with the district" {
+  // On letter paper, the long name sends hills's ballot on to a second page.
   var sample = Election {
-    ..samples.example(),
+    ..with_lines_in_name(20),
     page: Grid { paper: :tabloid, columns: 1, type_size: 6 },
   }
 
@@ -154,4 +155,19 @@ test "of the districts that share a page, a refusal names one that gives it and 
   expect refusal(sample) == "district river: {usual}"
   sample.districts[2].page = OwnPage {}
   expect refusal(sample) == "district lake: {usual}"
+}
+
+test "a word of continued that's too wide, and is never printed, takes a line of its own" {
+  var sample = Election { ..samples.example(), page: Grid { paper: :tabloid } }
+  word = Oversized.wide.text.repeat(2)
+  sample.continued = Wording { nation: "a b {word} c d", english: "{word} {word}" }
+  set = typeset(sample, samples.example_font())[sample.page]
+  expect set.continued.map(line => line.text) == ["a b", word, "c d", word, word]
+  expect set.body.first_row + set.body.rows + 5 == sample.page.rows()
+}
+
+test "a character of continued needs a width even if it's never printed" {
+  var sample = samples.example()
+  sample.continued.english = "Ꮎ"
+  expect refusal(sample) == "continued: the regular font has no width for U+13BE (Ꮎ)"
 }
