@@ -649,3 +649,37 @@ test "a word of continued is too wide only for a district that has a second page
     }
   })
 }
+
+fn refusal_of(election_file: [u8], font_file: [u8]) -> Text {
+  write_file("e.json", election_file)
+  write_file("f.json", font_file)
+  result = run_command("e.json f.json")
+  expect result.exit_code == 1 and result.stdout == ""
+  expect run_command("e.json f.json --out out") == result
+  result.stderr.trim_prefix("ballots: ").trim()
+}
+
+test "a district's id that's too long for a folder is refused" with scenarios {
+  with_tool(() => {
+    expect refusal_of(example_json.replace(`"river"`, json.quote("a".repeat(256))), font_json)
+      == `e.json: "districts[0].id": a district's id has at most 255 characters`
+  })
+}
+
+test "a Latin-1 letter and half of a surrogate pair are refused with their line" with scenarios {
+  with_tool(() => {
+    expect refusal_of(example_json.replace("Renée", ['R', 'e', 'n', 0xe9, 'e']), font_json)
+      == "e.json: line 23: must be JSON in UTF-8"
+    expect refusal_of(example_json.replace("Ruth", `Ru\ud800th`), font_json)
+      == "e.json: line 21: has half of a surrogate pair"
+    expect refusal_of(example_json, font_json.replace("Sans", `\ud800`))
+      == "f.json: line 2: has half of a surrogate pair"
+  })
+}
+
+test "a tab in the font's family is named" with scenarios {
+  with_tool(() => {
+    expect refusal_of(example_json, font_json.replace("DejaVu", `Deja\tVu`))
+      == `f.json: "family": has a control character: U+0009 at character 5`
+  })
+}
