@@ -1,3 +1,4 @@
+import ./font
 import ./samples { Reading, TypedName, Typing, typed }
 
 const example: [u8] = embed "../example/election.json"
@@ -236,4 +237,88 @@ test "a refusal leads to the first such character, whatever comes before it" (
   }
 
   panic("it's refused")
+}
+
+type File = election | font
+
+fn mistake_in(file: File, source: [u8]) -> Text {
+  match file {
+    :election => {
+      _ = parse(source) catch Mistake(mistake) { return mistake.message }
+    }
+    :font => {
+      _ = font.parse(source) catch Mistake(mistake) { return mistake.message }
+    }
+  }
+
+  "accepted"
+}
+
+type Damage =
+  | latin_1
+  | cut_off
+  | encoded_half
+  | high_half
+  | low_half
+  | swapped_halves
+  | after_backslash
+
+table bytes_of(damage: Damage) -> List<u8> {
+  :latin_1         => [0xe9]
+  :cut_off         => [0xe2, 0x80]
+  :encoded_half    => [0xed, 0xa0, 0x80]
+  :high_half       => concat([`\ud800`])
+  :low_half        => concat([`\uDFFF`])
+  :swapped_halves  => concat([`\udcb0\ud801`])
+  :after_backslash => concat([`\\\ud800`])
+}
+
+test "in either file, a refusal gives the line of the first thing that's no character" (
+  file: File,
+  damages: [(Damage, u8); 2],
+  is_from_windows: Bool,
+) {
+  // A whole pair, and a backslash that's followed by ud800, are no mistakes.
+  harmless = `\ud801\udcb0 \\ud800`
+  (whole, string) = match file {
+    :election => (example.replace("Official", harmless), `"english": "`)
+    :font => (samples.font_json.replace("DejaVu", harmless), `  "`)
+  }
+
+  var lines =
+    whole.split('\n').map(line => concat([line, if is_from_windows { "\r\n" } else { "\n" }]))
+  places = List.filled_by(lines.size, at => at).filter(at => lines[at].contains(string))
+  damaged = Map.of(damages, ((damage, pick)) => (places[Int(pick) % places.size], damage))
+  for at, damage in damaged {
+    lines[at] = lines[at].replace(string, concat([string, bytes_of(damage)]))
+  }
+
+  first = damaged.keys().min() else panic("a line is damaged")
+  problem = if bytes_of(damaged[first]).is_ascii() {
+    "has half of a surrogate pair"
+  } else {
+    "must be JSON in UTF-8"
+  }
+
+  start = if is_from_windows { "\u{feff}" } else { "" }
+  expect mistake_in(file, concat([start, lines.join("")])) == "line {first + 1}: {problem}"
+}
+
+test "a font's family is refused by its first control character, whatever else it has" {
+  // Wording can't have the last two, but a family can.
+  before = each("", " ", "Deja", "O'\\", "\u{104b0}\u{200e}", "\u{301}")
+  for code in 0..=0xa0 {
+    family = json.quote("{before}{Char(u8(code))}\t")
+    (first, at) = if code < 0x20 or 0x7f <= code < 0xa0 { (code, 1) } else { (9, 2) }
+    expect mistake_in(:font, samples.font_json.replace(`"DejaVu Sans"`, family))
+      == `"family": has a control character: `
+        + "U+{first.hex(4).upper_ascii()} at character {before.char_count() + at}"
+  }
+}
+
+test "a font's other refusals blame no control character" {
+  expect mistake_in(:font, samples.font_json.replace("DejaVu", `O'\u200e`))
+    == `"family": must be a font's name, with no apostrophe or backslash`
+  expect mistake_in(:font, samples.font_json.replace(`"A"`, `"A\t"`))
+    .ends_with("must be one character (list an accent by itself)")
 }

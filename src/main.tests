@@ -683,3 +683,19 @@ test "a tab in the font's family is named" with scenarios {
       == `f.json: "family": has a control character: U+0009 at character 5`
   })
 }
+
+test "ids of any length are saved, or else refused by the check" with scenarios {
+  with_tool(() => {
+    length = each(1, 254, 255, 256, 5_000)
+    source = smallest
+      .replace(`"d"`, json.quote("d".repeat(length)))
+      .replace(`"c"`, json.quote("c".repeat(5_000)))
+    if length > 255 {
+      expect refusal_of(source, font_json).contains("at most 255")
+    } else {
+      write_file("long.json", source)
+      expect run_command("long.json font.json -o out").exit_code == 0
+      expect_saved(election.parse(source))
+    }
+  })
+}
