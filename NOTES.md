@@ -58,7 +58,8 @@ None.
 - A word of `continued` that's too wide is refused only if a ballot with those page settings has a
   second page, and only such a district is named. Room is always left for `continued`, with that word on
   a line of its own, so its characters always need widths.
-- An id is made of a to z, digits and hyphens. A district has 1 to 1,000,000 ballots.
+- An id is made of a to z, digits and hyphens. A district's has at most 255 characters.
+- A district has 1 to 1,000,000 ballots.
 - A repeated id or choice, a district with no contests and a contest with no district are refused.
 - Choices are repeats if they differ only in spacing, even a missing space, or in unseen characters or
   how an accent was typed. A question's answers have to differ in each language. A single name counts

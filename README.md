@@ -44,7 +44,7 @@ files, and 2 for a wrong option or a file that can't be read or saved.
     be none. It can't go with `answers`.
 - `write_in`, the wording beside each write-in oval. Give it just if some contest has write-ins.
 - `districts`. Each has an `id`, a `name`, the ids of its `contests`, and how many `ballots` to print.
-  It may also give a `page` of its own, as described below.
+  It may also give a `page` of its own, as described below. Its `id` has at most 255 characters.
 - `page`, which may be left out: `paper` (`letter`, `legal`, `tabloid` or `a4`), `columns` (1 to 4)
   and `type_size` (6 to 24 points). The default is letter, 2 and 11.
 - `rotation`. Its `direction` is `first_to_last` or `last_to_first`, and its `pace` is one of these:

@@ -12,6 +12,9 @@ pub type Id = Text
   where not it.is_empty() and it.bytes.all(b => b is 'a'..='z' | '0'..='9' | '-'),
     "must be made of a to z, digits and hyphens"
 
+// No folder's name can be longer.
+pub type DistrictId = Id where it.size <= 255, "a district's id has at most 255 characters"
+
 // How many ovals a voter may fill.
 pub type Limit = Int where 1 <= it <= 99
 
@@ -35,7 +38,7 @@ pub type Ballots = Int where 1 <= it <= 1_000_000
 pub data OwnPage { paper: Paper? = none, columns: Columns? = none, type_size: Points? = none }
 
 pub data District {
-  id: Id,
+  id: DistrictId,
   name: Wording,
   contests: List<Id>,
   ballots: Ballots,
