@@ -35,6 +35,8 @@ None.
   some alphabets use figures and signs.
 - Where those two rules refuse a character, the message gives the first such and its position in that
   text, counting code points from 1, as in `U+200E at character 5`.
+- A file that isn't UTF-8, or has half of a surrogate pair, is refused with the first line that has
+  either, counting from 1, as in `line 12: must be JSON in UTF-8`.
 - A choice is refused if a space or line break at its start would leave its oval's line blank.
 - An overlay's `max 2` stands on top of its contest's box, at the right, where the ballot is blank.
 - Write-in ovals count among a contest's ovals, so its limit is never above their number.

@@ -1,6 +1,7 @@
 // The election as the clerk describes it, and the checks that it has to pass.
 import json { Json }
 import ./grid { Columns, Grid, Paper, Points }
+import ./json_errors
 import ./rotation
 import ./wording { Name, Wording }
 
@@ -125,7 +126,10 @@ pub fn parse(source: [u8]) -> Election {
   // No two districts' ballots carry the same name.
   claim if succeeds { have_different_names(result.districts) }
 
-  election = json.decode_strict<Election>(source) catch e { fail explained(e, source) }
+  election = json.decode_strict<Election>(source) catch e {
+    fail Mistake { message: json_errors.explain(e, source, wording.point_to_refused) }
+  }
+
   if election.districts.is_empty() { fail Mistake { message: "there are no districts" } }
   refuse_repeats("contests", election.contests.map(contest => Text(contest.id)))
   refuse_repeats("districts", election.districts.map(district => Text(district.id)))
@@ -137,28 +141,6 @@ pub fn parse(source: [u8]) -> Election {
 
   refuse_same_names(election.districts)
   election
-}
-
-// A `where` has a fixed message, so a character that the clerk may be unable to see is added here.
-fn explained(error: json.Error, source: [u8]) -> Mistake {
-  if error.has_own_message()
-      and error.offset is some(offset)
-      and leading_string(source[offset..]) is some(text)
-      and wording.point_to_refused(text) is some(character) {
-    return Mistake { message: "{error}: {character}" }
-  }
-
-  Mistake { message: "{error}" }
-}
-
-// Returns the JSON string that `source` starts with, if it starts with one.
-fn leading_string(source: [u8]) -> Text? {
-  var end = 1
-  while (try source.get(end)) != '"' {
-    end += if source[end] == '\\' { 2 } else { 1 }
-  }
-
-  json.unquote(try source[..end + 1].utf8())
 }
 
 fn refuse_same_names(districts: [District]) {

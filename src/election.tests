@@ -278,11 +278,10 @@ test "in either file, a refusal gives the line of the first thing that's no char
   damages: [(Damage, u8); 2],
   is_from_windows: Bool,
 ) {
-  // A whole pair, and a backslash that's followed by ud800, are no mistakes.
-  harmless = `\ud801\udcb0 \\ud800`
+  // A whole pair is no mistake. In wording, nor is a backslash that's followed by ud800.
   (whole, string) = match file {
-    :election => (example.replace("Official", harmless), `"english": "`)
-    :font => (samples.font_json.replace("DejaVu", harmless), `  "`)
+    :election => (example.replace("Official", `\ud801\udcb0 \\ud800`), `"english": "`)
+    :font => (samples.font_json.replace("DejaVu", `\ud801\udcb0`), `  "`)
   }
 
   var lines =

@@ -1,6 +1,7 @@
 // The character widths that the clerk supplies. A width is never guessed.
 import json { Json }
 import ./election { Mistake }
+import ./json_errors
 import ./wording
 
 // In the font's own units, of which `units_per_em` make up the type size.
@@ -32,7 +33,10 @@ pub data Font { family: Text, units_per_em: Width, regular: Face, bold: Face }
 pub Font is Json
 
 pub fn parse(source: [u8]) -> Font {
-  file = json.decode_strict<FontFile>(source) catch e { fail Mistake { message: "{e}" } }
+  file = json.decode_strict<FontFile>(source) catch e {
+    fail Mistake { message: json_errors.explain(e, source, _ => none) }
+  }
+
   Font {
     family: file.family,
     units_per_em: file.units_per_em,
