@@ -34,7 +34,8 @@ None.
 - An accent with no letter before it is refused. Anything that leaves ink counts as a letter, since
   some alphabets use figures and signs.
 - Where those two rules refuse a character, the message gives the first such and its position in that
-  text, counting code points from 1, as in `U+200E at character 5`.
+  text, counting code points from 1, as in `U+200E at character 5`. So does the refusal of a control
+  character in the font's `family`.
 - A file that isn't UTF-8, or has half of a surrogate pair, is refused with the first line that has
   either, counting from 1, as in `line 12: must be JSON in UTF-8`.
 - A choice is refused if a space or line break at its start would leave its oval's line blank.

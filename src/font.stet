@@ -1,5 +1,6 @@
 // The character widths that the clerk supplies. A width is never guessed.
 import json { Json }
+import unicode
 import ./election { Mistake }
 import ./json_errors
 import ./wording
@@ -11,7 +12,8 @@ type Character = Text where it.char_count() == 1, "must be one character (list a
 
 // The name goes into a style, between quotes.
 type Family = Text
-  where not it.is_blank() and not it.has_controls() and not it.has('\'') and not it.has('\\'),
+  where not it.has_controls(), "has a control character",
+    not it.is_blank() and not it.has('\'') and not it.has('\\'),
     "must be a font's name, with no apostrophe or backslash"
 
 data FontFile {
@@ -34,7 +36,11 @@ pub Font is Json
 
 pub fn parse(source: [u8]) -> Font {
   file = json.decode_strict<FontFile>(source) catch e {
-    fail Mistake { message: json_errors.explain(e, source, _ => none) }
+    message = json_errors.explain(e, source, text => {
+      if e.path == "family" { point_to_control(text) } else { none }
+    })
+
+    fail Mistake { message }
   }
 
   Font {
@@ -43,6 +49,11 @@ pub fn parse(source: [u8]) -> Font {
     regular: face(:regular, file.regular),
     bold: face(:bold, file.bold),
   }
+}
+
+fn point_to_control(text: Str) -> Text? {
+  chars = text.char_list()
+  wording.point_to(chars, try chars.find_where(c => unicode.category(c) is :control))
 }
 
 fn face(weight: Weight, listed: Map<Character, Width>) -> Face {

@@ -85,9 +85,10 @@ fn find_stray_accent(text: Str) -> Int? {
 // Says which character `Words` refuses the text for, if there is one, and where it is.
 pub fn point_to_refused(text: Str) -> Text? {
   chars = text.char_list()
-  at = try (chars.find_where(c => not can_print(c)) else find_stray_accent(text))
-  "{code_point(chars[at])} at character {at + 1}"
+  point_to(chars, try (chars.find_where(c => not can_print(c)) else find_stray_accent(text)))
 }
+
+pub fn point_to(chars: [Char], at: Int) -> Text { "{code_point(chars[at])} at character {at + 1}" }
 
 // As in U+0301, which names a character even where it can't be seen.
 pub fn code_point(c: Char) -> Text { "U+{Int(c).hex(4).upper_ascii()}" }
