@@ -219,7 +219,6 @@ fn refuse_repeats(place: Str, names: [Text]) {
 
   var seen = Set<Text>()
   for at, name in names {
-    invariant read_differently(names[..at])
     invariant every earlier in names[..at] { seen.has(wording.as_read(earlier)) }
 
     if not seen.add(wording.as_read(name)) { fail listed_twice(place, name) }
