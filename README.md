@@ -106,8 +106,9 @@ Proved:
   This counts districts, so if their sizes differ, the numbers of ballots may too.
 - **Order.** A contest lists every choice once, in the clerk's order, starting from whoever is first
   on that version and wrapping around. A question's answers never move.
-- **Repeats.** No contest has two candidates whose whole names differ only in spacing, or two answers
-  that do so in either language.
+- **Repeats.** Every run checks each contest, and never lets through two candidates whose whole names
+  differ only in spacing, or two answers that do so in either language. That `Ruth` repeats
+  `Ruth / Ruth`, and that a candidate can't repeat the `write_in` wording, is only tested.
 - **Write-in lines.** A contest with write-ins has `vote_for` of them, after all its candidates, and
   any other has none. Each has the `write_in` wording in regular weight, and at least 18 points of
   room below it.
@@ -161,8 +162,9 @@ Only tested:
   run's files if two save at once. If a failing disk leaves it there, the warnings are still given.
 
 That each contest is short enough for a column, that each choice has some wording on its oval's line,
-and that no two districts have the same name, is checked on every run. Apart from spacing, which names
-read the same is only tested. Letters that only look alike, such as `'` and `ʼ`, count as different.
+and that no two districts have the same name, is checked on every run. Apart from spacing, which
+names read the same is only tested. Letters that only look alike, such as `'` and `ʼ`, count as
+different.
 
 Nothing checks that the clerk's widths are the font's, or that the font draws stacked accents well.
 The program's own words are given room for characters that average seven tenths of the type size.
