@@ -171,3 +171,25 @@ test "a character of continued needs a width even if it's never printed" {
   sample.continued.english = "Ꮎ"
   expect refusal(sample) == "continued: the regular font has no width for U+13BE (Ꮎ)"
 }
+
+test "of two mistakes in one wording, the nation's language has the one that's refused" {
+  (wide, unknown) = (Words(Oversized.wide.text), Words("Ꮎ"))
+  var sample = samples.example()
+  sample.title = Wording { nation: wide, english: unknown }
+  expect refusal(sample).starts_with("title: \"{wide}\" is too wide")
+  sample.title = Wording { nation: unknown, english: wide }
+  expect refusal(sample).starts_with("title: the bold font has no width")
+}
+
+test "a wide word of continued is refused after its page's other mistakes, and before the next's" {
+  var sample = samples.example()
+  sample.continued.nation = Words(Oversized.wide.text)
+  sample.page = Grid { columns: 1 }
+  sample.districts[3].page = samples.roomy
+  sample.districts[3].name.english = "Ꮎ"
+  expect refusal(sample).starts_with("continued: \"{Oversized.wide.text}\" is too wide")
+  sample.contests[4].answers[0].nation = "Ꮎ"
+  expect refusal(sample).starts_with("contest water: the bold font has no width")
+  sample.continued.english = "Ꮎ"
+  expect refusal(sample).starts_with("continued: the regular font has no width")
+}
