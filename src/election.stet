@@ -2,11 +2,9 @@
 import json { Json }
 import ./grid { Columns, Grid, Paper, Points }
 import ./json_errors
+import ./mistake { Mistake }
 import ./rotation
 import ./wording { Name, Wording }
-
-// Something that the clerk has to mend in a file.
-pub data Mistake { message: Text }
 
 // A district's id names a folder, so it has to mean the same on every kind of disk.
 pub type Id = Text

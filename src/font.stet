@@ -1,8 +1,8 @@
 // The character widths that the clerk supplies. A width is never guessed.
 import json { Json }
 import unicode
-import ./election { Mistake }
 import ./json_errors
+import ./mistake { Mistake }
 import ./wording
 
 // In the font's own units, of which `units_per_em` make up the type size.

@@ -1,7 +1,7 @@
 // Breaks wording into lines. It only breaks at a space or where the clerk did, since a hyphen would
 // change the wording, and only a speaker knows where a word divides.
-import ./election { Mistake }
 import ./font { Face, Weight }
+import ./mistake { Mistake }
 import ./wording
 
 part proofs/lines

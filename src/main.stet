@@ -4,8 +4,9 @@ import error
 import file_trees
 import io
 import system
-import ./election { Election, Mistake }
+import ./election { Election }
 import ./font { Font }
+import ./mistake { Mistake }
 import ./outputs
 import ./print_order
 import ./typeset { Typesets }
@@ -20,10 +21,6 @@ data Options {
 
 Options is cli.Cli {
   election as "ELECTION", font as "FONT", out as "-o --out FOLDER"
-}
-
-fn in_file(file: cli.File, mistake: Mistake) -> Mistake {
-  Mistake { message: "{file}: {mistake.message}" }
 }
 
 // The folder appears whole or not at all. One that has files in it is refused, since a ballot
@@ -52,11 +49,11 @@ fn run(options: Options) {
   claim after save returned _ { print_order.warnings called }
 
   parsed = election.parse(io.read(options.election.path())) catch Mistake(mistake) {
-    fail in_file(options.election, mistake)
+    fail mistake.at("{options.election}")
   }
 
   widths = font.parse(io.read(options.font.path())) catch Mistake(mistake) {
-    fail in_file(options.font, mistake)
+    fail mistake.at("{options.font}")
   }
 
   sets = typeset.typeset(parsed, widths)

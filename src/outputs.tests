@@ -1,8 +1,9 @@
 // These tests read the finished files back, and compare them with what the clerk supplied.
 import xxh
-import ./election { Contest, District, Mistake, OwnPage }
+import ./election { Contest, District, OwnPage }
 import ./grid { Grid }
 import ./inspection
+import ./mistake { Mistake }
 import ./readback { Frame, Group, Page, joined }
 import ./rotation { Rule }
 import ./samples { Candidates, Voters, Widths, WriteIns }

@@ -1,8 +1,9 @@
 // Sets the wording of the tally sheets, once for every district. Lengths are in the grid's units.
-import ./election { Contest, Election, Limit, Mistake }
+import ./election { Contest, Election, Limit }
 import ./font { Font }
 import ./grid { Grid, line_height, margin }
 import ./lines { Line }
+import ./mistake { Mistake }
 import ./typeset { Measure }
 
 // A choice holds its position in the clerk's order, as it does on the ballots.

@@ -1,10 +1,11 @@
 // Sets an election's wording in lines, once for all the versions that share a page. Whatever can't
 // fit where it's printed is refused here, before anything is printed or saved.
-import ./election { Contest, District, Election, Limit, Mistake }
+import ./election { Contest, District, Election, Limit }
 import ./font { Face, Font, width_in }
 import ./grid { Grid }
 import ./layout
 import ./lines { Line, spell }
+import ./mistake { Mistake }
 import ./wording { Name, Wording, has_ink }
 
 // A choice holds its position in the clerk's order, which stays with it wherever it's listed.
@@ -450,15 +451,11 @@ fn in_column(page: Grid, font: Font, indent: Int) -> Measure {
 fn Measure.room(self) -> Int { (@width * @font.units_per_em).floor_div(@em) }
 
 fn Measure.unchecked_wrap(self, place: Str, text: Str, face: Face) -> List<Line> {
-  lines.wrap(text, face, @room()) catch mistake {
-    fail Mistake { message: "{place}: {mistake.message}" }
-  }
+  lines.wrap(text, face, @room()) catch mistake { fail mistake.at(place) }
 }
 
 fn Measure.check_widths(self, place: Str, wrapped: [Line]) {
-  lines.check_widths(wrapped, @room()) catch mistake {
-    fail Mistake { message: "{place}: {mistake.message}" }
-  }
+  lines.check_widths(wrapped, @room()) catch mistake { fail mistake.at(place) }
 }
 
 fn Measure.wrap(self, place: Str, text: Str, face: Face) -> List<Line> {
