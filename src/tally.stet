@@ -3,8 +3,9 @@ import ./election { Contest, Election, Limit }
 import ./font { Font }
 import ./grid { Grid, line_height, margin }
 import ./lines { Line }
+import ./measure { Measure }
 import ./mistake { Mistake }
-import ./typeset { Measure }
+import ./typeset
 
 // A choice holds its position in the clerk's order, as it does on the ballots.
 pub type Purpose = choice(Int) | write_in | unused | overvoted | check(Limit)
@@ -111,8 +112,9 @@ fn try_size(election: Election, font: Font, em: Int) -> Tally? {
 fn set_in_size(election: Election, font: Font, em: Int) -> Tally {
   page = election.page
   across = Measure { font, em, width: page.full_width() }
-  title = across.label("title", election.title)
-  district_names = election.districts.map(district => across.label(district.id, district.name))
+  title = across.bold_then_regular("title", election.title)
+  district_names =
+    election.districts.map(district => across.bold_then_regular(district.id, district.name))
   name_lines = district_names.map(name => name.size).max() else panic("an election has a district")
   top = margin + line_height(own_em) + (title.size + name_lines) * line_height(em)
   tables = election.contests.map(contest => table_for(contest, page, font, em))

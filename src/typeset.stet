@@ -1,12 +1,13 @@
 // Sets an election's wording in lines, once for all the versions that share a page. Whatever can't
 // fit where it's printed is refused here, before anything is printed or saved.
 import ./election { Contest, District, Election, Limit }
-import ./font { Face, Font, width_in }
+import ./font { Font }
 import ./grid { Grid }
 import ./layout
 import ./lines { Line, spell }
+import ./measure { Measure, fit, in_both, spell_name }
 import ./mistake { Mistake }
-import ./wording { Name, Wording, has_ink }
+import ./wording { Wording, has_ink }
 
 // A choice holds its position in the clerk's order, which stays with it wherever it's listed.
 pub type Role = heading | passage | choice(Int) | write_in
@@ -48,22 +49,12 @@ pub type Typesets = Map<Grid, Typeset>
 
 pub fn title_em(page: Grid) -> Int { page.em() * 14 / 10 }
 
-// The nation's language comes first, and English starts a new line.
-spec fn in_both(wording: Wording) -> [u8] { wording.nation.bytes + ['\n'] + wording.english.bytes }
-
 spec fn are_passages_of(sections: [Section], wording: Wording) -> Bool {
   sections.size == 2
     and sections[0].role == :passage
     and spell(sections[0].lines, wording.nation)
     and sections[1].role == :passage
     and spell(sections[1].lines, wording.english)
-}
-
-spec fn spell_name(lines: [Line], name: Name) -> Bool {
-  match name {
-    :same(words) => spell(lines, words)
-    :both(wording) => spell(lines, in_both(wording))
-  }
 }
 
 // True if the lines are the name of the contest's choice at this position in the clerk's order.
@@ -106,15 +97,6 @@ spec fn is_write_in(section: Section, election: Election, page: Grid) -> Bool {
 spec fn names_each_oval(block: Block) -> Bool {
   every choice in block.choices + block.write_ins {
     choice.lines.size >= 1 and has_ink(choice.lines[0].text)
-  }
-}
-
-// True if each line has the width that the clerk's font gives it, and in type of size `em` is no
-// wider than `width`.
-spec fn fit(lines: [Line], font: Font, em: Int, width: Int) -> Bool {
-  every line in lines {
-    face = if line.weight == :bold { font.bold } else { font.regular }
-    line.width == width_in(face, line.text) and line.width * em <= width * font.units_per_em
   }
 }
 
@@ -241,9 +223,13 @@ fn set_on(election: Election, page: Grid, font: Font) -> Typeset {
   districts = election.districts.filter(district => election.page_of(district) == page)
   owner = page_owner(districts, _ => true)
   full_width = Measure { font, em: page.em(), width: page.full_width() }
-  title = Measure { ..full_width, em: title_em(page) }.label("{owner}title", election.title)
+  title =
+    Measure { ..full_width, em: title_em(page) }.bold_then_regular("{owner}title", election.title)
   district_names = names_on(election, page, full_width)
-  continued = full_width.unchecked_label("{owner}continued", election.continued)
+  continued = Measure { ..full_width, allows_wide_words: true }.bold_then_regular(
+    "{owner}continued",
+    election.continued,
+  )
 
   // Every header on this page takes the same rows, so that its districts can share an overlay.
   title_rows = (title.size * grid.line_height(title_em(page))).ceil_div(page.row_height())
@@ -271,15 +257,17 @@ fn check_continued(election: Election, set: Typeset, districts: [District], acro
     == (set.continued.any(line => line.width > across.room())
       and any district in districts { layout.runs_on(set, election.contests_of(district)) })
 
-  if set.continued.all(line => line.width <= across.room()) { return }
-  printing =
-    districts.filter(district => layout.has_second_page(set, election.contests_of(district)))
-  if not printing.is_empty() {
-    across.check_widths("{page_owner(printing, _ => true)}continued", set.continued)
+  lines.check_widths(set.continued, across.room()) catch mistake {
+    printing =
+      districts.filter(district => layout.has_second_page(set, election.contests_of(district)))
+    if not printing.is_empty() {
+      fail mistake.at("{page_owner(printing, _ => true)}continued")
+    }
   }
 }
 
 fn names_on(election: Election, page: Grid, across: Measure) -> Map<Int, List<Line>> {
+  proved require not across.allows_wide_words
   claim if succeeds {
     every at, district in election.districts {
       result.has(at) == (election.page_of(district) == page)
@@ -297,7 +285,7 @@ fn names_on(election: Election, page: Grid, across: Measure) -> Map<Int, List<Li
   var names = Map<Int, List<Line>>()
   for at, district in election.districts {
     if election.page_of(district) == page {
-      names[at] = across.label("district {district.id}", district.name)
+      names[at] = across.bold_then_regular("district {district.id}", district.name)
     }
   }
 
@@ -436,91 +424,6 @@ fn check_height(place: Str, block: Block, body: Body) {
   }
 }
 
-// A type size, and the width that its lines may fill.
-pub data Measure { font: read Font, em: Int, width: Int } where em >= 1
-
-spec fn Measure.has(self, face: Face) -> Bool {
-  identical(face, @font.regular) or identical(face, @font.bold)
-}
-
 fn in_column(page: Grid, font: Font, indent: Int) -> Measure {
   Measure { font, em: page.em(), width: page.column_width() - indent - page.padding() }
-}
-
-// In the font's units.
-fn Measure.room(self) -> Int { (@width * @font.units_per_em).floor_div(@em) }
-
-fn Measure.unchecked_wrap(self, place: Str, text: Str, face: Face) -> List<Line> {
-  lines.wrap(text, face, @room()) catch mistake { fail mistake.at(place) }
-}
-
-fn Measure.check_widths(self, place: Str, wrapped: [Line]) {
-  lines.check_widths(wrapped, @room()) catch mistake { fail mistake.at(place) }
-}
-
-fn Measure.wrap(self, place: Str, text: Str, face: Face) -> List<Line> {
-  proved require @has(face)
-  claim if succeeds { spell(result, text) and fit(result, @font, @em, @width) }
-  claim if succeeds {
-    every line in result { line.weight == face.weight }
-  }
-
-  wrapped = @unchecked_wrap(place, text, face)
-  @check_widths(place, wrapped)
-  wrapped
-}
-
-pub fn Measure.both(
-  self,
-  place: Str,
-  wording: Wording,
-  nation_face: Face,
-  english_face: Face,
-) -> List<Line> {
-  proved require @has(nation_face) and @has(english_face)
-  claim if succeeds {
-    spell(result, in_both(wording)) and fit(result, @font, @em, @width)
-  }
-
-  claim if succeeds {
-    every line in result {
-      line.weight == nation_face.weight or line.weight == english_face.weight
-    }
-  }
-
-  nation = @wrap(place, wording.nation, nation_face)
-  english = @wrap(place, wording.english, english_face)
-  proof lines.spelled_in_turn(nation, wording.nation, english, wording.english)
-  nation + english
-}
-
-// The weights differ so that a name in two languages doesn't look like two names.
-pub fn Measure.label(self, place: Str, wording: Wording) -> List<Line> {
-  claim if succeeds {
-    spell(result, in_both(wording)) and fit(result, @font, @em, @width)
-  }
-
-  @both(place, wording, @font.bold, @font.regular)
-}
-
-// Like `label`, but a word that's too wide takes a line of its own, and isn't refused.
-fn Measure.unchecked_label(self, place: Str, wording: Wording) -> List<Line> {
-  claim if succeeds { spell(result, in_both(wording)) }
-  claim if succeeds and result.all(line => line.width <= @room()) {
-    fit(result, @font, @em, @width)
-  }
-
-  nation = @unchecked_wrap(place, wording.nation, @font.bold)
-  english = @unchecked_wrap(place, wording.english, @font.regular)
-  proof lines.spelled_in_turn(nation, wording.nation, english, wording.english)
-  nation + english
-}
-
-pub fn Measure.name(self, place: Str, name: Name) -> List<Line> {
-  claim if succeeds { spell_name(result, name) and fit(result, @font, @em, @width) }
-
-  match name {
-    :same(words) => @wrap(place, words, @font.bold)
-    :both(wording) => @label(place, wording)
-  }
 }

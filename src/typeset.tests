@@ -1,6 +1,6 @@
 import ./election { OwnPage }
 import ./samples
-import ./wording { Words }
+import ./wording { Name, Words }
 
 fn texts(section: Section) -> List<Text> { section.lines.map(line => line.text) }
 
