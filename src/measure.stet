@@ -41,28 +41,19 @@ spec fn Measure.has(self, face: Face) -> Bool {
 // In the font's units.
 pub fn Measure.room(self) -> Int { (@width * @font.units_per_em).floor_div(@em) }
 
-pub fn Measure.wrap(self, place: Str, text: Str, face: Face) -> List<Line> {
+pub fn Measure.wrap(self, text: Str, face: Face) -> List<Line> {
   proved require @has(face)
   claim if succeeds { spell(result, text) and @admits(result) }
   claim if succeeds {
     every line in result { line.weight == face.weight }
   }
 
-  wrapped = lines.wrap(text, face, @room()) catch mistake { fail mistake.at(place) }
-  if not @allows_wide_words {
-    lines.check_widths(wrapped, @room()) catch mistake { fail mistake.at(place) }
-  }
-
+  wrapped = lines.wrap(text, face, @room())
+  if not @allows_wide_words { lines.check_widths(wrapped, @room()) }
   wrapped
 }
 
-pub fn Measure.both(
-  self,
-  place: Str,
-  wording: Wording,
-  nation_face: Face,
-  english_face: Face,
-) -> List<Line> {
+pub fn Measure.both(self, wording: Wording, nation_face: Face, english_face: Face) -> List<Line> {
   proved require @has(nation_face) and @has(english_face)
   claim if succeeds { spell(result, in_both(wording)) and @admits(result) }
   claim if succeeds {
@@ -71,24 +62,24 @@ pub fn Measure.both(
     }
   }
 
-  nation = @wrap(place, wording.nation, nation_face)
-  english = @wrap(place, wording.english, english_face)
+  nation = @wrap(wording.nation, nation_face)
+  english = @wrap(wording.english, english_face)
   proof lines.spelled_in_turn(nation, wording.nation, english, wording.english)
   nation + english
 }
 
 // The weights differ so that a name in two languages doesn't look like two names.
-pub fn Measure.bold_then_regular(self, place: Str, wording: Wording) -> List<Line> {
+pub fn Measure.bold_then_regular(self, wording: Wording) -> List<Line> {
   claim if succeeds { spell(result, in_both(wording)) and @admits(result) }
 
-  @both(place, wording, @font.bold, @font.regular)
+  @both(wording, @font.bold, @font.regular)
 }
 
-pub fn Measure.name(self, place: Str, name: Name) -> List<Line> {
+pub fn Measure.name(self, name: Name) -> List<Line> {
   claim if succeeds { spell_name(result, name) and @admits(result) }
 
   match name {
-    :same(words) => @wrap(place, words, @font.bold)
-    :both(wording) => @bold_then_regular(place, wording)
+    :same(words) => @wrap(words, @font.bold)
+    :both(wording) => @bold_then_regular(wording)
   }
 }

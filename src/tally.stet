@@ -112,9 +112,8 @@ fn try_size(election: Election, font: Font, em: Int) -> Tally? {
 fn set_in_size(election: Election, font: Font, em: Int) -> Tally {
   page = election.page
   across = Measure { font, em, width: page.full_width() }
-  title = across.bold_then_regular("title", election.title)
-  district_names =
-    election.districts.map(district => across.bold_then_regular(district.id, district.name))
+  title = across.bold_then_regular(election.title)
+  district_names = election.districts.map(district => across.bold_then_regular(district.name))
   name_lines = district_names.map(name => name.size).max() else panic("an election has a district")
   top = margin + line_height(own_em) + (title.size + name_lines) * line_height(em)
   tables = election.contests.map(contest => table_for(contest, page, font, em))
@@ -134,7 +133,7 @@ fn table_for(contest: Contest, page: Grid, font: Font, em: Int) -> Table {
         and typeset.spell_choice(row.name, contest, done)
     }
 
-    rows.push(Row { purpose: :choice(at), name: cell.name(contest.id, name) })
+    rows.push(Row { purpose: :choice(at), name: cell.name(name) })
   }
 
   // Voters may write in more people than there are seats.
@@ -146,8 +145,8 @@ fn table_for(contest: Contest, page: Grid, font: Font, em: Int) -> Table {
   rows.push(Row { purpose: :overvoted })
   if contest.vote_for is some(limit) { rows.push(Row { purpose: :check(limit) }) }
   Table {
-    title: heading.both(contest.id, contest.title, font.bold, font.bold),
-    instruction: heading.both(contest.id, contest.instruction, font.regular, font.regular),
+    title: heading.both(contest.title, font.bold, font.bold),
+    instruction: heading.both(contest.instruction, font.regular, font.regular),
     vote_for: contest.vote_for,
     rows,
   }

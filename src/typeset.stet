@@ -220,16 +220,19 @@ fn set_on(election: Election, page: Grid, font: Font) -> Typeset {
       }
   }
 
-  districts = election.districts.filter(district => election.page_of(district) == page)
-  owner = page_owner(districts, _ => true)
-  full_width = Measure { font, em: page.em(), width: page.full_width() }
-  title =
-    Measure { ..full_width, em: title_em(page) }.bold_then_regular("{owner}title", election.title)
-  district_names = names_on(election, page, full_width)
-  continued = Measure { ..full_width, allows_wide_words: true }.bold_then_regular(
-    "{owner}continued",
-    election.continued,
-  )
+  districts = districts_on(election, page)
+  across = Measure { font, em: page.em(), width: page.full_width() }
+  title = Measure { ..across, em: title_em(page) }.bold_then_regular(election.title) catch mistake {
+    fail blame(mistake.at("title"), districts)
+  }
+
+  district_names = names_for(districts, across)
+
+  // Room is always left for this, but whether it's printed isn't known until the contests are set.
+  foot = Measure { ..across, allows_wide_words: true }
+  continued = foot.bold_then_regular(election.continued) catch mistake {
+    fail blame(mistake.at("continued"), districts)
+  }
 
   // Every header on this page takes the same rows, so that its districts can share an overlay.
   title_rows = (title.size * grid.line_height(title_em(page))).ceil_div(page.row_height())
@@ -237,55 +240,68 @@ fn set_on(election: Election, page: Grid, font: Font) -> Typeset {
   first_row = title_rows + name_rows
   body = Body { first_row, rows: page.rows() - first_row - continued.size }
   if body.rows <= 0 {
-    tallest = district_names.filter((_, name) => name.size == name_rows)
-    fail Mistake {
-      message: page_owner(tallest.map((at, _) => election.districts[at]), _ => true)
-        + "the title, district name and \"continued\" wording fill the whole page",
-    }
+    message = `the title, district name and "continued" wording fill the whole page`
+    tallest = districts.filter((at, _) => district_names[at].size == name_rows)
+    fail blame(Mistake { message }, tallest)
   }
 
-  instructions = Block { lead: passages(page, font, "{owner}instructions", election.instructions) }
-  check_height("{owner}instructions", instructions, body)
-  contests = contests_for(election, page, font, districts, body)
+  instructions = instructions_block(election.instructions, page, font, body) catch mistake {
+    fail blame(mistake.at("instructions"), districts)
+  }
+
+  contests = contests_for(election, districts, page, font, body)
   set = Typeset { grid: page, font, body, title, district_names, continued, instructions, contests }
-  check_continued(election, set, districts, full_width)
+  check_continued(election, districts, set, across)
   set
 }
 
-fn check_continued(election: Election, set: Typeset, districts: [District], across: Measure) {
-  claim fails
-    == (set.continued.any(line => line.width > across.room())
-      and any district in districts { layout.runs_on(set, election.contests_of(district)) })
+// Some of the election's districts, by their positions in it, and in the clerk's order.
+type Districts = Map<Int, District>
 
-  lines.check_widths(set.continued, across.room()) catch mistake {
-    printing =
-      districts.filter(district => layout.has_second_page(set, election.contests_of(district)))
-    if not printing.is_empty() {
-      fail mistake.at("{page_owner(printing, _ => true)}continued")
-    }
+fn districts_on(election: Election, page: Grid) -> Districts {
+  claim every at, district in election.districts {
+    result.has(at) == (election.page_of(district) == page)
   }
+
+  claim every at, district in result {
+    0 <= at < election.districts.size and identical(district, election.districts[at])
+  }
+
+  var districts: Districts = Map()
+  for at, district in election.districts {
+    if election.page_of(district) == page { districts[at] = district }
+  }
+
+  districts
 }
 
-fn names_on(election: Election, page: Grid, across: Measure) -> Map<Int, List<Line>> {
-  proved require not across.allows_wide_words
+// Tells the clerk whose `page` to change: that of the first district to give one, of those that
+// print the wording. If they all follow the election's, none is named.
+fn blame(mistake: Mistake, printing: Districts) -> Mistake {
+  for _, district in printing {
+    if district.page is not none { return mistake.at("district {district.id}") }
+  }
+
+  mistake
+}
+
+fn names_for(districts: Districts, across: Measure) -> Map<Int, List<Line>> {
   claim if succeeds {
-    every at, district in election.districts {
-      result.has(at) == (election.page_of(district) == page)
-    }
+    every at, _ in districts { result.has(at) }
   }
 
   claim if succeeds {
     every at, name in result {
-      election.districts.get(at) is some(district)
+      districts.get(at) is some(district)
         and spell(name, in_both(district.name))
-        and fit(name, across.font, across.em, across.width)
+        and across.admits(name)
     }
   }
 
   var names = Map<Int, List<Line>>()
-  for at, district in election.districts {
-    if election.page_of(district) == page {
-      names[at] = across.bold_then_regular("district {district.id}", district.name)
+  for at, district in districts {
+    names[at] = across.bold_then_regular(district.name) catch mistake {
+      fail mistake.at("district {district.id}")
     }
   }
 
@@ -295,14 +311,14 @@ fn names_on(election: Election, page: Grid, across: Measure) -> Map<Int, List<Li
 // Sets just the contests that `districts` vote on.
 fn contests_for(
   election: Election,
+  districts: Districts,
   page: Grid,
   font: Font,
-  districts: [District],
   body: Body,
 ) -> Map<Int, Block> {
   claim if succeeds {
     every at, contest in election.contests {
-      result.has(at) == any district in districts { district.contests.has(contest.id) }
+      result.has(at) == any _, district in districts { district.contests.has(contest.id) }
     }
   }
 
@@ -318,28 +334,44 @@ fn contests_for(
 
   var blocks = Map<Int, Block>()
   for at, contest in election.contests {
-    if not districts.any(district => district.contests.has(contest.id)) { continue }
-    owner = page_owner(districts, district => district.contests.has(contest.id))
-    blocks[at] = contest_block(election, page, font, "{owner}contest {contest.id}", contest, body)
+    if not districts.any((_, district) => district.contests.has(contest.id)) { continue }
+    blocks[at] = contest_block(election, contest, page, font, body) catch mistake {
+      voting = districts.filter((_, district) => district.contests.has(contest.id))
+      fail blame(mistake.at("contest {contest.id}"), voting)
+    }
   }
 
   blocks
 }
 
-// Returns the start of a refusal, which tells the clerk whose `page` to change. It's empty if only
-// districts that follow the election's print the wording.
-fn page_owner(districts: [District], prints: fn(District) -> Bool) -> Text {
-  owner =
-    districts.first_where(district => district.page is not none and prints(district)) else return ""
-  "district {owner.id}: "
+// A word of `continued` that's too wide is only refused if some district's ballots print it.
+fn check_continued(election: Election, districts: Districts, set: Typeset, across: Measure) {
+  claim fails
+    == (set.continued.any(line => line.width > across.room())
+      and any _, district in districts { layout.runs_on(set, election.contests_of(district)) })
+
+  lines.check_widths(set.continued, across.room()) catch mistake {
+    printing =
+      districts.filter((_, district) => layout.has_second_page(set, election.contests_of(district)))
+    if not printing.is_empty() { fail blame(mistake.at("continued"), printing) }
+  }
+}
+
+fn instructions_block(instructions: Wording, page: Grid, font: Font, body: Body) -> Block {
+  claim if succeeds {
+    are_passages_of(result.lead, instructions) and fits_a_column(result, page, font, body)
+  }
+
+  block = Block { lead: passages(instructions, page, font) }
+  check_height(block, body)
+  block
 }
 
 fn contest_block(
   election: Election,
+  contest: Contest,
   page: Grid,
   font: Font,
-  place: Str,
-  contest: Contest,
   body: Body,
 ) -> Block {
   claim if succeeds {
@@ -350,8 +382,8 @@ fn contest_block(
   }
 
   column = in_column(page, font, page.padding())
-  title = column.both(place, contest.title, font.bold, font.bold)
-  instruction = column.both(place, contest.instruction, font.regular, font.regular)
+  title = column.both(contest.title, font.bold, font.bold)
+  instruction = column.both(contest.instruction, font.regular, font.regular)
   proof lines.spelled_in_turn(
     title,
     in_both(contest.title),
@@ -359,28 +391,27 @@ fn contest_block(
     in_both(contest.instruction),
   )
   var lead: List<Section> = [Section { role: :heading, lines: title + instruction }]
-  if contest.question is some(question) { lead += passages(page, font, place, question) }
+  if contest.question is some(question) { lead += passages(question, page, font) }
 
   beside_oval = in_column(page, font, page.choice_indent())
   var choices = List<Section>()
   for at, name in contest.choices() {
-    choice = Section { role: :choice(at), lines: beside_oval.name(place, name) }
-    check_first_line("{place}: choice {at + 1}", choice.lines)
+    choice = Section { role: :choice(at), lines: beside_oval.name(name) }
+    check_first_line("choice {at + 1}", choice.lines)
     choices.push(choice)
   }
 
   var block = Block { lead, choices, vote_for: contest.vote_for }
   if contest.write_ins {
-    block.write_ins =
-      List.filled(contest.write_in_lines(), write_in(election, page, font, "{place}: write_in"))
+    block.write_ins = List.filled(contest.write_in_lines(), write_in(election, page, font))
   }
 
-  check_height(place, block, body)
+  check_height(block, body)
   block
 }
 
 // Every name starts in bold, so wording that's all regular can't pass for one.
-fn write_in(election: Election, page: Grid, font: Font, place: Str) -> Section {
+fn write_in(election: Election, page: Grid, font: Font) -> Section {
   claim if succeeds {
     is_write_in(result, election, page)
       and has_ink(result.lines[0].text)
@@ -388,9 +419,12 @@ fn write_in(election: Election, page: Grid, font: Font, place: Str) -> Section {
   }
 
   wording = election.write_in else panic("write-ins are refused without their wording")
-  words =
-    in_column(page, font, page.choice_indent()).both(place, wording, font.regular, font.regular)
-  check_first_line(place, words)
+  beside_oval = in_column(page, font, page.choice_indent())
+  words = beside_oval.both(wording, font.regular, font.regular) catch mistake {
+    fail mistake.at("write_in")
+  }
+
+  check_first_line("write_in", words)
   Section { role: :write_in, lines: words, writing_rows: page.writing_rows() }
 }
 
@@ -403,22 +437,22 @@ fn check_first_line(place: Str, beside_oval: [Line]) {
   }
 }
 
-fn passages(page: Grid, font: Font, place: Str, wording: Wording) -> List<Section> {
+fn passages(wording: Wording, page: Grid, font: Font) -> List<Section> {
   claim if succeeds {
     are_passages_of(result, wording) and fit_across(result, page, font)
   }
 
   column = in_column(page, font, page.padding())
   [wording.nation, wording.english].map(words => {
-    Section { role: :passage, lines: column.wrap(place, words, font.regular) }
+    Section { role: :passage, lines: column.wrap(words, font.regular) }
   })
 }
 
-fn check_height(place: Str, block: Block, body: Body) {
+fn check_height(block: Block, body: Body) {
   rows = rows_of(block.lead + block.choices + block.write_ins)
   if rows > body.rows {
     fail Mistake {
-      message: "{place}: it needs {rows} rows and a column has {body.rows}: "
+      message: "it needs {rows} rows and a column has {body.rows}: "
         + "use longer paper, fewer columns or smaller type",
     }
   }
