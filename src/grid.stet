@@ -16,6 +16,9 @@ pub data Grid { paper: Paper = :letter, columns: Columns = 2, type_size: Points 
 
 pub Grid is Json
 
+// The columns of every page run from `first_row`, below the header, for `rows` rows.
+pub data Body { first_row: Int, rows: Int }
+
 // The grid's marks go in the margin, and still clear the quarter inch that printers can't reach.
 pub const margin = 4_800
 const column_gap = 900

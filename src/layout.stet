@@ -1,8 +1,9 @@
 // Flows a version's contests into columns. Its ballots and its overlay are all drawn from the one
 // layout, so they can't disagree about where a name is.
-import ./grid { Columns }
+import ./block { Block, Section, rows_of }
+import ./grid { Body, Columns }
 import ./rotation
-import ./typeset { Block, Body, Section, Typeset, rows_of }
+import ./typeset { Typeset }
 import ./versions { Listing, Version }
 
 // A contest as this version lists it. The instructions have no `contest`.

@@ -1,11 +1,11 @@
 // Sets the wording of the tally sheets, once for every district. Lengths are in the grid's units.
+import ./block { spell_choice }
 import ./election { Contest, Election, Limit }
 import ./font { Font }
 import ./grid { Grid, line_height, margin }
 import ./lines { Line }
 import ./measure { Measure }
 import ./mistake { Mistake }
-import ./typeset
 
 // A choice holds its position in the clerk's order, as it does on the ballots.
 pub type Purpose = choice(Int) | write_in | unused | overvoted | check(Limit)
@@ -77,9 +77,7 @@ spec fn counts_choices_of(table: Table, contest: Contest) -> Bool {
   choices = contest.candidates.size + contest.answers.size
   table.rows.size >= choices and every at, row in table.rows {
     if at < choices {
-      row.purpose is :choice(number)
-        and number == at
-        and typeset.spell_choice(row.name, contest, at)
+      row.purpose is :choice(number) and number == at and spell_choice(row.name, contest, at)
     } else {
       row.purpose is not :choice(_)
     }
@@ -128,9 +126,7 @@ fn table_for(contest: Contest, page: Grid, font: Font, em: Int) -> Table {
   var rows = List<Row>()
   for at, name in contest.choices() {
     invariant rows.size == at and every done, row in rows {
-      row.purpose is :choice(number)
-        and number == done
-        and typeset.spell_choice(row.name, contest, done)
+      row.purpose is :choice(number) and number == done and spell_choice(row.name, contest, done)
     }
 
     rows.push(Row { purpose: :choice(at), name: cell.name(name) })

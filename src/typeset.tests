@@ -1,6 +1,7 @@
+import ./block { Section, rows_of }
 import ./election { OwnPage }
 import ./samples
-import ./wording { Name, Words }
+import ./wording { Name, Wording, Words }
 
 fn texts(section: Section) -> List<Text> { section.lines.map(line => line.text) }
 
