@@ -1,7 +1,7 @@
 // Draws one page of a district's ballot.
 import markup
+import ./flow { Layout, Placed }
 import ./grid { Grid, margin }
-import ./layout { Layout, Placed }
 import ./sheet { Label }
 import ./typeset { Typeset }
 

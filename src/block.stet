@@ -23,6 +23,8 @@ pub data Block {
   vote_for: Limit? = none,
 }
 
+pub fn Block.sections(self) -> List<Section> { @lead + @choices + @write_ins }
+
 // One more row holds the rule at the bottom.
 pub fn rows_of(sections: [Section]) -> Int { sections.sum(section => section.rows()) + 1 }
 
@@ -196,7 +198,7 @@ fn passages(wording: Wording, page: Grid, font: Font) -> List<Section> {
 }
 
 fn check_height(block: Block, body: Body) {
-  rows = rows_of(block.lead + block.choices + block.write_ins)
+  rows = rows_of(block.sections())
   if rows > body.rows {
     fail Mistake {
       message: "it needs {rows} rows and a column has {body.rows}: "

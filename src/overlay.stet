@@ -2,8 +2,8 @@
 // exactly where the ballot has it, so the wrong overlay shows at once as a jumble.
 import markup
 import ./election { Limit }
+import ./flow { Layout, Placed }
 import ./grid { Grid, margin }
-import ./layout { Layout, Placed }
 import ./sheet { Label }
 import ./typeset { Typeset }
 

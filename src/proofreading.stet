@@ -1,8 +1,9 @@
 // The list that two people read aloud against the approved wording and the printed ballots.
 import unicode
 import ./election { Contest, Election }
+import ./flow { Placed }
 import ./font
-import ./layout { Placed }
+import ./layout
 import ./typeset { Typeset, Typesets }
 import ./versions { Plan, Version }
 import ./wording { Name, Wording }

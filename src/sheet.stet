@@ -1,8 +1,8 @@
 // What more than one kind of sheet draws. The SVG's units are the grid's.
 import markup
+import ./flow { Placed }
 import ./font { Font, Weight }
 import ./grid { Grid, Paper, margin }
-import ./layout { Placed }
 import ./lines { Line }
 import ./typeset { Typeset }
 

@@ -4,9 +4,9 @@ import ./block {
   Block, are_passages_of, fits_a_column, has_write_ins_for, is_worded_as, names_each_oval,
 }
 import ./election { Contest, District, Election }
+import ./flow { Panel, filled, height }
 import ./font { Font }
 import ./grid { Body, Grid }
-import ./layout
 import ./lines { Line, spell }
 import ./measure { Measure, fit, in_both }
 import ./mistake { Mistake }
@@ -28,6 +28,17 @@ pub data Typeset {
 pub type Typesets = Map<Grid, Typeset>
 
 pub fn title_em(page: Grid) -> Int { page.em() * 14 / 10 }
+
+// True if the instructions and these contests need more columns than a page has.
+pub spec fn runs_on(set: Typeset, contests: [Int]) -> Bool {
+  heights = contests.map(contest => contest_height(set, contest))
+  filled([height(set.instructions.lead)] + heights, set.body.rows).0 > set.grid.columns
+}
+
+spec fn contest_height(set: Typeset, contest: Int) -> Int {
+  block = set.contests.get(contest) else return 0
+  height(block.lead + block.choices + block.write_ins)
+}
 
 spec fn is_printed_on(election: Election, page: Grid, contest: Contest) -> Bool {
   any district in election.districts {
@@ -106,8 +117,7 @@ fn set_on(election: Election, page: Grid, font: Font) -> Typeset {
   // Only a ballot with a second page prints `continued`.
   claim if succeeds {
     every district in election.districts {
-      if election.page_of(district) == page
-          and layout.runs_on(result, election.contests_of(district)) {
+      if election.page_of(district) == page and runs_on(result, election.contests_of(district)) {
         fit(result.continued, font, page.em(), page.full_width())
       }
     }
@@ -255,11 +265,23 @@ fn contests_for(
 fn check_continued(election: Election, districts: Districts, set: Typeset, across: Measure) {
   claim fails
     == (set.continued.any(line => line.width > across.room())
-      and any _, district in districts { layout.runs_on(set, election.contests_of(district)) })
+      and any _, district in districts { runs_on(set, election.contests_of(district)) })
 
   lines.check_widths(set.continued, across.room()) catch mistake {
     printing =
-      districts.filter((_, district) => layout.has_second_page(set, election.contests_of(district)))
+      districts.filter((_, district) => has_second_page(set, election.contests_of(district)))
     if not printing.is_empty() { fail blame(mistake.at("continued"), printing) }
   }
+}
+
+// The clerk's order of names stands for every version's, since a contest is as tall in each.
+fn has_second_page(set: Typeset, contests: [Int]) -> Bool {
+  claim result == runs_on(set, contests)
+
+  instructions = Panel { contest: none, sections: set.instructions.lead }
+  panels = [instructions]
+    + contests.map(contest => Panel { contest, sections: set.contests[contest].sections() })
+  prove panels.map(panel => height(panel.sections))
+    == [height(set.instructions.lead)] + contests.map(contest => contest_height(set, contest))
+  flow.into_columns(panels, set.body, set.grid.columns).pages > 1
 }
