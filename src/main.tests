@@ -4,16 +4,78 @@ import server/scenarios {
   CommandResult, check_all_or_nothing, check_concurrent, main_host, read_file, run_command,
   write_file,
 }
-import ./samples { example_json, font_json }
+import ./clerk { Contest, Files, chair, council, district, example, files, judge, water }
 
+// The machine starts with the example's two files.
 fn with_tool(scene: fn()) {
-  files: List<(Str, [u8])> = [("election.json", example_json), ("font.json", font_json)]
-  scenarios.run(main, autostart: false, files: files, scene)
+  Files { election, font } = example()
+  given: List<(Str, [u8])> = [("election.json", election), ("font.json", font)]
+  scenarios.run(main, autostart: false, files: given, scene)
 }
 
-fn run_edited(from: Str, to: Str, options: Str = "") -> CommandResult {
-  write_file("edited.json", example_json.replace(from, to))
-  run_command("edited.json font.json {options}")
+// Returns the operands that name the two files.
+fn write_files(given: Files, name: Str = "case") -> Text {
+  write_file("{name}.json", given.election)
+  write_file("{name}-font.json", given.font)
+  "{name}.json {name}-font.json"
+}
+
+fn run_on(given: Files, options: Str = "--out out") -> CommandResult {
+  run_command("{write_files(given)} {options}")
+}
+
+// Returns the message of a run that has to exit with 1 and make nothing, with a folder or without.
+fn refusal_of(given: Files) -> Text {
+  result = run_on(given, options: "")
+  message = result.stderr.trim_prefix("ballots: ").trim_suffix("\n")
+  expect result == CommandResult { exit_code: 1, stderr: "ballots: {message}\n" }
+  before = read_file("out/print-order.txt")
+  expect run_on(given) == result and read_file("out/print-order.txt") == before
+  message
+}
+
+fn expect_saved(given: Files) {
+  (sample, widths) = (election.parse(given.election), font.parse(given.font))
+  sets = typeset.typeset(sample, widths)
+  var count = 0
+  outputs.each_file(sample, widths, sets, versions.plan(sample), (name, contents) => {
+    expect read_file("out/{name}") == contents
+    count += 1
+  })
+
+  expect main_host().edit_disk(disk => disk.files.count((name, _) => name.contains("out/")))
+    == count
+}
+
+fn in_batches(totals: Str, districts: Str) -> Text {
+  """
+    PRINT ORDER
+    {totals}
+    Rotation: the first name moves to the bottom with each of a district's equal batches.
+    Mix each district's batches evenly, or a low turnout will favor the top one.
+
+    {districts}
+    """
+}
+
+fn version_lines(first: Int, last: Int, copies: Str) -> Text {
+  List.filled_by(last - first + 1, done => "  version {first + done}: {copies}\n").join("")
+}
+
+fn few_copies(id: Str, version: Int) -> Text {
+  "ballots: warning: district {id}: version {version} has fewer than 5 copies, "
+    + "so its number could identify a voter\n"
+}
+
+const write_in = "Yízhi|Write-in"
+
+fn smallest(ballots: Int = 2) -> Files { files([judge], [district(:river, ballots, ["judge"])]) }
+
+fn river_and_elders() -> List<Text> {
+  [
+    district(:river, 60, ["chair", "judge", "water"]),
+    district(:elders, 30, ["chair", "water"], `{"columns": 1, "type_size": 18}`),
+  ]
 }
 
 test "it prints the print order" with scenarios {
@@ -26,7 +88,7 @@ test "it prints the print order" with scenarios {
 
 test "a rotation that isn't whole gets a warning" with scenarios {
   with_tool(() => {
-    result = run_edited(`"ballots": 400`, `"ballots": 402`)
+    result = run_on(example().edited(`"ballots": 400`, `"ballots": 402`), options: "")
     expect result.exit_code == 0
     expect result.stderr
       == "ballots: warning: contest chair: the candidates aren't first on "
@@ -34,18 +96,15 @@ test "a rotation that isn't whole gets a warning" with scenarios {
         + "ballots: warning: district away: 404 ballots would make every rotation whole\n"
 
     // Only one district has this contest, so the rule never moves its names.
-    expect run_edited("equal_batches", "each_district").stderr
+    expect run_on(example().edited("equal_batches", "each_district"), options: "").stderr
       .contains("council-hills: the candidates aren't first on equally many ballots (180, 0)")
   })
 }
 
 test "a mistake in a file exits with 1, and a missing file with 2" with scenarios {
   with_tool(() => {
-    expect run_edited(`"id": "hills"`, `"id": "river"`) == CommandResult {
-      exit_code: 1,
-      stderr: "ballots: edited.json: districts: \"river\" is listed twice\n",
-    }
-
+    expect refusal_of(example().edited(`"id": "hills"`, `"id": "river"`))
+      == `case.json: districts: "river" is listed twice`
     expect run_command("x font.json")
       == CommandResult { exit_code: 2, stderr: "ballots: \"x\": no such file or folder\n" }
   })
@@ -58,23 +117,19 @@ test "two districts can't print the same name" with scenarios {
       `"Tóʼwę Kéyahi", "english": "River District"`,
       `"To\u0301ʼwę Kéyahi", "english": "River  District"`,
     )
-    expect run_edited(hills, river, "-o out") == CommandResult {
-      exit_code: 1,
-      stderr: "ballots: edited.json: districts river and hills have the same name\n",
-    }
-
-    expect read_file("out/print-order.txt") is none
+    expect refusal_of(example().edited(hills, river))
+      == "case.json: districts river and hills have the same name"
   })
 }
 
 test "a name that's shared in one language gets a warning" with scenarios {
   with_tool(() => {
-    districts = run_edited("Hills District", "River District")
+    districts = run_on(example().edited("Hills District", "River District"), options: "")
     expect districts.exit_code == 0
     expect districts.stderr
       == "ballots: warning: districts river and hills have the same name in one language\n"
 
-    candidates = run_edited("Ruth Alder", "Daniel Crossing")
+    candidates = run_on(example().edited("Ruth Alder", "Daniel Crossing"), options: "")
     expect candidates.exit_code == 0
     expect candidates.stderr
       == "ballots: warning: contest chair: tally numbers 1 and 2 "
@@ -84,14 +139,13 @@ test "a name that's shared in one language gets a warning" with scenarios {
 
 test "warnings come in order, and change neither the files nor the exit code" with scenarios {
   with_tool(() => {
-    source = example_json
-      .replace("Hills District", "Lake District")
-      .replace("Ruth Alder", "Daniel Crossing")
-      .replace(`"id": "secretary",`, `"id": "secretary", "vote_for": 3,`)
-      .replace(`"ballots": 360`, `"ballots": 250`)
-      .replace(`"ballots": 400`, `"ballots": 1002`)
-    write_file("warned.json", source)
-    result = run_command("warned.json font.json -o out")
+    given = example()
+      .edited("Hills District", "Lake District")
+      .edited("Ruth Alder", "Daniel Crossing")
+      .edited(`"id": "secretary",`, `"id": "secretary", "vote_for": 3,`)
+      .edited(`"ballots": 360`, `"ballots": 250`)
+      .edited(`"ballots": 400`, `"ballots": 1002`)
+    result = run_on(given)
     expect result.exit_code == 0
     expect result.stderr
       == """
@@ -106,38 +160,21 @@ test "warnings come in order, and change neither the files nor the exit code" wi
         .map(line => "ballots: warning: {line}\n")
         .join("")
 
-    expect_saved(election.parse(source))
+    expect_saved(given)
   })
 }
 
 test "nothing is saved if any wording can't be set" with scenarios {
   with_tool(() => {
-    expect run_edited("Irene Stone", "Ir\u{e8}ne Stone", "-o out") == CommandResult {
-      exit_code: 1,
-      stderr: "ballots: contest council-hills: the bold font has no width for U+00E8 (\u{e8})\n",
-    }
-
-    expect read_file("out/print-order.txt") is none
+    expect refusal_of(example().edited("Irene Stone", "Ir\u{e8}ne Stone"))
+      == "contest council-hills: the bold font has no width for U+00E8 (\u{e8})"
   })
-}
-
-fn expect_saved(sample: Election) {
-  widths = samples.example_font()
-  sets = typeset.typeset(sample, widths)
-  var count = 0
-  outputs.each_file(sample, widths, sets, versions.plan(sample), (name, contents) => {
-    expect read_file("out/{name}") == contents
-    count += 1
-  })
-
-  expect main_host().edit_disk(disk => disk.files.count((name, _) => name.contains("out/")))
-    == count
 }
 
 test "the folder gets each file byte for byte, and no other" with scenarios {
   with_tool(() => {
     expect run_command("election.json font.json -o out").exit_code == 0
-    expect_saved(samples.example())
+    expect_saved(example())
   })
 }
 
@@ -153,7 +190,7 @@ test "a second run can't mix its files with the first's" with scenarios {
   with_tool(() => {
     first = run_command("election.json font.json -o out")
     expect first.exit_code == 0 and read_file("out/ballots/away/version-014-page-1.svg") is not none
-    expect run_edited("equal_batches", "each_ballot", "-o out") == CommandResult {
+    expect run_on(example().edited("equal_batches", "each_ballot")) == CommandResult {
       exit_code: 2,
       stderr: "ballots: \"out\": it already exists: name a new or empty folder\n",
     }
@@ -163,30 +200,18 @@ test "a second run can't mix its files with the first's" with scenarios {
   })
 }
 
-const smallest = """
-  \{
-    "title": @, "instructions": @, "continued": @,
-    "rotation": \{"pace": "each_ballot", "direction": "first_to_last"},
-    "contests": [\{"id": "c", "title": @, "instruction": @, "candidates": ["A", "B"]}],
-    "districts": [\{"id": "d", "name": @, "ballots": 2, "contests": ["c"]}]
-  }
-  """.replace("@", `{"nation": "a", "english": "b"}`)
-
 test "whatever fails, the folder is whole or isn't there" with scenarios {
-  with_tool(() => {
-    write_file("small.json", smallest)
-    check_all_or_nothing("small.json font.json -o out")
-  })
+  with_tool(() => check_all_or_nothing("{write_files(smallest())} -o out"))
 }
 
 test "whichever change the disk fails, ballots aren't saved without their warnings" with scenarios {
   with_tool(() => {
-    write_file("small.json", smallest.replace(`"ballots": 2`, `"ballots": 1`))
+    operands = write_files(smallest(ballots: 1))
     failing = each(0..=40)
     main_host().edit_disk(disk => { disk.failing_changes = [failing] })
-    result = run_command("small.json font.json -o out")
+    result = run_command("{operands} -o out")
     if read_file("out/print-order.txt") is not none {
-      expect result.stderr.contains("warning: district d: 2 ballots")
+      expect result.stderr.contains("warning: district river: 2 ballots")
     }
 
     // The run has made all its changes by then, so each of them has been tried.
@@ -196,100 +221,28 @@ test "whichever change the disk fails, ballots aren't saved without their warnin
 
 test "of two runs that save to one folder at once, only one's files are there" with scenarios {
   with_tool(() => {
-    write_file("small.json", smallest)
-    write_file("other.json", smallest.replace(`"A", "B"`, `"C", "D"`).replace(`"d"`, `"e"`))
-    check_concurrent("small.json font.json -o out", "other.json font.json -o out")
+    one = write_files(smallest())
+    other = write_files(files([council(2)], [district(:hills, 2, ["council"])]), "other")
+    check_concurrent("{one} -o out", "{other} -o out")
   })
-}
-
-// The cases below are those of the ticket for write-ins. In their JSON, `<Ha|Yes>` is short for a
-// wording. Their font has only the characters of the clerk's file.
-fn run_case(
-  contests: [Text],
-  districts: [Text],
-  pace: Str = "equal_batches",
-  more: Str = write_in,
-  common: Str = plain_wording,
-) -> CommandResult {
-  source = """
-    \{{common},
-    {more} "rotation": \{"pace": "{pace}", "direction": "first_to_last"},
-    "contests": [{contests.join(", ")}], "districts": [{districts.join(", ")}]}
-    """
-    .replace("<", `{"nation": "`)
-    .replace("|", `", "english": "`)
-    .replace(">", `"}`)
-  widths = Map.of(source.char_list(), c => ("{c}", 500))
-  write_file("case.json", source)
-  write_file("widths.json", json.encode(samples.Widths {
-    family: "Any",
-    units_per_em: 1_000,
-    regular: widths,
-    bold: widths,
-  }))
-
-  run_command("case.json widths.json --out out")
-}
-
-const plain_wording =
-  `"title": <Leyoni|Ballot>, "instructions": <Wembi|Fill the oval>, "continued": <Nasi|Turn over>`
-
-const write_in = `"write_in": <Yízhi|Write-in>,`
-
-fn chair(fields: Str) -> Text {
-  `{"id": "chair", "title": <Weko|Chair>, "instruction": <Lao|Vote for one>, ` + "{fields}}"
-}
-
-fn council(votes: Str, fields: Str) -> Text {
-  `{"id": "council", "title": <Hocani|Council>, "instruction": `
-    + "<Naki|Vote for up to {votes}>, {fields}}"
-}
-
-fn water(fields: Str) -> Text {
-  `{"id": "water", "title": <To|Water Code>, "instruction": <Ha dowe|Vote yes or no>, `
-    + `"answers": [<Ha|Yes>, <Dowe|No>], `
-    + "{fields}}"
-}
-
-fn river(ballots: Int, contests: [Text]) -> Text {
-  `{"id": "river", "name": <Towe|River>, ` + votes_on(ballots, contests)
-}
-
-fn hills(ballots: Int, contests: [Text]) -> Text {
-  `{"id": "hills", "name": <Dzilahe|Hills>, ` + votes_on(ballots, contests)
-}
-
-fn votes_on(ballots: Int, contests: [Text]) -> Text {
-  "\"ballots\": {ballots}, \"contests\": {json.encode(contests)}}"
-}
-
-fn in_batches(totals: Str, districts: Str) -> Text {
-  """
-    PRINT ORDER
-    {totals}
-    Rotation: the first name moves to the bottom with each of a district's equal batches.
-    Mix each district's batches evenly, or a low turnout will favor the top one.
-
-    {districts}
-    """
-}
-
-fn few_copies(district: Str, version: Int) -> Text {
-  "ballots: warning: district {district}: version {version} has fewer than 5 copies, "
-    + "so its number could identify a voter\n"
 }
 
 test "write-in lines make no more versions" with scenarios {
   with_tool(() => {
     contests = [
-      chair(`"vote_for": 1, "write_ins": true, "candidates": ["Ruth", "Lena"]`),
-      council(
-        "two",
-        `"vote_for": 2, "write_ins": true, "candidates": ["Sam", <Wáli|Grace>, "Irene"]`,
-      ),
-      water(`"vote_for": 1`),
+      Contest { ..chair, vote_for: 1, write_ins: true, candidates: ["Ruth", "Lena"] },
+      Contest {
+        ..council(0),
+        vote_for: 2,
+        write_ins: true,
+        candidates: ["Sam", "Wáli|Grace", "Irene"],
+      },
+      Contest { ..water, vote_for: 1 },
     ]
-    districts = [river(6, ["chair", "council", "water"]), hills(4, ["water", "chair"])]
+    districts = [
+      district(:river, 6, ["chair", "council", "water"]),
+      district(:hills, 4, ["water", "chair"]),
+    ]
     stdout = in_batches(
       "6 versions, 10 ballots",
       """
@@ -305,7 +258,7 @@ test "write-in lines make no more versions" with scenarios {
 
         """,
     )
-    expect run_case(contests, districts)
+    expect run_on(files(contests, districts, write_in: write_in))
       == CommandResult { stdout, stderr: few_copies("river", 1) + few_copies("hills", 5) }
   })
 }
@@ -313,11 +266,11 @@ test "write-in lines make no more versions" with scenarios {
 test "a contest for which nobody filed has only write-in lines, and no rotation" with scenarios {
   with_tool(() => {
     contests = [
-      chair(`"candidates": ["Ruth", "Lena"]`),
-      council("two", `"vote_for": 2, "write_ins": true`),
+      Contest { ..chair, candidates: ["Ruth", "Lena"] },
+      Contest { ..council(0), vote_for: 2, write_ins: true },
     ]
-    districts = [river(3, ["chair", "council"]), hills(5, ["council"])]
-    expect run_case(contests, districts, "each_ballot") == CommandResult {
+    districts = [district(:river, 3, ["chair", "council"]), district(:hills, 5, ["council"])]
+    expect run_on(files(contests, districts, "each_ballot", write_in: write_in)) == CommandResult {
       stdout: """
         PRINT ORDER
         3 versions, 8 ballots
@@ -343,11 +296,11 @@ test "a contest for which nobody filed has only write-in lines, and no rotation"
 
 test "a limit above the number of ovals gets a warning" with scenarios {
   with_tool(() => {
-    contest = council("three", `"vote_for": 3, "candidates": ["Ruth", "Lena"]`)
-    expect run_case([contest], [river(4, ["council"])], more: "") == CommandResult {
+    given = files([Contest { ..council(2), vote_for: 3 }], [district(:river, 4, ["council"])])
+    expect run_on(given) == CommandResult {
       stdout: in_batches(
         "2 versions, 4 ballots",
-        "river: council\n  version 1: 2 copies\n  version 2: 2 copies\n",
+        "river: council\n{version_lines(1, 2, "2 copies")}",
       ),
       stderr: "ballots: warning: contest council: vote_for is 3, but it has only 2 to choose from\n"
         + few_copies("river", 1),
@@ -357,103 +310,49 @@ test "a limit above the number of ovals gets a warning" with scenarios {
 
 test "write-in lines count toward a contest's height" with scenarios {
   with_tool(() => {
-    start = `"vote_for": 3, "write_ins": true, `
-      + `"candidates": ["Ruth", "Lena", "Sam", "Irene", "Walter", "Marie", "Joseph", `
-    nine = council("three", start + `"Grace", "Daniel"]`)
-    expect run_case([nine], [river(9, ["council"])]) == CommandResult {
-      exit_code: 1,
-      stderr: "ballots: contest council: it needs 39 rows and a column has 38: "
-        + "use longer paper, fewer columns or smaller type\n",
-    }
+    nine = Contest { ..council(9), vote_for: 3, write_ins: true }
+    expect refusal_of(files([nine], [district(:river, 9, ["council"])], write_in: write_in))
+      == "contest council: it needs 39 rows and a column has 38: "
+        + "use longer paper, fewer columns or smaller type"
 
-    eight = council("three", start + `<Wáli|Grace>]`)
-    copies = List.filled_by(8, done => "  version {done + 1}: 1 copy\n").join("")
-    expect run_case([eight], [river(8, ["council"])]) == CommandResult {
-      stdout: in_batches("8 versions, 8 ballots", "river: council\n{copies}"),
-      stderr: few_copies("river", 1),
-    }
+    // A name in two languages takes one more row, so this just fills the column.
+    eight = Contest { ..nine, candidates: council(7).candidates + ["Wáli|Grace"] }
+    expect run_on(files([eight], [district(:river, 8, ["council"])], write_in: write_in))
+      == CommandResult {
+        stdout: in_batches(
+          "8 versions, 8 ballots",
+          "river: council\n{version_lines(1, 8, "1 copy")}",
+        ),
+        stderr: few_copies("river", 1),
+      }
   })
 }
 
-fn refusal(message: Str) -> CommandResult {
-  CommandResult { exit_code: 1, stderr: "ballots: case.json: {message}\n" }
-}
-
-test "write-ins with answers or with no wording, and a repeated name, exit with 1" with scenarios {
+test "write-ins with answers or with no wording are refused" with scenarios {
   with_tool(() => {
-    expect run_case([water(`"vote_for": 1, "write_ins": true`)], [river(2, ["water"])])
-      == refusal("contest water: it can't have both write_ins and answers")
-    unworded = chair(`"vote_for": 1, "write_ins": true, "candidates": ["Ruth", "Lena"]`)
-    expect run_case([unworded], [river(2, ["chair"])], more: "")
-      == refusal("contest chair: write_ins needs the election's write_in wording")
-    expect run_case([chair(`"candidates": ["Ruth", <Ruth|Ruth>]`)], [river(2, ["chair"])], more: "")
-      == refusal(`contest chair: "Ruth" is listed twice`)
+    answered = Contest { ..water, vote_for: 1, write_ins: true }
+    expect refusal_of(files([answered], [district(:river, 2, ["water"])], write_in: write_in))
+      == "case.json: contest water: it can't have both write_ins and answers"
+    unworded = Contest { ..chair, vote_for: 1, write_ins: true }
+    expect refusal_of(files([unworded], [district(:river, 2, ["chair"])]))
+      == "case.json: contest chair: write_ins needs the election's write_in wording"
   })
 }
 
-// The cases below are those of the ticket for a district's own page.
-fn run_paged(
-  contests: [Text],
-  districts: [Text],
-  pace: Str = "equal_batches",
-  more: Str = "",
-  continued: Str = "Wémbi",
-) -> CommandResult {
-  common = `"title": <Łéyoni|Ballot>, "instructions": <Kʼéwa|Fill the oval>, `
-    + "\"continued\": <{continued}|Go on>"
-  run_case(contests, districts, pace, more, common)
-}
-
-fn race(id: Str, title: Str, names: [Text]) -> Text {
-  """
-    \{"id": "{id}", "title": <{title}>, "instruction": <Łáʼo|Vote for one>,
-    "candidates": {json.encode(names)}}
-    """
-}
-
-fn chair_of_three() -> Text {
-  race("chair", "Nátʼa|Chair", ["Ruth Alder", "Lena Birch", "Sam Ford"])
-}
-
-fn clerk_of_two() -> Text { race("clerk", "Béšo|Clerk", ["Marie Fontaine", "Joe Peña"]) }
-
-fn council_of(candidates: Size) -> Text {
-  letters = "ABCDEFGHIJKLMNOPQRST"[..candidates].char_list()
-  race("council", "Hóčʼa|Council", letters.map(letter => "Name {letter}"))
-}
-
-const yes_or_no = """
-  \{"id": "water", "title": <Tóʼ|Water>, "instruction": <Łáʼo|Yes or no>,
-  "answers": [<Hąʼ|Yes>, <Dóʼwe|No>]}
-  """
-
-table Area | wording: Str {
-  river    | "Tóʼwę|River"
-  elders   | "Sáʼni|Elders"
-  hills    | "Dzíła|Hills"
-  lake     | "Síʼkwa|Lake"
-  away     | "Nęʼzahi|Away"
-}
-
-fn district(area: Area, ballots: Int, contests: [Text], page: Str? = none) -> Text {
-  own = page.map(settings => "\"page\": {settings}, ") else ""
-  "\{\"id\": \"{area.name}\", \"name\": <{area.wording}>, {own}" + votes_on(ballots, contests)
-}
-
-fn version_lines(first: Int, last: Int, copies: Str) -> Text {
-  List.filled_by(last - first + 1, done => "  version {first + done}: {copies}\n").join("")
+test "a single name that's listed again in both languages is refused" with scenarios {
+  with_tool(() => {
+    twice = Contest { ..chair, candidates: ["Ruth", "Ruth|Ruth"] }
+    expect refusal_of(files([twice], [district(:river, 2, ["chair"])]))
+      == `case.json: contest chair: "Ruth" is listed twice`
+  })
 }
 
 test "one district gets large print, and the other keeps the election's" with scenarios {
   with_tool(() => {
-    districts = [
-      district(:river, 60, ["chair", "clerk", "water"]),
-      district(:elders, 30, ["chair", "water"], `{"columns": 1, "type_size": 18}`),
-    ]
     stdout = in_batches(
       "7 versions, 90 ballots",
       """
-        river: chair, clerk, water
+        river: chair, judge, water
           version 1: 20 copies
           version 2: 10 copies
           version 3: 10 copies
@@ -463,8 +362,7 @@ test "one district gets large print, and the other keeps the election's" with sc
         {version_lines(5, 7, "10 copies")}
         """,
     )
-    expect run_paged([chair_of_three(), clerk_of_two(), yes_or_no], districts)
-      == CommandResult { stdout }
+    expect run_on(files([chair, judge, water], river_and_elders())) == CommandResult { stdout }
     expect read_file("out/ballots/river/version-001-page-1.svg") is some(usual)
       and usual.contains(`font-size="1100"`)
     expect read_file("out/ballots/elders/version-005-page-1.svg") is some(large)
@@ -479,8 +377,7 @@ test "a district with its own page still takes its turn in a rotation by distric
       district(:elders, 20, ["chair"], `{"paper": "legal", "columns": 1, "type_size": 24}`),
       district(:hills, 30, ["chair", "council"]),
     ]
-    contests = [chair_of_three(), yes_or_no, council_of(1)]
-    expect run_paged(contests, districts, "each_district") == CommandResult {
+    expect run_on(files([chair, water, council(1)], districts, "each_district")) == CommandResult {
       stdout: """
         PRINT ORDER
         3 versions, 60 ballots
@@ -505,25 +402,22 @@ test "a district with its own page still takes its turn in a rotation by distric
 
 test "a contest is too tall for a district's page only if it's printed there" with scenarios {
   with_tool(() => {
-    (contests, page) = ([chair_of_three(), council_of(10)], `{"columns": 1, "type_size": 24}`)
+    (contests, page) = ([chair, council(10)], `{"columns": 1, "type_size": 24}`)
     together = [
       district(:river, 30, ["chair", "council"]),
       district(:elders, 10, ["council"], page),
     ]
-    expect run_paged(contests, together) == CommandResult {
-      exit_code: 1,
-      stderr: "ballots: district elders: contest council: it needs 26 rows and a column has 13: "
-        + "use longer paper, fewer columns or smaller type\n",
-    }
+    expect refusal_of(files(contests, together))
+      == "district elders: contest council: it needs 26 rows and a column has 13: "
+        + "use longer paper, fewer columns or smaller type"
 
-    expect read_file("out/print-order.txt") is none
     apart = [district(:river, 10, ["council"]), district(:elders, 6, ["chair"], page)]
     stdout = in_batches(
       "13 versions, 16 ballots",
       "river: council\n{version_lines(1, 10, "1 copy")}\n"
         + "elders: chair\n{version_lines(11, 13, "2 copies")}",
     )
-    expect run_paged(contests, apart)
+    expect run_on(files(contests, apart))
       == CommandResult { stdout, stderr: few_copies("river", 1) + few_copies("elders", 11) }
   })
 }
@@ -534,36 +428,32 @@ test "a contest that's only on longer paper may be too tall for the election's" 
       district(:river, 6, ["chair"]),
       district(:hills, 20, ["council"], `{"paper": "legal"}`),
     ]
-    expect run_paged([chair_of_three(), council_of(20)], districts, "each_ballot")
-      == CommandResult {
-        stdout: """
-          PRINT ORDER
-          23 versions, 26 ballots
-          Rotation: the first name moves to the bottom with each ballot.
-          Stack each district's ballots in the order below, one of each at a time.
+    expect run_on(files([chair, council(20)], districts, "each_ballot")) == CommandResult {
+      stdout: """
+        PRINT ORDER
+        23 versions, 26 ballots
+        Rotation: the first name moves to the bottom with each ballot.
+        Stack each district's ballots in the order below, one of each at a time.
 
-          river: chair
-          {version_lines(1, 3, "2 copies")}
-          hills: council
-          {version_lines(4, 23, "1 copy")}
-          """,
-        stderr: few_copies("river", 1) + few_copies("hills", 4),
-      }
+        river: chair
+        {version_lines(1, 3, "2 copies")}
+        hills: council
+        {version_lines(4, 23, "1 copy")}
+        """,
+      stderr: few_copies("river", 1) + few_copies("hills", 4),
+    }
   })
 }
 
 test "a district that gives only a type size keeps the election's columns" with scenarios {
   with_tool(() => {
     districts = [
-      district(:river, 6, ["chair", "clerk"]),
-      district(:elders, 4, ["clerk"], `{"type_size": 18}`),
+      district(:river, 6, ["chair", "judge"]),
+      district(:elders, 4, ["judge"], `{"type_size": 18}`),
     ]
-    more = `"page": {"columns": 4, "type_size": 8},`
-    expect run_paged([chair_of_three(), clerk_of_two()], districts, more: more) == CommandResult {
-      exit_code: 1,
-      stderr: `ballots: district elders: contest clerk: "Marie" is too wide for its column: `
-        + "use fewer columns or smaller type\n",
-    }
+    expect refusal_of(files([chair, judge], districts, page: `{"columns": 4, "type_size": 8}`))
+      == `district elders: contest judge: "Marie" is too wide for its column: `
+        + "use fewer columns or smaller type"
   })
 }
 
@@ -573,37 +463,28 @@ test "a district that gives only a type size keeps the election's paper" with sc
       district(:river, 6, ["chair"]),
       district(:elders, 12, ["council"], `{"type_size": 18}`),
     ]
-    more = `"page": {"paper": "tabloid"},`
     stdout = in_batches(
       "15 versions, 18 ballots",
       "river: chair\n{version_lines(1, 3, "2 copies")}\n"
         + "elders: council\n{version_lines(4, 15, "1 copy")}",
     )
-    expect run_paged([chair_of_three(), council_of(12)], districts, more: more)
+    expect run_on(files([chair, council(12)], districts, page: `{"paper": "tabloid"}`))
       == CommandResult { stdout, stderr: few_copies("river", 1) + few_copies("elders", 4) }
   })
 }
 
 test "a district's type size above 24 exits with 1" with scenarios {
   with_tool(() => {
-    expect run_paged([chair_of_three()], [district(:elders, 6, ["chair"], `{"type_size": 25}`)])
-      == refusal(`"districts[0].page.type_size": must be 6 to 24`)
+    expect refusal_of(files([chair], [district(:elders, 6, ["chair"], `{"type_size": 25}`)]))
+      == `case.json: "districts[0].page.type_size": must be 6 to 24`
   })
-}
-
-// The cases below are those of the ticket for split votes and stale sheets.
-fn river_and_elders() -> List<Text> {
-  [
-    district(:river, 60, ["chair", "clerk", "water"]),
-    district(:elders, 30, ["chair", "water"], `{"columns": 1, "type_size": 18}`),
-  ]
 }
 
 test "a name that's listed again with a space missing is refused" with scenarios {
   with_tool(() => {
-    twice = race("chair", "Nátʼa|Chair", ["J.R. Peña", "Lena Birch", "J. R. Peña"])
-    expect run_paged([twice, clerk_of_two(), yes_or_no], river_and_elders())
-      == refusal(`contest chair: "J. R. Peña" is listed twice`)
+    twice = Contest { ..chair, candidates: ["J.R. Peña", "Lena Birch", "J. R. Peña"] }
+    expect refusal_of(files([twice, judge, water], river_and_elders()))
+      == `case.json: contest chair: "J. R. Peña" is listed twice`
   })
 }
 
@@ -611,7 +492,7 @@ test "a district's name that's another's with a space missing gets a warning" wi
   with_tool(() => {
     districts = river_and_elders()
       .map(each => each.replace("River", "Lake District").replace("Elders", "LakeDistrict"))
-    result = run_paged([chair_of_three(), clerk_of_two(), yes_or_no], districts)
+    result = run_on(files([chair, judge, water], districts))
     expect result.exit_code == 0 and result.stdout.contains("7 versions, 90 ballots\n")
     expect result.stderr
       == "ballots: warning: districts river and elders have the same name in one language\n"
@@ -620,9 +501,9 @@ test "a district's name that's another's with a space missing gets a warning" wi
 
 test "a version with 4 copies gets a warning, whatever other districts print" with scenarios {
   with_tool(() => {
-    ids: List<Text> = ["chair", "clerk", "water"]
+    ids: List<Text> = ["chair", "judge", "water"]
     districts = [district(:river, 60, ids), district(:lake, 29, ids)]
-    result = run_paged([chair_of_three(), clerk_of_two(), yes_or_no], districts, "each_ballot")
+    result = run_on(files([chair, judge, water], districts, "each_ballot"))
     expect result.exit_code == 0
     expect result.stdout.ends_with(version_lines(1, 5, "5 copies") + "  version 6: 4 copies\n")
     expect result.stderr.ends_with("every rotation whole\n" + few_copies("lake", 6))
@@ -631,71 +512,59 @@ test "a version with 4 copies gets a warning, whatever other districts print" wi
 
 test "a word of continued is too wide only for a district that has a second page" with scenarios {
   with_tool(() => {
-    contests = [chair_of_three(), clerk_of_two(), yes_or_no]
+    contests = [chair, judge, water]
     (word, page) = ("Wémbi".repeat(9), `{"paper": "legal", "columns": 1, "type_size": 24}`)
     var districts: List<Text> = [
-      district(:river, 60, ["chair", "clerk", "water"]),
-      district(:elders, 30, ["clerk"], page),
+      district(:river, 60, ["chair", "judge", "water"]),
+      district(:elders, 30, ["judge"], page),
     ]
-    result = run_paged(contests, districts, continued: word)
+    result = run_on(files(contests, districts, continued: "{word}|Go on"))
     expect result.stderr == "" and result.exit_code == 0
-    expect result.stdout.ends_with("elders: clerk\n{version_lines(5, 6, "15 copies")}")
+    expect result.stdout.ends_with("elders: judge\n{version_lines(5, 6, "15 copies")}")
 
-    districts.push(district(:away, 60, ["chair", "clerk"], page))
-    expect run_paged(contests, districts, continued: word) == CommandResult {
-      exit_code: 1,
-      stderr: "ballots: district away: continued: \"{word}\" is too wide for its column: "
-        + "use fewer columns or smaller type\n",
-    }
+    districts.push(district(:away, 60, ["chair", "judge"], page))
+    expect refusal_of(files(contests, districts, continued: "{word}|Go on"))
+      == "district away: continued: \"{word}\" is too wide for its column: "
+        + "use fewer columns or smaller type"
   })
-}
-
-fn refusal_of(election_file: [u8], font_file: [u8]) -> Text {
-  write_file("e.json", election_file)
-  write_file("f.json", font_file)
-  result = run_command("e.json f.json")
-  expect result.exit_code == 1 and result.stdout == ""
-  expect run_command("e.json f.json --out out") == result
-  result.stderr.trim_prefix("ballots: ").trim()
 }
 
 test "a district's id that's too long for a folder is refused" with scenarios {
   with_tool(() => {
-    expect refusal_of(example_json.replace(`"river"`, json.quote("a".repeat(256))), font_json)
-      == `e.json: "districts[0].id": a district's id has at most 255 characters`
+    expect refusal_of(example().edited(`"river"`, json.quote("a".repeat(256))))
+      == `case.json: "districts[0].id": a district's id has at most 255 characters`
   })
 }
 
 test "a Latin-1 letter and half of a surrogate pair are refused with their line" with scenarios {
   with_tool(() => {
-    expect refusal_of(example_json.replace("Renée", ['R', 'e', 'n', 0xe9, 'e']), font_json)
-      == "e.json: line 23: must be JSON in UTF-8"
-    expect refusal_of(example_json.replace("Ruth", `Ru\ud800th`), font_json)
-      == "e.json: line 21: has half of a surrogate pair"
-    expect refusal_of(example_json, font_json.replace("Sans", `\ud800`))
-      == "f.json: line 2: has half of a surrogate pair"
+    expect refusal_of(example().edited("Renée", ['R', 'e', 'n', 0xe9, 'e']))
+      == "case.json: line 23: must be JSON in UTF-8"
+    expect refusal_of(example().edited("Ruth", `Ru\ud800th`))
+      == "case.json: line 21: has half of a surrogate pair"
+    expect refusal_of(example().with_font_edited("Sans", `\ud800`))
+      == "case-font.json: line 2: has half of a surrogate pair"
   })
 }
 
 test "a tab in the font's family is named" with scenarios {
   with_tool(() => {
-    expect refusal_of(example_json, font_json.replace("DejaVu", `Deja\tVu`))
-      == `f.json: "family": has a control character: U+0009 at character 5`
+    expect refusal_of(example().with_font_edited("DejaVu", `Deja\tVu`))
+      == `case-font.json: "family": has a control character: U+0009 at character 5`
   })
 }
 
 test "ids of any length are saved, or else refused by the check" with scenarios {
   with_tool(() => {
     length = each(1, 254, 255, 256, 5_000)
-    source = smallest
-      .replace(`"d"`, json.quote("d".repeat(length)))
-      .replace(`"c"`, json.quote("c".repeat(5_000)))
+    given = smallest()
+      .edited(`"river"`, json.quote("d".repeat(length)))
+      .edited(`"judge"`, json.quote("c".repeat(5_000)))
     if length > 255 {
-      expect refusal_of(source, font_json).contains("at most 255")
+      expect refusal_of(given).contains("at most 255")
     } else {
-      write_file("long.json", source)
-      expect run_command("long.json font.json -o out").exit_code == 0
-      expect_saved(election.parse(source))
+      expect run_on(given).exit_code == 0
+      expect_saved(given)
     }
   })
 }
