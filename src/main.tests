@@ -1,4 +1,5 @@
-// These tests run the real main on a simulated machine.
+// These tests run the real main on a simulated machine. They're grouped by subject, and build their
+// elections with clerk.tests.
 import json
 import server/scenarios {
   CommandResult, check_all_or_nothing, check_concurrent, main_host, read_file, run_command,
@@ -78,6 +79,8 @@ fn river_and_elders() -> List<Text> {
   ]
 }
 
+// ---- The print order ----
+
 test "it prints the print order" with scenarios {
   with_tool(() => {
     result = run_command("election.json font.json")
@@ -86,146 +89,7 @@ test "it prints the print order" with scenarios {
   })
 }
 
-test "a rotation that isn't whole gets a warning" with scenarios {
-  with_tool(() => {
-    result = run_on(example().edited(`"ballots": 400`, `"ballots": 402`), options: "")
-    expect result.exit_code == 0
-    expect result.stderr
-      == "ballots: warning: contest chair: the candidates aren't first on "
-        + "equally many ballots (296, 295, 296, 295)\n"
-        + "ballots: warning: district away: 404 ballots would make every rotation whole\n"
-
-    // Only one district has this contest, so the rule never moves its names.
-    expect run_on(example().edited("equal_batches", "each_district"), options: "").stderr
-      .contains("council-hills: the candidates aren't first on equally many ballots (180, 0)")
-  })
-}
-
-test "a mistake in a file exits with 1, and a missing file with 2" with scenarios {
-  with_tool(() => {
-    expect refusal_of(example().edited(`"id": "hills"`, `"id": "river"`))
-      == `case.json: districts: "river" is listed twice`
-    expect run_command("x font.json")
-      == CommandResult { exit_code: 2, stderr: "ballots: \"x\": no such file or folder\n" }
-  })
-}
-
-test "two districts can't print the same name" with scenarios {
-  with_tool(() => {
-    hills = `"Dzį́łahe Kéyahi", "english": "Hills District"`
-    river = each(
-      `"Tóʼwę Kéyahi", "english": "River District"`,
-      `"To\u0301ʼwę Kéyahi", "english": "River  District"`,
-    )
-    expect refusal_of(example().edited(hills, river))
-      == "case.json: districts river and hills have the same name"
-  })
-}
-
-test "a name that's shared in one language gets a warning" with scenarios {
-  with_tool(() => {
-    districts = run_on(example().edited("Hills District", "River District"), options: "")
-    expect districts.exit_code == 0
-    expect districts.stderr
-      == "ballots: warning: districts river and hills have the same name in one language\n"
-
-    candidates = run_on(example().edited("Ruth Alder", "Daniel Crossing"), options: "")
-    expect candidates.exit_code == 0
-    expect candidates.stderr
-      == "ballots: warning: contest chair: tally numbers 1 and 2 "
-        + "have the same name in one language\n"
-  })
-}
-
-test "warnings come in order, and change neither the files nor the exit code" with scenarios {
-  with_tool(() => {
-    given = example()
-      .edited("Hills District", "Lake District")
-      .edited("Ruth Alder", "Daniel Crossing")
-      .edited(`"id": "secretary",`, `"id": "secretary", "vote_for": 3,`)
-      .edited(`"ballots": 360`, `"ballots": 250`)
-      .edited(`"ballots": 400`, `"ballots": 1002`)
-    result = run_on(given)
-    expect result.exit_code == 0
-    expect result.stderr
-      == """
-        districts lake and hills have the same name in one language
-        contest chair: tally numbers 1 and 2 have the same name in one language
-        contest secretary: vote_for is 3, but it has only 2 to choose from
-        contest chair: the candidates aren't first on equally many ballots (419, 417, 419, 417)
-        contest council-river: the candidates aren't first on equally many ballots (164, 163, 163)
-        district river: 252 ballots would make every rotation whole
-        district away: 1,004 ballots would make every rotation whole
-        """.lines()
-        .map(line => "ballots: warning: {line}\n")
-        .join("")
-
-    expect_saved(given)
-  })
-}
-
-test "nothing is saved if any wording can't be set" with scenarios {
-  with_tool(() => {
-    expect refusal_of(example().edited("Irene Stone", "Ir\u{e8}ne Stone"))
-      == "contest council-hills: the bold font has no width for U+00E8 (\u{e8})"
-  })
-}
-
-test "the folder gets each file byte for byte, and no other" with scenarios {
-  with_tool(() => {
-    expect run_command("election.json font.json -o out").exit_code == 0
-    expect_saved(example())
-  })
-}
-
-test "an empty folder may be filled" with scenarios {
-  with_tool(() => {
-    main_host().edit_disk(disk => { disk.folders["out"] = true })
-    result = run_command("election.json font.json -o out")
-    expect result.exit_code == 0 and read_file("out/print-order.txt") == result.stdout
-  })
-}
-
-test "a second run can't mix its files with the first's" with scenarios {
-  with_tool(() => {
-    first = run_command("election.json font.json -o out")
-    expect first.exit_code == 0 and read_file("out/ballots/away/version-014-page-1.svg") is not none
-    expect run_on(example().edited("equal_batches", "each_ballot")) == CommandResult {
-      exit_code: 2,
-      stderr: "ballots: \"out\": it already exists: name a new or empty folder\n",
-    }
-
-    expect read_file("out/print-order.txt") == first.stdout
-    expect read_file("out/proofreading.txt") is some(list) and list.contains("version 14: away")
-  })
-}
-
-test "whatever fails, the folder is whole or isn't there" with scenarios {
-  with_tool(() => check_all_or_nothing("{write_files(smallest())} -o out"))
-}
-
-test "whichever change the disk fails, ballots aren't saved without their warnings" with scenarios {
-  with_tool(() => {
-    operands = write_files(smallest(ballots: 1))
-    failing = each(0..=40)
-    main_host().edit_disk(disk => { disk.failing_changes = [failing] })
-    result = run_command("{operands} -o out")
-    if read_file("out/print-order.txt") is not none {
-      expect result.stderr.contains("warning: district river: 2 ballots")
-    }
-
-    // The run has made all its changes by then, so each of them has been tried.
-    if failing == 40 { expect result.exit_code == 0 }
-  })
-}
-
-test "of two runs that save to one folder at once, only one's files are there" with scenarios {
-  with_tool(() => {
-    one = write_files(smallest())
-    other = write_files(files([council(2)], [district(:hills, 2, ["council"])]), "other")
-    check_concurrent("{one} -o out", "{other} -o out")
-  })
-}
+// ---- Write-ins ----
 
 test "write-in lines make no more versions" with scenarios {
   with_tool(() => {
@@ -294,20 +158,6 @@ test "a contest for which nobody filed has only write-in lines, and no rotation"
   })
 }
 
-test "a limit above the number of ovals gets a warning" with scenarios {
-  with_tool(() => {
-    given = files([Contest { ..council(2), vote_for: 3 }], [district(:river, 4, ["council"])])
-    expect run_on(given) == CommandResult {
-      stdout: in_batches(
-        "2 versions, 4 ballots",
-        "river: council\n{version_lines(1, 2, "2 copies")}",
-      ),
-      stderr: "ballots: warning: contest council: vote_for is 3, but it has only 2 to choose from\n"
-        + few_copies("river", 1),
-    }
-  })
-}
-
 test "write-in lines count toward a contest's height" with scenarios {
   with_tool(() => {
     nine = Contest { ..council(9), vote_for: 3, write_ins: true }
@@ -339,13 +189,7 @@ test "write-ins with answers or with no wording are refused" with scenarios {
   })
 }
 
-test "a single name that's listed again in both languages is refused" with scenarios {
-  with_tool(() => {
-    twice = Contest { ..chair, candidates: ["Ruth", "Ruth|Ruth"] }
-    expect refusal_of(files([twice], [district(:river, 2, ["chair"])]))
-      == `case.json: contest chair: "Ruth" is listed twice`
-  })
-}
+// ---- A district's own page ----
 
 test "one district gets large print, and the other keeps the election's" with scenarios {
   with_tool(() => {
@@ -480,11 +324,47 @@ test "a district's type size above 24 exits with 1" with scenarios {
   })
 }
 
-test "a name that's listed again with a space missing is refused" with scenarios {
+// ---- Warnings ----
+
+test "warnings come in order, and change neither the files nor the exit code" with scenarios {
   with_tool(() => {
-    twice = Contest { ..chair, candidates: ["J.R. Peña", "Lena Birch", "J. R. Peña"] }
-    expect refusal_of(files([twice, judge, water], river_and_elders()))
-      == `case.json: contest chair: "J. R. Peña" is listed twice`
+    given = example()
+      .edited("Hills District", "Lake District")
+      .edited("Ruth Alder", "Daniel Crossing")
+      .edited(`"id": "secretary",`, `"id": "secretary", "vote_for": 3,`)
+      .edited(`"ballots": 360`, `"ballots": 250`)
+      .edited(`"ballots": 400`, `"ballots": 1002`)
+    result = run_on(given)
+    expect result.exit_code == 0
+    expect result.stderr
+      == """
+        districts lake and hills have the same name in one language
+        contest chair: tally numbers 1 and 2 have the same name in one language
+        contest secretary: vote_for is 3, but it has only 2 to choose from
+        contest chair: the candidates aren't first on equally many ballots (419, 417, 419, 417)
+        contest council-river: the candidates aren't first on equally many ballots (164, 163, 163)
+        district river: 252 ballots would make every rotation whole
+        district away: 1,004 ballots would make every rotation whole
+        """.lines()
+        .map(line => "ballots: warning: {line}\n")
+        .join("")
+
+    expect_saved(given)
+  })
+}
+
+test "a name that's shared in one language gets a warning" with scenarios {
+  with_tool(() => {
+    districts = run_on(example().edited("Hills District", "River District"), options: "")
+    expect districts.exit_code == 0
+    expect districts.stderr
+      == "ballots: warning: districts river and hills have the same name in one language\n"
+
+    candidates = run_on(example().edited("Ruth Alder", "Daniel Crossing"), options: "")
+    expect candidates.exit_code == 0
+    expect candidates.stderr
+      == "ballots: warning: contest chair: tally numbers 1 and 2 "
+        + "have the same name in one language\n"
   })
 }
 
@@ -499,6 +379,35 @@ test "a district's name that's another's with a space missing gets a warning" wi
   })
 }
 
+test "a limit above the number of ovals gets a warning" with scenarios {
+  with_tool(() => {
+    given = files([Contest { ..council(2), vote_for: 3 }], [district(:river, 4, ["council"])])
+    expect run_on(given) == CommandResult {
+      stdout: in_batches(
+        "2 versions, 4 ballots",
+        "river: council\n{version_lines(1, 2, "2 copies")}",
+      ),
+      stderr: "ballots: warning: contest council: vote_for is 3, but it has only 2 to choose from\n"
+        + few_copies("river", 1),
+    }
+  })
+}
+
+test "a rotation that isn't whole gets a warning" with scenarios {
+  with_tool(() => {
+    result = run_on(example().edited(`"ballots": 400`, `"ballots": 402`), options: "")
+    expect result.exit_code == 0
+    expect result.stderr
+      == "ballots: warning: contest chair: the candidates aren't first on "
+        + "equally many ballots (296, 295, 296, 295)\n"
+        + "ballots: warning: district away: 404 ballots would make every rotation whole\n"
+
+    // Only one district has this contest, so the rule never moves its names.
+    expect run_on(example().edited("equal_batches", "each_district"), options: "").stderr
+      .contains("council-hills: the candidates aren't first on equally many ballots (180, 0)")
+  })
+}
+
 test "a version with 4 copies gets a warning, whatever other districts print" with scenarios {
   with_tool(() => {
     ids: List<Text> = ["chair", "judge", "water"]
@@ -507,6 +416,96 @@ test "a version with 4 copies gets a warning, whatever other districts print" wi
     expect result.exit_code == 0
     expect result.stdout.ends_with(version_lines(1, 5, "5 copies") + "  version 6: 4 copies\n")
     expect result.stderr.ends_with("every rotation whole\n" + few_copies("lake", 6))
+  })
+}
+
+// ---- Mistakes in the clerk's files ----
+
+test "a mistake in a file exits with 1, and a missing file with 2" with scenarios {
+  with_tool(() => {
+    expect refusal_of(example().edited(`"id": "hills"`, `"id": "river"`))
+      == `case.json: districts: "river" is listed twice`
+    expect run_command("x font.json")
+      == CommandResult { exit_code: 2, stderr: "ballots: \"x\": no such file or folder\n" }
+  })
+}
+
+test "a Latin-1 letter and half of a surrogate pair are refused with their line" with scenarios {
+  with_tool(() => {
+    expect refusal_of(example().edited("Renée", ['R', 'e', 'n', 0xe9, 'e']))
+      == "case.json: line 23: must be JSON in UTF-8"
+    expect refusal_of(example().edited("Ruth", `Ru\ud800th`))
+      == "case.json: line 21: has half of a surrogate pair"
+    expect refusal_of(example().with_font_edited("Sans", `\ud800`))
+      == "case-font.json: line 2: has half of a surrogate pair"
+  })
+}
+
+test "a tab in the font's family is named" with scenarios {
+  with_tool(() => {
+    expect refusal_of(example().with_font_edited("DejaVu", `Deja\tVu`))
+      == `case-font.json: "family": has a control character: U+0009 at character 5`
+  })
+}
+
+test "a district's id that's too long for a folder is refused" with scenarios {
+  with_tool(() => {
+    expect refusal_of(example().edited(`"river"`, json.quote("a".repeat(256))))
+      == `case.json: "districts[0].id": a district's id has at most 255 characters`
+  })
+}
+
+test "ids of any length are saved, or else refused by the check" with scenarios {
+  with_tool(() => {
+    length = each(1, 254, 255, 256, 5_000)
+    given = smallest()
+      .edited(`"river"`, json.quote("d".repeat(length)))
+      .edited(`"judge"`, json.quote("c".repeat(5_000)))
+    if length > 255 {
+      expect refusal_of(given).contains("at most 255")
+    } else {
+      expect run_on(given).exit_code == 0
+      expect_saved(given)
+    }
+  })
+}
+
+// ---- Repeated names ----
+
+test "two districts can't print the same name" with scenarios {
+  with_tool(() => {
+    hills = `"Dzį́łahe Kéyahi", "english": "Hills District"`
+    river = each(
+      `"Tóʼwę Kéyahi", "english": "River District"`,
+      `"To\u0301ʼwę Kéyahi", "english": "River  District"`,
+    )
+    expect refusal_of(example().edited(hills, river))
+      == "case.json: districts river and hills have the same name"
+  })
+}
+
+test "a single name that's listed again in both languages is refused" with scenarios {
+  with_tool(() => {
+    twice = Contest { ..chair, candidates: ["Ruth", "Ruth|Ruth"] }
+    expect refusal_of(files([twice], [district(:river, 2, ["chair"])]))
+      == `case.json: contest chair: "Ruth" is listed twice`
+  })
+}
+
+test "a name that's listed again with a space missing is refused" with scenarios {
+  with_tool(() => {
+    twice = Contest { ..chair, candidates: ["J.R. Peña", "Lena Birch", "J. R. Peña"] }
+    expect refusal_of(files([twice, judge, water], river_and_elders()))
+      == `case.json: contest chair: "J. R. Peña" is listed twice`
+  })
+}
+
+// ---- Wording that can't be set ----
+
+test "nothing is saved if any wording can't be set" with scenarios {
+  with_tool(() => {
+    expect refusal_of(example().edited("Irene Stone", "Ir\u{e8}ne Stone"))
+      == "contest council-hills: the bold font has no width for U+00E8 (\u{e8})"
   })
 }
 
@@ -529,42 +528,60 @@ test "a word of continued is too wide only for a district that has a second page
   })
 }
 
-test "a district's id that's too long for a folder is refused" with scenarios {
+// ---- Saving the folder ----
+
+test "the folder gets each file byte for byte, and no other" with scenarios {
   with_tool(() => {
-    expect refusal_of(example().edited(`"river"`, json.quote("a".repeat(256))))
-      == `case.json: "districts[0].id": a district's id has at most 255 characters`
+    expect run_command("election.json font.json -o out").exit_code == 0
+    expect_saved(example())
   })
 }
 
-test "a Latin-1 letter and half of a surrogate pair are refused with their line" with scenarios {
+test "an empty folder may be filled" with scenarios {
   with_tool(() => {
-    expect refusal_of(example().edited("Renée", ['R', 'e', 'n', 0xe9, 'e']))
-      == "case.json: line 23: must be JSON in UTF-8"
-    expect refusal_of(example().edited("Ruth", `Ru\ud800th`))
-      == "case.json: line 21: has half of a surrogate pair"
-    expect refusal_of(example().with_font_edited("Sans", `\ud800`))
-      == "case-font.json: line 2: has half of a surrogate pair"
+    main_host().edit_disk(disk => { disk.folders["out"] = true })
+    result = run_command("election.json font.json -o out")
+    expect result.exit_code == 0 and read_file("out/print-order.txt") == result.stdout
   })
 }
 
-test "a tab in the font's family is named" with scenarios {
+test "a second run can't mix its files with the first's" with scenarios {
   with_tool(() => {
-    expect refusal_of(example().with_font_edited("DejaVu", `Deja\tVu`))
-      == `case-font.json: "family": has a control character: U+0009 at character 5`
-  })
-}
-
-test "ids of any length are saved, or else refused by the check" with scenarios {
-  with_tool(() => {
-    length = each(1, 254, 255, 256, 5_000)
-    given = smallest()
-      .edited(`"river"`, json.quote("d".repeat(length)))
-      .edited(`"judge"`, json.quote("c".repeat(5_000)))
-    if length > 255 {
-      expect refusal_of(given).contains("at most 255")
-    } else {
-      expect run_on(given).exit_code == 0
-      expect_saved(given)
+    first = run_command("election.json font.json -o out")
+    expect first.exit_code == 0 and read_file("out/ballots/away/version-014-page-1.svg") is not none
+    expect run_on(example().edited("equal_batches", "each_ballot")) == CommandResult {
+      exit_code: 2,
+      stderr: "ballots: \"out\": it already exists: name a new or empty folder\n",
     }
+
+    expect read_file("out/print-order.txt") == first.stdout
+    expect read_file("out/proofreading.txt") is some(list) and list.contains("version 14: away")
+  })
+}
+
+test "whatever fails, the folder is whole or isn't there" with scenarios {
+  with_tool(() => check_all_or_nothing("{write_files(smallest())} -o out"))
+}
+
+test "whichever change the disk fails, ballots aren't saved without their warnings" with scenarios {
+  with_tool(() => {
+    operands = write_files(smallest(ballots: 1))
+    failing = each(0..=40)
+    main_host().edit_disk(disk => { disk.failing_changes = [failing] })
+    result = run_command("{operands} -o out")
+    if read_file("out/print-order.txt") is not none {
+      expect result.stderr.contains("warning: district river: 2 ballots")
+    }
+
+    // The run has made all its changes by then, so each of them has been tried.
+    if failing == 40 { expect result.exit_code == 0 }
+  })
+}
+
+test "of two runs that save to one folder at once, only one's files are there" with scenarios {
+  with_tool(() => {
+    one = write_files(smallest())
+    other = write_files(files([council(2)], [district(:hills, 2, ["council"])]), "other")
+    check_concurrent("{one} -o out", "{other} -o out")
   })
 }
