@@ -89,6 +89,40 @@ test "it prints the print order" with scenarios {
   })
 }
 
+test "by district, the names come round again and share the first version" with scenarios {
+  with_tool(() => {
+    districts = [
+      district(:river, 10, ["chair"]),
+      district(:lake, 20, ["chair"]),
+      district(:hills, 30, ["chair"]),
+      district(:away, 40, ["chair"]),
+    ]
+    expect run_on(files([chair], districts, "each_district", "last_to_first")) == CommandResult {
+      stdout: """
+        PRINT ORDER
+        3 versions, 100 ballots
+        Rotation: the last name moves to the top with each district that votes on the contest.
+        Each district has one version.
+
+        river: chair
+          version 1: 10 copies
+
+        lake: chair
+          version 2: 20 copies
+
+        hills: chair
+          version 3: 30 copies
+
+        away: chair
+          version 1: 40 copies
+
+        """,
+      stderr: "ballots: warning: contest chair: the candidates aren't first on "
+        + "equally many ballots (50, 30, 20)\n",
+    }
+  })
+}
+
 // ---- Write-ins ----
 
 test "write-in lines make no more versions" with scenarios {
@@ -317,6 +351,23 @@ test "a district that gives only a type size keeps the election's paper" with sc
   })
 }
 
+test "a page or a setting that's null counts as left out" with scenarios {
+  with_tool(() => {
+    districts = [
+      district(:river, 10, ["judge"]),
+      district(:lake, 10, ["judge"], `{"columns": 2, "paper": null}`),
+      district(:elders, 10, ["judge"], `{"type_size": 18}`),
+      district(:away, 10, ["judge"], "null"),
+    ]
+    (usual, large) = (version_lines(1, 2, "5 copies"), version_lines(3, 4, "5 copies"))
+    stdout = in_batches(
+      "4 versions, 40 ballots",
+      "river: judge\n{usual}\nlake: judge\n{usual}\nelders: judge\n{large}\naway: judge\n{usual}",
+    )
+    expect run_on(files([judge], districts)) == CommandResult { stdout }
+  })
+}
+
 test "a district's type size above 24 exits with 1" with scenarios {
   with_tool(() => {
     expect refusal_of(files([chair], [district(:elders, 6, ["chair"], `{"type_size": 25}`)]))
@@ -500,6 +551,22 @@ test "a name that's listed again with a space missing is refused" with scenarios
   })
 }
 
+test "the break between a name's two languages is only spacing" with scenarios {
+  with_tool(() => {
+    twice = Contest { ..chair, candidates: ["Ann|Lee", "Sam Ford", "AnnLee"] }
+    expect refusal_of(files([twice], [district(:river, 30, ["chair"])]))
+      == `case.json: contest chair: "AnnLee" is listed twice`
+  })
+}
+
+test "a candidate who reads as the write-in wording is refused" with scenarios {
+  with_tool(() => {
+    twice = Contest { ..chair, vote_for: 1, write_ins: true, candidates: ["Ruth Alder", write_in] }
+    expect refusal_of(files([twice], [district(:river, 30, ["chair"])], write_in: write_in))
+      == `case.json: contest chair: "Yízhi Write-in" is listed twice`
+  })
+}
+
 // ---- Wording that can't be set ----
 
 test "nothing is saved if any wording can't be set" with scenarios {
@@ -528,6 +595,32 @@ test "a word of continued is too wide only for a district that has a second page
   })
 }
 
+test "a character of continued needs a width even on a one-page ballot" with scenarios {
+  with_tool(() => {
+    expect refusal_of(smallest(ballots: 10).edited("Wémbi", "W\u{e8}mbi"))
+      == "continued: the bold font has no width for U+00E8 (\u{e8})"
+  })
+}
+
+test "a contest that's too tall is refused before a wide word of continued" with scenarios {
+  with_tool(() => {
+    elders = district(:elders, 60, ["judge", "council"], `{"columns": 1, "type_size": 24}`)
+    given = files([judge, council(10)], [elders], continued: "{"Wémbi".repeat(9)}|Go on")
+    expect refusal_of(given)
+      == "district elders: contest council: it needs 26 rows and a column has 13: "
+        + "use longer paper, fewer columns or smaller type"
+  })
+}
+
+test "a header that fills the page is blamed on the district with the tallest name" with scenarios {
+  with_tool(() => {
+    page = `{"columns": 1, "type_size": 24}`
+    districts = [district(:river, 10, ["judge"], page), district(:elders, 10, ["judge"], page)]
+    expect refusal_of(files([judge], districts).edited("Elders", `Elders\n`.repeat(13) + "Elders"))
+      == `district elders: the title, district name and "continued" wording fill the whole page`
+  })
+}
+
 // ---- Saving the folder ----
 
 test "the folder gets each file byte for byte, and no other" with scenarios {
@@ -542,6 +635,20 @@ test "an empty folder may be filled" with scenarios {
     main_host().edit_disk(disk => { disk.folders["out"] = true })
     result = run_command("election.json font.json -o out")
     expect result.exit_code == 0 and read_file("out/print-order.txt") == result.stdout
+  })
+}
+
+test "a folder that has any file in it is refused, and left as it was" with scenarios {
+  with_tool(() => {
+    main_host().edit_disk(disk => { disk.folders["out"] = true })
+    write_file("out/old.txt", "From an earlier run.\n")
+    expect run_on(smallest(ballots: 10)) == CommandResult {
+      exit_code: 2,
+      stderr: "ballots: \"out\": it already exists: name a new or empty folder\n",
+    }
+
+    expect read_file("out/old.txt") == "From an earlier run.\n"
+    expect read_file("out/print-order.txt") is none
   })
 }
 
