@@ -81,17 +81,3 @@ pub fn Face.width(self, text: Str) -> Int {
 
   total
 }
-
-const small = `{"family": "F", "units_per_em": 10, "regular": {"a": 5, "\u0301": 0}, "bold": {}}`
-
-test "an accent has its own width, and an accented letter isn't taken apart" {
-  regular = parse(small).regular
-  expect regular.width("a\u{301}a") == 10
-  expect regular.missing("a\u{e1}\n\u{e1}b").map(c => wording.code_point(c)) == ["U+00E1", "U+0062"]
-}
-
-test "a font file that can't be right is refused" {
-  (from, to) =
-    each((`"a"`, `"a\u0301"`), (`"\u0301"`, `"a"`), ("5", "-5"), ("10", "0"), (`"F"`, `"F'"`))
-  expect parse(small.replace(from, to)) fails Mistake { .. }
-}

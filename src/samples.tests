@@ -3,6 +3,7 @@ import json { Json }
 import unicode
 import ./election { Contest, District, Election, OwnPage }
 import ./font { Font }
+import ./mistake { Mistake }
 import ./rotation { Rule }
 import ./wording { Name, Wording }
 
@@ -11,6 +12,12 @@ pub const font_json: [u8] = embed "../example/font.json"
 
 pub fn example_font() -> Font { font.parse(font_json) }
 pub fn example() -> Election { election.parse(example_json) }
+
+// Returns the message of the mistake that `attempt` fails with, or else "accepted".
+pub fn verdict<T>(attempt: fn() -> T fails Mistake) -> Text {
+  _ = attempt() catch mistake { return mistake.message }
+  "accepted"
+}
 
 // A font file, read without the program's help, so that a test can measure text for itself.
 pub data Widths { family: Text, units_per_em: Int, regular: Map<Text, Int>, bold: Map<Text, Int> }

@@ -3,6 +3,10 @@ import ./election { OwnPage }
 import ./samples
 import ./wording { Name, Wording, Words }
 
+fn verdict_on(sample: Election) -> Text {
+  samples.verdict(() => typeset(sample, samples.example_font()))
+}
+
 fn texts(section: Section) -> List<Text> { section.lines.map(line => line.text) }
 
 test "a contest has both languages, the nation's first" {
@@ -70,16 +74,16 @@ test "a choice is refused if the line beside its oval would be blank" {
   }
 }
 
-fn write_in_refusal(nation: wording.Words) -> Text {
-  refusal(Election { ..samples.example(), write_in: Wording { nation, english: "Write-in" } })
+fn verdict_on_write_in(nation: wording.Words) -> Text {
+  verdict_on(Election { ..samples.example(), write_in: Wording { nation, english: "Write-in" } })
 }
 
 test "the write-in wording is refused as a choice would be" {
   place = "contest council-hills: write_in"
-  expect write_in_refusal("Ꮎ") == "{place}: the regular font has no width for U+13BE (Ꮎ)"
-  expect write_in_refusal("\nA").starts_with("{place} would have a blank line beside its oval")
-  expect write_in_refusal("W".repeat(18)) == "accepted"
-  expect write_in_refusal("W".repeat(19)).contains("is too wide for its column")
+  expect verdict_on_write_in("Ꮎ") == "{place}: the regular font has no width for U+13BE (Ꮎ)"
+  expect verdict_on_write_in("\nA").starts_with("{place} would have a blank line beside its oval")
+  expect verdict_on_write_in("W".repeat(18)) == "accepted"
+  expect verdict_on_write_in("W".repeat(19)).contains("is too wide for its column")
 }
 
 // On the example's page, each of these is too wide or too tall.
@@ -110,11 +114,6 @@ test "nothing has to fit the election's page if no district uses it" {
   expect typeset(sample, samples.example_font()).size == 1
 }
 
-fn refusal(sample: Election) -> Text {
-  _ = typeset(sample, samples.example_font()) catch mistake { return mistake.message }
-  "accepted"
-}
-
 test "what doesn't fit a district's page is refused as on the election's, with the district" {
   // On letter paper, the long name sends hills's ballot on to a second page.
   var sample = Election {
@@ -133,10 +132,10 @@ test "what doesn't fit a district's page is refused as on the election's, with t
     else => sample.write_in = words
   }
 
-  expect refusal(sample) == "accepted"
-  usual = refusal(Election { ..sample, page: Grid {} }).trim_prefix("district hills: ")
+  expect verdict_on(sample) == "accepted"
+  usual = verdict_on(Election { ..sample, page: Grid {} }).trim_prefix("district hills: ")
   sample.districts[2].page = OwnPage { paper: :letter, columns: 2, type_size: 11 }
-  expect refusal(sample) == "district hills: {usual}"
+  expect verdict_on(sample) == "district hills: {usual}"
 }
 
 test "of the districts that share a page, a refusal names one that gives it and prints the wording" {
@@ -149,13 +148,13 @@ test "of the districts that share a page, a refusal names one that gives it and 
 
   // Now away and hills come first, and only lake and river print it.
   sample.districts.reverse()
-  usual = refusal(sample)
+  usual = verdict_on(sample)
   sample.districts[0].page = OwnPage {}
-  expect refusal(sample) == usual
+  expect verdict_on(sample) == usual
   sample.districts[3].page = OwnPage {}
-  expect refusal(sample) == "district river: {usual}"
+  expect verdict_on(sample) == "district river: {usual}"
   sample.districts[2].page = OwnPage {}
-  expect refusal(sample) == "district lake: {usual}"
+  expect verdict_on(sample) == "district lake: {usual}"
 }
 
 test "a word of continued that's too wide, and is never printed, takes a line of its own" {
@@ -170,16 +169,16 @@ test "a word of continued that's too wide, and is never printed, takes a line of
 test "a character of continued needs a width even if it's never printed" {
   var sample = samples.example()
   sample.continued.english = "Ꮎ"
-  expect refusal(sample) == "continued: the regular font has no width for U+13BE (Ꮎ)"
+  expect verdict_on(sample) == "continued: the regular font has no width for U+13BE (Ꮎ)"
 }
 
 test "of two mistakes in one wording, the nation's language has the one that's refused" {
   (wide, unknown) = (Words(Oversized.wide.text), Words("Ꮎ"))
   var sample = samples.example()
   sample.title = Wording { nation: wide, english: unknown }
-  expect refusal(sample).starts_with("title: \"{wide}\" is too wide")
+  expect verdict_on(sample).starts_with("title: \"{wide}\" is too wide")
   sample.title = Wording { nation: unknown, english: wide }
-  expect refusal(sample).starts_with("title: the bold font has no width")
+  expect verdict_on(sample).starts_with("title: the bold font has no width")
 }
 
 test "a wide word of continued is refused after its page's other mistakes, and before the next's" {
@@ -188,9 +187,9 @@ test "a wide word of continued is refused after its page's other mistakes, and b
   sample.page = Grid { columns: 1 }
   sample.districts[3].page = samples.roomy
   sample.districts[3].name.english = "Ꮎ"
-  expect refusal(sample).starts_with("continued: \"{Oversized.wide.text}\" is too wide")
+  expect verdict_on(sample).starts_with("continued: \"{Oversized.wide.text}\" is too wide")
   sample.contests[4].answers[0].nation = "Ꮎ"
-  expect refusal(sample).starts_with("contest water: the bold font has no width")
+  expect verdict_on(sample).starts_with("contest water: the bold font has no width")
   sample.continued.english = "Ꮎ"
-  expect refusal(sample).starts_with("continued: the regular font has no width")
+  expect verdict_on(sample).starts_with("continued: the regular font has no width")
 }
