@@ -7,32 +7,10 @@ import ./mistake { Mistake }
 import ./readback { Frame, Group, Page, joined }
 import ./rotation { Rule }
 import ./samples { Candidates, Voters, Widths, WriteIns }
+import ./saved { files_of, label_on, listed_mark, names_in, pages_in }
 import ./tally_inspection
-import ./typeset
 import ./versions
 import ./wording { Name, Wording }
-
-fn files_of(sample: Election, widths: Widths) -> Map<Text, Text> {
-  var files = Map<Text, Text>()
-  sets = typeset.typeset(sample, widths.font())
-  each_file(sample, widths.font(), sets, versions.plan(sample), (name, contents) => {
-    expect files.put(name, contents) is none
-  })
-
-  files
-}
-
-fn names_in(files: Map<Text, Text>, folder: Str) -> List<Text> {
-  files.keys().filter_map(path => path.strip_prefix("{folder}/").map(name => Text(name)))
-}
-
-fn pages_in(files: Map<Text, Text>, folder: Str, version: Int) -> List<Page> {
-  start = "version-{version.zero_pad(3)}-page-"
-  count = names_in(files, folder).count(name => name.starts_with(start))
-  List.filled_by(count, done => {
-    readback.page(files["{folder}/{start}{(done + 1).zero_pad("{count}".size)}.svg"])
-  })
-}
 
 fn said(words: Wording) -> Text { "{words.nation} {words.english}".replace("\n\n", " ") }
 
@@ -166,12 +144,6 @@ fn listed(files: Map<Text, Text>, version: Int) -> (Text, Text) {
 
   (districts, ovals) = rest.cut_text("\n[ ] ").0.cut('\n')
   (districts, ovals else "")
-}
-
-fn listed_mark(files: Map<Text, Text>) -> Text {
-  mark = files["proofreading.txt"].lines()[1].strip_prefix("run mark: ") else panic("it's listed")
-  expect mark.size == 6 and mark.bytes.all(byte => byte.is_digit())
-  mark
 }
 
 // Returns the districts that have a ballot of this version.
@@ -356,8 +328,8 @@ test "write-in lines change no order, tally number, version or warning" (
 ) {
   plain = samples.generated(rule, [sizes[0], sizes[1], sizes[2], sizes[3], sizes[4]], districts)
   sample = samples.with_write_ins(plain, lines)
-  before = files_of(plain, samples.example_widths())
-  after = files_of(sample, samples.example_widths())
+  before = files_of(plain)
+  after = files_of(sample)
   expect after["print-order.txt"] == before["print-order.txt"]
   plan = versions.plan(plain)
   expect print_order.warnings(sample, versions.plan(sample)) == print_order.warnings(plain, plan)
@@ -370,11 +342,10 @@ test "write-in lines change no order, tally number, version or warning" (
 
 // Returns the copies, the names and the overlay's numbers of each version in a district's stack.
 fn stack_on_paper(files: Map<Text, Text>, district: Str) -> List<List<Text>> {
-  rest = files["print-order.txt"].cut_text("\n{district}: ").1 else panic("the district is listed")
-  rest.cut_text("\n\n").0.lines()[1..].map(line => {
-    ["version", number, copies, _] = line.words().list() else panic("the line is a version's")
-    version = number.trim_suffix(":").to_int() else panic("it's a number")
-    names_on(files, "ballots/{district}", version) + names_on(files, "overlays", version) + [copies]
+  saved.stacks_in(files["print-order.txt"])[district].map(copies => {
+    names_on(files, "ballots/{district}", copies.version)
+      + names_on(files, "overlays", copies.version)
+      + ["{copies.count}"]
   })
 }
 
@@ -398,8 +369,8 @@ test "districts' pages change no order, tally number, tally sheet or warning" (
   plain = samples.generated(rule, [sizes[0], sizes[1], sizes[2], sizes[3], sizes[4]], districts)
   var sample = copy plain
   for at, choice in choices { sample.districts[at].page = choice.page }
-  before = files_of(plain, samples.example_widths())
-  after = files_of(sample, samples.example_widths())
+  before = files_of(plain)
+  after = files_of(sample)
   for district in plain.districts {
     expect stack_on_paper(after, district.id) == stack_on_paper(before, district.id)
   }
@@ -472,7 +443,7 @@ test "every page setting is drawn right, or refused because a name has no room" 
   if (column - page.type_size * 500) * 2_048 >= 702 * page.type_size * 100 {
     expect_right_files(sample)
   } else {
-    expect files_of(sample, samples.example_widths()) fails Mistake { .. }
+    expect files_of(sample) fails Mistake { .. }
   }
 }
 
@@ -603,8 +574,7 @@ test "markup, double spaces and either way of typing an accent come through unch
 }
 
 test "there's one overlay for each version, and nothing on it is filled in" {
-  overlays = files_of(samples.example(), samples.example_widths())
-    .filter((name, _) => name.starts_with("overlays/"))
+  overlays = files_of(samples.example()).filter((name, _) => name.starts_with("overlays/"))
   expect overlays.size == 14
   for _, svg in overlays {
     for line in svg.lines() {
@@ -637,20 +607,23 @@ fn with_pages(pages: [Size]) -> Election {
 }
 
 test "a ten-page ballot's files are numbered from 01" {
-  names =
-    names_in(files_of(with_pages([10]), samples.example_widths()), each("ballots/d0", "overlays"))
+  names = names_in(files_of(with_pages([10])), each("ballots/d0", "overlays"))
   expect names.size == 10
   expect names[0] == "version-001-page-01.svg" and names[9] == "version-001-page-10.svg"
 }
 
 // Returns the version and the page that are printed at the foot of a sheet.
 fn numbers_on(svg: Str) -> (Int, Int) {
-  label = svg.lines().last_where(line => line.ends_with("</text>")) else panic("it has a label")
-  numbers = label.split_in(around_numbers).filter_map(part => part.to_int()).last_items(4)
-  (numbers[0], numbers[1])
+  [version, page, _pages, _mark] = label_on(svg)
+      .split_in(around_numbers)
+      .filter_map(part => part.to_int()) else {
+    panic("a label has four numbers")
+  }
+
+  (version, page)
 }
 
-const around_numbers = ascii_set("> (/)<")
+const around_numbers = ascii_set(" (/)")
 
 fn expect_sorted_as_printed(files: Map<Text, Text>, sample: Election) {
   for folder in sample.districts.map(district => "ballots/{district.id}") + ["overlays"] {
@@ -661,7 +634,7 @@ fn expect_sorted_as_printed(files: Map<Text, Text>, sample: Election) {
 
 test "files sort in the order of their pages, however many each version has" {
   sample = with_pages([each(2, 9, 10, 11, 99, 100), 3])
-  files = files_of(sample, samples.example_widths())
+  files = files_of(sample)
   expect_sorted_as_printed(files, sample)
   expect names_in(files, "ballots/d1")[0] == "version-002-page-1.svg"
 }
@@ -678,15 +651,9 @@ test "files sort in the order of their versions, however many the run has" {
   sample.contests[1] = samples.contest(1, 31)
   sample.contests[2] = samples.contest(2, 33)
   sample.districts[1].ballots = count - 1
-  files = files_of(sample, samples.example_widths())
+  files = files_of(sample)
   expect_sorted_as_printed(files, sample)
   expect names_in(files, "ballots/d0") == [first]
-}
-
-// Returns the label at the foot of a ballot or an overlay, without an overlay's equals sign.
-fn label_on(svg: Str) -> Text {
-  label = readback.page(svg).loose_texts.last() else panic("it has a label")
-  label.text.trim_prefix(" = ")
 }
 
 fn labels_in(files: Map<Text, Text>, folder: Str) -> Set<Text> {
@@ -695,9 +662,9 @@ fn labels_in(files: Map<Text, Text>, folder: Str) -> Set<Text> {
 
 test "once another district gets large print, no new overlay has an old ballot's label" {
   var sample = samples.example()
-  before = files_of(sample, samples.example_widths())
+  before = files_of(sample)
   sample.districts[0].page = samples.large_print
-  after = files_of(sample, samples.example_widths())
+  after = files_of(sample)
   label = label_on(before["ballots/away/version-013-page-1.svg"])
   expect not labels_in(after, "overlays").has(label)
 }
@@ -753,7 +720,7 @@ test "a ballot has the label of another run's overlay only if the two runs' shee
 ) {
   everyone = Voters { contests: 31, ballots: 2 }
   first = samples.generated(rule, [sizes[0], sizes[1], 0, 1, 1], [voters, everyone])
-  before = files_of(first, samples.example_widths())
+  before = files_of(first)
   ballots = labels_in(before, "ballots")
   for revision in revisions {
     var sample = copy first, widths = samples.example_widths()
@@ -766,7 +733,7 @@ test "a ballot has the label of another run's overlay only if the two runs' shee
 
 // If the checksum changes and the mark doesn't, raise `run_mark.edition`.
 test "the example's mark stands for the same sheets in every release" {
-  files = files_of(samples.example(), samples.example_widths())
+  files = files_of(samples.example())
   checksum = xxh.xxh32(ballots_and_overlays(files).values().join(""))
   expect (listed_mark(files), checksum) == ("665026", 1_071_067_235)
 }

@@ -1,6 +1,7 @@
 import ./election { District }
 import ./rotation { Rule }
 import ./samples { Candidates, TypedName, Voters }
+import ./saved
 import ./wording { Name }
 
 test "the print order gives each district's versions and copies" {
@@ -53,11 +54,10 @@ test "the print order says which rule was followed" {
 // Returns who is first on each copy that the print order asks for, if it has the contest.
 fn firsts_as_printed(sample: Election, plan: Plan, contest: Int) -> List<Int> {
   var firsts = List<Int>()
-  for line in text(sample, plan).lines() {
-    ["version", number, copies, _] = line.replace(":", "").words().list() else continue
-    version = plan.versions.keys()[(number.to_int() else panic("it's a number")) - 1]
+  for copies in saved.stacks_in(text(sample, plan)).values().flat_map(stack => stack) {
+    version = plan.versions.keys()[copies.version - 1]
     if version.listings.first_where(listing => listing.contest == contest) is some(listing) {
-      firsts.grow_by(copies.to_int() else panic("it's a number"), listing.first)
+      firsts.grow_by(copies.count, listing.first)
     }
   }
 
@@ -81,21 +81,16 @@ fn suggestions_by_counting(sample: Election) -> List<Text> {
   lines
 }
 
-// Reads each district's versions off the print order, as the clerk would.
+// Returns the warnings of too few copies that the print order's own numbers call for.
 fn rare_as_printed(sample: Election) -> List<Text> {
   var found = List<Text>()
-  for part in text(sample, versions.plan(sample)).split_text("\n\n").list()[1..] {
-    lines = part.lines()
-    if lines.size == 2 { continue }
-    for line in lines[1..] {
-      ["version", number, "1" | "2" | "3" | "4", _] =
-        line.replace(":", "").words().list() else continue
-      found.push(
-        "district {lines[0].cut(':').0}: version {number} has fewer than 5 copies, "
-          + "so its number could identify a voter"
-      )
-      break
-    }
+  for district, stack in saved.stacks_in(text(sample, versions.plan(sample))) {
+    if stack.size == 1 { continue }
+    rare = stack.first_where(copies => copies.count is 1..=4) else continue
+    found.push(
+      "district {district}: version {rare.version} has fewer than 5 copies, "
+        + "so its number could identify a voter"
+    )
   }
 
   found
