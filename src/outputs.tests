@@ -1,216 +1,15 @@
 // These tests read the finished files back, and compare them with what the clerk supplied.
 import xxh
 import ./election { Contest, District, OwnPage }
+import ./folder_inspection { expect_right_files, model_page }
 import ./grid { Grid }
-import ./inspection
 import ./mistake { Mistake }
-import ./readback { Frame, Group, Page, joined }
 import ./rotation { Rule }
 import ./samples { Candidates, Voters, Widths, WriteIns }
 import ./saved { files_of, label_on, listed_mark, names_in, pages_in }
 import ./tally_inspection
 import ./versions
 import ./wording { Name, Wording }
-
-fn said(words: Wording) -> Text { "{words.nation} {words.english}".replace("\n\n", " ") }
-
-const write_in = Wording { nation: "Yį́zhi ʼádęłki", english: "Write-in" }  // as in the example
-
-// Returns the wording beside each oval, from the top.
-fn names_from(contest: Contest, first: Int) -> List<Text> {
-  names = contest.candidates.map(name => name.parts().join(" "))
-    + contest.answers.map(answer => said(answer))
-  lines = if contest.write_ins { contest.vote_for else 0 } else { 0 }
-  names[first..] + names[..first] + List.filled(lines, said(write_in))
-}
-
-fn expect_contest(group: Group, contest: Contest, first: Int) {
-  var words: List<Text> = [said(contest.title), said(contest.instruction)]
-  if contest.question is some(question) { words.push(said(question)) }
-  expect joined(group.texts) == (words + names_from(contest, first)).join(" ")
-  expect group.names() == names_from(contest, first)
-}
-
-fn are_apart(a: Frame, b: Frame) -> Bool { a.right < b.left or a.bottom < b.top }
-
-fn expect_tidy(page: Page, format: Grid) {
-  row = format.type_size * 140
-  for at, group in page.groups {
-    frame = group.frame()
-    expect 4_800 <= frame.left and frame.right <= format.paper.width - 4_800
-    expect frame.width() == (format.paper.width - 8_700) / format.columns - 900
-    expect frame.bottom <= format.paper.height - 4_800
-    expect page.groups[..at].all(earlier => are_apart(earlier.frame(), frame))
-    expect page.loose_texts.all(text => text.y < frame.top or text.y - row > frame.bottom)
-    for line, text in group.texts {
-      expect frame.left < text.x and text.frame().right < frame.right
-      expect text.size == format.type_size * 100
-      expect frame.top < text.y - row and text.y < frame.bottom
-      expect line == 0 or group.texts[line - 1].y + row <= text.y
-    }
-
-    // An oval is as tall as the type, so that there's something to fill in.
-    for oval in readback.frames_of(group.shapes, :oval) {
-      expect oval.width() == format.type_size * 170 and oval.height() == format.type_size * 100
-    }
-
-    for (x, y) in group.ovals() {
-      expect x == frame.left + format.type_size * 280 and (y - 4_800) % row == row / 2
-    }
-  }
-}
-
-// A limit is shown just if the clerk gave one, and is within a quarter of a row of its heading.
-fn expect_limit(film: Group, contest: Contest) {
-  shown = film.texts.filter(text => text.is_limit())
-  expect joined(shown) == (contest.vote_for.map(limit => "max {limit}") else "")
-  box = film.frame()
-  for text in shown {
-    expect box.left < text.frame().left and text.frame().right < box.right
-    expect 0 < box.top - text.y < film.texts[0].size * 35 / 100
-  }
-}
-
-// Lays each page of the overlay on the ballot's, and reads the tally number beside every oval.
-fn expect_matching(overlays: [Page], ballot: [Page], contests: [Contest]) {
-  expect overlays.size == ballot.size
-  var slot = 0
-  for page, film in overlays {
-    inspection.expect_lined_up(film, ballot[page])
-    inspection.expect_see_through(film, ballot[page])
-    inspection.expect_clear(ballot[page], "#000")
-    inspection.expect_clear(film, "#c4161c")
-
-    // The first group of the first page is the instructions.
-    under = ballot[page].groups[Int(page == 0)..]
-    expect film.groups.size == under.size
-    expect film.loose_texts.last()?.text == " = {ballot[page].loose_texts.last()?.text else ""}"
-    for at, group in film.groups {
-      expect group.frame() == under[at].frame() and group.ovals() == under[at].ovals()
-      expect group.names() == under[at].names()
-      expect joined(group.texts).starts_with(said(contests[slot].title))
-      expect_limit(group, contests[slot])
-      for place, (x, y) in group.ovals() {
-        [number] = group.texts.filter(text => text.x < x and y < text.y < y + 1_000) else {
-          panic("each oval has one number")
-        }
-
-        if under[at].names()[place] == said(write_in) {
-          expect number.text == "W"
-          inspection.expect_room_to_write(film, ballot[page], under[at], place)
-          continue
-        }
-
-        tally = number.text.to_int() else panic("it's a number")
-        expect names_from(contests[slot], 0)[tally - 1] == under[at].names()[place]
-      }
-
-      slot += 1
-    }
-  }
-}
-
-// Returns what the proofreading list has to say of a version, going by its ballot's pages.
-fn ovals_on(pages: [Page], contests: [Contest]) -> Text {
-  var out = "", slot = 0
-  for done, page in pages {
-    for group in page.groups[Int(done == 0)..] {
-      contest = contests[slot]
-      (column, _) = inspection.count_marks(page, group.ovals()[0])
-      out.add("      {contest.id}, page {done + 1}, column {column}\n")
-      for place, name in group.names() {
-        (_, row) = inspection.count_marks(page, group.ovals()[place])
-        choice = names_from(contest, 0).find(name) else panic("it's one of the clerk's names")
-        tally = match contest.choices().get(choice) {
-          some(found) => "{choice + 1}  {found.parts().join(" / ")}"
-          none => "W  {write_in.nation} / {write_in.english}"
-        }
-
-        out.add("        row {"{row}".pad_start(2)}  tally {tally}\n")
-      }
-
-      slot += 1
-    }
-  }
-
-  out
-}
-
-// Returns the districts and the ovals that the proofreading list gives for a version.
-fn listed(files: Map<Text, Text>, version: Int) -> (Text, Text) {
-  [_, rest] = files["proofreading.txt"].split_text("\n[ ] version {version}: ").list() else {
-    panic("a version is listed once")
-  }
-
-  (districts, ovals) = rest.cut_text("\n[ ] ").0.cut('\n')
-  (districts, ovals else "")
-}
-
-// Returns the districts that have a ballot of this version.
-fn districts_with(files: Map<Text, Text>, sample: Election, version: Int) -> Text {
-  start = "version-{version.zero_pad(3)}-page-"
-  ids = sample.districts.map(district => Text(district.id))
-  ids.filter(id => names_in(files, "ballots/{id}").any(name => name.starts_with(start))).join(", ")
-}
-
-// Returns the wording of one size that's outside the boxes.
-fn in_size(page: Page, size: Int) -> Text {
-  joined(page.loose_texts.filter(text => text.size == size and text.width is not none))
-}
-
-// Starts from the election's page, and changes each setting that the district gives.
-fn model_page(sample: Election, district: District) -> Grid {
-  var page = sample.page
-  own = district.page else return page
-  if own.paper is some(paper) { page.paper = paper }
-  if own.columns is some(columns) { page.columns = columns }
-  if own.type_size is some(type_size) { page.type_size = type_size }
-  page
-}
-
-fn expect_right_files(sample: Election, widths: Widths = samples.example_widths()) {
-  files = files_of(sample, widths)
-  plan = versions.plan(sample)
-  mark = listed_mark(files)
-  var page_count = 0
-  for at, district in sample.districts {
-    contests = sample.contests.filter(contest => district.contests.has(contest.id))
-    format = model_page(sample, district)
-    tally_inspection.expect_sheets(files, sample, district, widths)
-    for version, _ in plan.stacks[at] {
-      number = plan.number(version)
-      pages = pages_in(files, "ballots/{district.id}", number)
-      page_count += pages.size
-      overlays = pages_in(files, "overlays", number)
-      expect_matching(overlays, pages, contests)
-      expect listed(files, number)
-        == (districts_with(files, sample, number), ovals_on(pages, contests))
-      for page in pages + overlays {
-        inspection.expect_paper(page, format.paper)
-        inspection.expect_true_to_font(page, widths)
-      }
-
-      groups = pages.flat_map(page => page.groups)
-      expect groups.size == 1 + contests.size
-      expect joined(groups[0].texts) == said(sample.instructions)
-      for slot, contest in contests {
-        expect_contest(groups[1 + slot], contest, version.listings[slot].first)
-      }
-
-      for done, page in pages {
-        expect_tidy(page, format)
-        foot = if done + 1 < pages.size { "{said(sample.continued)} " } else { "" }
-        label = "{number} ({done + 1}/{pages.size}) {mark}"
-        expect joined(page.loose_texts)
-          == "{said(sample.title)} {said(district.name)} {foot}{label}"
-        expect in_size(page, format.type_size * 140) == said(sample.title)
-        expect in_size(page, format.type_size * 100) == "{said(district.name)} {foot}".trim()
-      }
-    }
-  }
-
-  expect files.count((name, _) => name.starts_with("ballots/")) == page_count
-}
 
 table Format | page: Grid {
   usual      | Grid {}

@@ -1,9 +1,8 @@
 // What a counter with a ruler checks on a district's tally sheets.
 import ./election { Contest, District, Election }
-import ./inspection
+import ./inspection { said }
 import ./readback { Frame, Group, Page, frames_of, joined }
 import ./samples { Widths }
-import ./wording { Wording }
 
 // The boxes that are side by side across the page, and what each of them says.
 data Band { boxes: List<Frame>, says: List<Text> }
@@ -19,14 +18,10 @@ fn bands(group: Group) -> List<Band> {
   })
 }
 
-fn said(words: Wording) -> Text { "{words.nation} {words.english}".replace("\n", " ") }
-
 // Returns what the boxes of each of a contest's rows have to say.
 fn rows_for(contest: Contest) -> List<List<Text>> {
   var rows = List<List<Text>>()
-  names = contest.candidates.map(name => name.parts().join(" ").replace("\n", " "))
-    + contest.answers.map(it => said(it))
-  for at, name in names { rows.push(["{at + 1}", name, "", ""]) }
+  for at, name in inspection.choices_said(contest) { rows.push(["{at + 1}", name, "", ""]) }
   if contest.write_ins and contest.vote_for is some(limit) {
     rows.grow_by(limit + 2, ["W", "", "", ""])
   }
