@@ -5,19 +5,13 @@ import ./folder_inspection { expect_right_files, model_page }
 import ./grid { Grid }
 import ./mistake { Mistake }
 import ./rotation { Rule }
-import ./samples { Candidates, Voters, Widths, WriteIns }
+import ./samples {
+  Candidates, Choice, FewCandidates, Format, Voters, Widths, WriteIns, one_district,
+}
 import ./saved { files_of, label_on, listed_mark, names_in, pages_in }
 import ./tally_inspection
 import ./versions
 import ./wording { Name, Wording }
-
-table Format | page: Grid {
-  usual      | Grid {}
-  narrow     | Grid { paper: :a4, columns: 3, type_size: 10 }
-  large      | Grid { paper: :letter, columns: 1, type_size: 14 }
-  long       | Grid { paper: :legal, columns: 2, type_size: 13 }
-  small      | Grid { paper: :tabloid, columns: 4, type_size: 6 }
-}
 
 test "the example's ballots and overlays read back as the clerk wrote them" {
   expect_right_files(Election { ..samples.example(), page: each(Format.all).page })
@@ -30,16 +24,6 @@ test "any election's ballots and overlays read back" (
   format: Format,
 ) {
   expect_right_files(Election { ..samples.generated(rule, sizes, districts), page: format.page })
-}
-
-// Any mix of these has room for a generated contest.
-table Choice     | page: OwnPage? {
-  no_page        | none
-  no_settings    | OwnPage {}
-  large_print    | OwnPage { paper: :legal, columns: 1, type_size: 18 }
-  only_paper     | OwnPage { paper: :tabloid }
-  only_columns   | OwnPage { columns: 2 }
-  only_type_size | OwnPage { type_size: 10 }
 }
 
 test "each district's ballots and overlays read back on its own page" (
@@ -116,8 +100,6 @@ fn names_on(files: Map<Text, Text>, folder: Str, version: Int) -> List<Text> {
     pages_in(files, folder, version).flat_map(page => page.groups).flat_map(group => group.texts)
   texts.map(it => it.text).filter(text => text.starts_with("Name") or text.to_int() is not none)
 }
-
-type FewCandidates = Int where 1 <= it <= 4
 
 test "write-in lines change no order, tally number, version or warning" (
   rule: Rule,
@@ -224,17 +206,10 @@ test "wording that fills its lines stays inside its box and the margins, in any 
 test "every page setting is drawn right, or refused because a name has no room" {
   page = Grid { paper: each(grid.Paper.all), columns: each(1..=4), type_size: each(6..=24) }
   short = Wording { nation: "i\u{328}\u{301}", english: "l" }
-  var sample =
-    samples.generated(samples.example().rotation, [1; 5], [Voters { contests: 31, ballots: 1 }])
-  sample = Election { ..sample, page, title: short, instructions: short, continued: short }
+  var sample = samples.worded_in(short, 5, page)
   for edit contest in sample.contests {
-    contest = Contest {
-      id: contest.id,
-      title: short,
-      instruction: short,
-      vote_for: 99,
-      candidates: [:both(short), :same("l")],
-    }
+    contest.vote_for = 99
+    contest.candidates.push(:same("l"))
   }
 
   // Columns are 9 points apart. The oval and the padding take 5 ems, and a bold l 702/2048 of one.
@@ -257,12 +232,6 @@ fn expect_tally_sheets(sample: Election, widths: Widths = samples.example_widths
   files = files_of(sample, widths)
   tally_inspection.expect_sheets(files, sample, sample.districts[0], widths)
   names_in(files, "tally/d0")
-}
-
-fn one_district(contests: [Contest], page: Grid) -> Election {
-  ids = contests.map(contest => contest.id)
-  district = District { id: "d0", name: samples.both("Name"), contests: ids, ballots: 1 }
-  Election { ..samples.example(), page, contests: copy contests, districts: [district] }
 }
 
 type ManyCandidates = Int where 0 <= it <= 40
@@ -303,21 +272,8 @@ test "whatever fills a ballot fits its tally sheets, with widths for none of the
   // With narrow words, only their height can make the type shrink.
   width = each(page.full_width(), 6 * page.em())
   short = slab(page, page.em(), 0)
-  contest = Contest {
-    id: "c",
-    title: short,
-    instruction: short,
-    vote_for: 99,
-    candidates: [:both(short)],
-  }
-
-  var sample = Election {
-    ..one_district([contest], page),
-    title: short,
-    instructions: short,
-    continued: short,
-  }
-
+  var sample = samples.worded_in(short, 1, page)
+  sample.contests[0].vote_for = 99
   sample.districts[0].name = short
   spare = page.rows() - 16
   match each("title", "district", "heading", "name") {
@@ -335,26 +291,20 @@ test "a name and a contest that each fill a page of their own still fit the elec
   wide = Grid { paper: :tabloid, columns: 1, type_size: 6 }
   short = slab(wide, wide.em(), 0)
   name = slab(wide, wide.full_width() - 5 * wide.em(), wide.rows() - 16)
-  small = Contest { id: "small", title: short, instruction: short, candidates: [:same("A")] }
-  large = Contest { ..small, id: "large", vote_for: 99, candidates: [:both(name)] }
   page = Grid { paper: each(grid.Paper.all), columns: 4, type_size: 24 }
-  sample = Election {
-    ..one_district([small, large], page),
-    title: short,
-    instructions: short,
-    continued: short,
-    districts: [
-      District { id: "d0", name: short, contests: ["large"], ballots: 1, page: samples.roomy },
-      District {
-        id: "d1",
-        name: slab(wide, wide.full_width(), wide.rows() - 15),
-        contests: ["small"],
-        ballots: 1,
-        page: OwnPage { ..samples.roomy, columns: 2 },
-      },
-    ],
-  }
-
+  var sample = samples.worded_in(short, 2, page)
+  sample.contests[0].candidates = [:same("A")]
+  sample.contests[1] = Contest { ..sample.contests[1], vote_for: 99, candidates: [:both(name)] }
+  sample.districts = [
+    District { id: "d0", name: short, contests: ["c1"], ballots: 1, page: samples.roomy },
+    District {
+      id: "d1",
+      name: slab(wide, wide.full_width(), wide.rows() - 15),
+      contests: ["c0"],
+      ballots: 1,
+      page: OwnPage { ..samples.roomy, columns: 2 },
+    },
+  ]
   files = files_of(sample, slab_widths())
   for district in sample.districts {
     tally_inspection.expect_sheets(files, sample, district, slab_widths(), smallest: 150)
@@ -387,22 +337,13 @@ test "there's one overlay for each version, and nothing on it is filled in" {
 // Each district's ballot has that many pages, since the instructions and each contest take one.
 fn with_pages(pages: [Size]) -> Election {
   short = Wording { nation: "a", english: "b" }
-  contests = List.filled_by(pages.max() else 0, at => {
-    Contest { id: "c{at}", title: short, instruction: short, candidates: [:both(short)] }
+  sample = samples.worded_in(short, pages.max() else 0, Grid { columns: 1, type_size: 24 })
+  districts = List.filled_by(pages.size, at => {
+    ids = sample.contests[..pages[at] - 1].map(contest => contest.id)
+    District { id: "d{at}", name: samples.both("{at}a"), contests: ids, ballots: 1 }
   })
 
-  Election {
-    ..samples.example(),
-    title: short,
-    instructions: short,
-    continued: short,
-    page: Grid { columns: 1, type_size: 24 },
-    contests,
-    districts: List.filled_by(pages.size, at => {
-      ids = contests[..pages[at] - 1].map(contest => contest.id)
-      District { id: "d{at}", name: samples.both("{at}a"), contests: ids, ballots: 1 }
-    }),
-  }
+  Election { ..sample, districts }
 }
 
 test "a ten-page ballot's files are numbered from 01" {

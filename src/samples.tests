@@ -3,6 +3,7 @@ import json { Json }
 import unicode
 import ./election { Contest, District, Election, OwnPage }
 import ./font { Font }
+import ./grid { Grid }
 import ./mistake { Mistake }
 import ./rotation { Rule }
 import ./wording { Name, Wording }
@@ -40,6 +41,7 @@ pub fn both(text: Str) -> Wording { Wording { nation: "{text}\u{328}\u{301}", en
 
 // With no candidates, a contest is a question.
 pub type Candidates = Int where 0 <= it <= 7
+pub type FewCandidates = Int where 1 <= it <= 4
 pub type FewBallots = Int where 1 <= it <= 40
 
 // Bit n of `contests` says whether the district votes on contest n.
@@ -71,6 +73,21 @@ pub fn contest(at: Int, candidates: Size) -> Contest {
   }
 }
 
+pub fn one_district(contests: [Contest], page: Grid) -> Election {
+  ids = contests.map(contest => contest.id)
+  district = District { id: "d0", name: both("Name"), contests: ids, ballots: 1 }
+  Election { ..example(), page, contests: copy contests, districts: [district] }
+}
+
+// One district's election, whose wording is all `short`. Each contest has one candidate.
+pub fn worded_in(short: Wording, contests: Size, page: Grid) -> Election {
+  listed = List.filled_by(contests, at => {
+    Contest { id: "c{at}", title: short, instruction: short, candidates: [:both(short)] }
+  })
+
+  Election { ..one_district(listed, page), title: short, instructions: short, continued: short }
+}
+
 pub type WriteIns = Int where 0 <= it <= 2
 
 // Gives each contest that many write-in lines. A question that gets some loses its answers, and so
@@ -82,6 +99,24 @@ pub fn with_write_ins(take sample: Election, lines: [WriteIns; 5]) -> Election {
   }
 
   sample
+}
+
+pub table Format | page: Grid {
+  usual          | Grid {}
+  narrow         | Grid { paper: :a4, columns: 3, type_size: 10 }
+  large          | Grid { paper: :letter, columns: 1, type_size: 14 }
+  long           | Grid { paper: :legal, columns: 2, type_size: 13 }
+  small          | Grid { paper: :tabloid, columns: 4, type_size: 6 }
+}
+
+// Any mix of these has room for a generated contest.
+pub table Choice | page: OwnPage? {
+  no_page        | none
+  no_settings    | OwnPage {}
+  large_print    | OwnPage { paper: :legal, columns: 1, type_size: 18 }
+  only_paper     | OwnPage { paper: :tabloid }
+  only_columns   | OwnPage { columns: 2 }
+  only_type_size | OwnPage { type_size: 10 }
 }
 
 pub const large_print = OwnPage { columns: 1, type_size: 18 }
