@@ -3,11 +3,11 @@
 import ./election { Election, OwnPage }
 import ./folder_inspection { expect_right_files, model_page }
 import ./mistake { Mistake }
-import ./print_order
 import ./rotation { Rule }
 import ./samples { Candidates, Choice, FewCandidates, Format, Voters, WriteIns }
 import ./saved { files_of, names_in, pages_in }
 import ./versions
+import ./warnings
 import ./wording { Name, Wording }
 
 test "the example's ballots and overlays read back as the clerk wrote them" {
@@ -110,7 +110,7 @@ test "write-in lines change no order, tally number, version or warning" (
   after = files_of(sample)
   expect after["print-order.txt"] == before["print-order.txt"]
   plan = versions.plan(plain)
-  expect print_order.warnings(sample, versions.plan(sample)) == print_order.warnings(plain, plan)
+  expect warnings.all(sample, versions.plan(sample)) == warnings.all(plain, plan)
   for version in 1..=plan.versions.size {
     for folder in ["ballots/d0", "ballots/d1", "overlays"] {
       expect names_on(after, folder, version) == names_on(before, folder, version)
@@ -130,7 +130,7 @@ fn stack_on_paper(files: Map<Text, Text>, district: Str) -> List<List<Text>> {
 // Pages renumber the versions, so this names each by its order of candidates.
 fn warnings_by_order(sample: Election) -> Text {
   plan = versions.plan(sample)
-  var given = print_order.warnings(sample, plan).join("\n")
+  var given = warnings.all(sample, plan).join("\n")
   for version in plan.versions {
     given = given.replace("version {plan.number(version)} ", "{version.listings} ")
   }

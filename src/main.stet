@@ -11,6 +11,7 @@ import ./outputs
 import ./print_order
 import ./typeset { Typesets }
 import ./versions { Plan }
+import ./warnings
 
 // Lays out two-language ballots for each voting district, and prints how many of each to print.
 data Options {
@@ -46,7 +47,7 @@ fn save(folder: Path, parsed: Election, widths: Font, sets: Typesets, plan: Plan
 
 fn run(options: Options) {
   // Whatever fails later, ballots aren't saved without their warnings.
-  claim after save returned _ { print_order.warnings called }
+  claim after save returned _ { warnings.all called }
 
   parsed = election.parse(io.read(options.election.path())) catch Mistake(mistake) {
     fail mistake.at("{options.election}")
@@ -76,9 +77,7 @@ fn run(options: Options) {
 }
 
 fn warn(parsed: Election, plan: Plan) {
-  for warning in print_order.warnings(parsed, plan) {
-    io.print_error("ballots: warning: {warning}")
-  }
+  for warning in warnings.all(parsed, plan) { io.print_error("ballots: warning: {warning}") }
 }
 
 fn main() -> u8 {

@@ -4,6 +4,7 @@ import ./election { Contest, Election }
 import ./flow { Placed }
 import ./font
 import ./layout
+import ./rotation
 import ./typeset { Typeset, Typesets }
 import ./versions { Plan, Version }
 import ./wording { Name, Wording }
@@ -119,7 +120,7 @@ fn first_places(election: Election, plan: Plan) -> Text {
   for at, contest in election.contests {
     if contest.candidates.is_empty() { continue }
     counts = plan.first_places(election, at)
-    verdict = if versions.are_equal(counts) { "equal" } else { "NOT EQUAL" }
+    verdict = if rotation.are_equal_shares(counts) { "equal" } else { "NOT EQUAL" }
     out.add("\n[ ] {heading(contest)} ({verdict})\n")
     for choice, name in contest.candidates {
       out.add("{counts[choice].with_commas().pad_start(12)}  {one_line(name)}\n")

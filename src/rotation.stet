@@ -26,6 +26,9 @@ pub spec fn is_fair_share(share: Int, total: Int, candidates: Int) -> Bool {
   total - candidates < share * candidates < total + candidates
 }
 
+// True if every candidate has as many first places as every other.
+pub fn are_equal_shares(first_places: [Int]) -> Bool { first_places.min() == first_places.max() }
+
 // Returns the candidates from top to bottom.
 pub fn order(first: Int, candidates: Size) -> List<Int> {
   require 0 <= first < candidates

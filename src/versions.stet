@@ -107,8 +107,6 @@ pub fn Plan.first_places(self, election: Election, contest: Int) -> List<Int> {
   counts
 }
 
-pub fn are_equal(counts: [Int]) -> Bool { counts.min() == counts.max() }
-
 // True if the candidates of each of the district's contests can share `ballots` equally.
 spec fn is_whole(contests: [Contest], district: District, ballots: Int) -> Bool {
   every contest in contests {
