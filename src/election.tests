@@ -164,6 +164,15 @@ test "a candidate can't read the same as the write-in line below" {
   expect verdict_after(`"Ruth Alder"`, name) == "accepted"
 }
 
+test "the write-in line is compared with the candidates, and not after them" {
+  twins = `"Ruth", {"nation": "Ruth", "english": "Ruth"}`
+  expect verdict_after(`"Irene Stone"`, twins) == `contest council-hills: "Ruth" is listed twice`
+
+  // Whole names are compared before their languages are.
+  expect verdict_after(`"Irene Stone"`, twins + `, "Yį́zhiʼádęłki Write-in"`)
+    == `contest council-hills: "Yį́zhi ʼádęłki Write-in" is listed twice`
+}
+
 test "a character that can't be seen is named, with its position" {
   expect verdict_after("To vote", "To v\u{200e}ote")
     == `"instructions.english": has a control character or a damaged one: U+200E at character 5`
