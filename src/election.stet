@@ -129,19 +129,77 @@ pub fn parse(source: [u8]) -> Election {
   }
 
   if election.districts.is_empty() { fail Mistake { message: "there are no districts" } }
-  refuse_repeats("contests", election.contests.map(contest => Text(contest.id)))
-  refuse_repeats("districts", election.districts.map(district => Text(district.id)))
+  refuse_repeated_texts("contests", election.contests.map(contest => Text(contest.id)))
+  refuse_repeated_texts("districts", election.districts.map(district => Text(district.id)))
   for district in election.districts { check_district(election, district) }
   for contest in election.contests { check_contest(election, contest) }
   if election.write_in is not none and not election.contests.any(contest => contest.write_ins) {
     fail Mistake { message: "write_in: no contest has write_ins" }
   }
 
-  refuse_same_names(election.districts)
+  refuse_repeated_district_names(election.districts)
   election
 }
 
-fn refuse_same_names(districts: [District]) {
+fn check_district(election: Election, district: District) {
+  place = "district {district.id}"
+  if district.contests.is_empty() { fail Mistake { message: "{place}: it has no contests" } }
+  refuse_repeated_texts(place, district.contests.map(id => Text(id)))
+  for id in district.contests {
+    if not election.contests.any(contest => contest.id == id) {
+      fail Mistake { message: "{place}: there's no contest {id}" }
+    }
+  }
+}
+
+fn check_contest(election: Election, contest: Contest) {
+  claim if succeeds { has_different_choices(contest) }
+
+  place = "contest {contest.id}"
+
+  // A write-in line is a choice too, so no candidate may read as its wording.
+  var names = copy contest.candidates
+  if contest.write_ins { names.push(:both(write_in_for(place, contest, election))) }
+  refuse_repeated_candidates(place, names)
+  refuse_repeated_answers(place, contest.answers)
+  if not election.districts.any(district => district.contests.has(contest.id)) {
+    fail Mistake { message: "{place}: no district votes on it" }
+  }
+}
+
+// Returns the wording of a contest's write-in lines, or fails if it can't have them.
+fn write_in_for(place: Str, contest: Contest, election: Election) -> Wording {
+  if not contest.answers.is_empty() {
+    fail Mistake { message: "{place}: it can't have both write_ins and answers" }
+  }
+
+  if contest.vote_for is none {
+    fail Mistake { message: "{place}: write_ins needs vote_for" }
+  }
+
+  election.write_in
+    else fail Mistake { message: "{place}: write_ins needs the election's write_in wording" }
+}
+
+// Candidates are repeats if their names read the same from top to bottom, or in both languages.
+fn refuse_repeated_candidates(place: Str, names: [Name]) {
+  claim if succeeds { read_differently(names.map(name => name.in_full())) }
+
+  refuse_repeated_texts(place, names.map(name => name.in_full()))
+  var seen = Set<(Text, Text)>()
+  for name in names {
+    if not seen.add(name.readings()) { fail listed_twice(place, name.parts()[0]) }
+  }
+}
+
+// Answers are repeats if they read the same in either language, since a voter may read only one.
+fn refuse_repeated_answers(place: Str, answers: [Wording]) {
+  refuse_repeated_texts(place, answers.map(answer => Text(answer.nation)))
+  refuse_repeated_texts(place, answers.map(answer => Text(answer.english)))
+}
+
+// Districts' names are repeats if they read the same in both languages.
+fn refuse_repeated_district_names(districts: [District]) {
   claim if succeeds { have_different_names(districts) }
 
   var seen = Map<(Text, Text), Id>()
@@ -157,68 +215,18 @@ fn refuse_same_names(districts: [District]) {
   }
 }
 
-fn check_district(election: Election, district: District) {
-  place = "district {district.id}"
-  if district.contests.is_empty() { fail Mistake { message: "{place}: it has no contests" } }
-  refuse_repeats(place, district.contests.map(id => Text(id)))
-  for id in district.contests {
-    if not election.contests.any(contest => contest.id == id) {
-      fail Mistake { message: "{place}: there's no contest {id}" }
-    }
-  }
-}
-
-fn check_contest(election: Election, contest: Contest) {
-  claim if succeeds { has_different_choices(contest) }
-
-  place = "contest {contest.id}"
-  if contest.write_ins { check_write_ins(place, contest, election.write_in) }
-  refuse_repeated_names(place, contest.candidates)
-
-  // A voter may read only one of the languages.
-  refuse_repeats(place, contest.answers.map(answer => Text(answer.nation)))
-  refuse_repeats(place, contest.answers.map(answer => Text(answer.english)))
-  if not election.districts.any(district => district.contests.has(contest.id)) {
-    fail Mistake { message: "{place}: no district votes on it" }
-  }
-}
-
-fn check_write_ins(place: Str, contest: Contest, write_in: Wording?) {
-  if not contest.answers.is_empty() {
-    fail Mistake { message: "{place}: it can't have both write_ins and answers" }
-  }
-
-  if contest.vote_for is none {
-    fail Mistake { message: "{place}: write_ins needs vote_for" }
-  }
-
-  words = write_in
-    else fail Mistake { message: "{place}: write_ins needs the election's write_in wording" }
-
-  // A write-in line is a choice too.
-  refuse_repeated_names(place, contest.candidates + [Name.both(words)])
-}
-
-// Names are repeats if they read the same from top to bottom, or in each of the languages.
-fn refuse_repeated_names(place: Str, names: [Name]) {
-  refuse_repeats(place, names.map(name => name.in_full()))
-  var seen = Set<(Text, Text)>()
-  for name in names {
-    if not seen.add(name.readings()) { fail listed_twice(place, name.parts()[0]) }
-  }
-}
-
-fn listed_twice(place: Str, name: Str) -> Mistake {
-  Mistake { message: "{place}: \"{name}\" is listed twice" }
-}
-
-fn refuse_repeats(place: Str, names: [Text]) {
-  claim if succeeds { read_differently(names) }
+// Refuses the first text that reads as an earlier one does. Ids are checked by this alone.
+fn refuse_repeated_texts(place: Str, texts: [Text]) {
+  claim if succeeds { read_differently(texts) }
 
   var seen = Set<Text>()
-  for at, name in names {
-    invariant every earlier in names[..at] { seen.has(wording.as_read(earlier)) }
+  for at, text in texts {
+    invariant every earlier in texts[..at] { seen.has(wording.as_read(earlier)) }
 
-    if not seen.add(wording.as_read(name)) { fail listed_twice(place, name) }
+    if not seen.add(wording.as_read(text)) { fail listed_twice(place, text) }
   }
+}
+
+fn listed_twice(place: Str, text: Str) -> Mistake {
+  Mistake { message: "{place}: \"{text}\" is listed twice" }
 }
