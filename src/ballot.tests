@@ -1,7 +1,8 @@
 // These tests read the finished ballots back, each under its overlay, and compare them with what
 // the clerk supplied.
-import ./election { Election, OwnPage }
-import ./folder_inspection { expect_right_files, model_page }
+import ./election { Election, OwnGrid }
+import ./folder_inspection { expect_right_files, model_grid }
+import ./grid { Paper }
 import ./mistake { Mistake }
 import ./rotation { Rule }
 import ./samples { Candidates, Choice, FewCandidates, Format, Voters, WriteIns }
@@ -11,7 +12,7 @@ import ./warnings
 import ./wording { Name, Wording }
 
 test "the example's ballots and overlays read back as the clerk wrote them" {
-  expect_right_files(Election { ..samples.example(), page: each(Format.all).page })
+  expect_right_files(Election { ..samples.example(), grid: each(Format.all).grid })
 }
 
 test "any election's ballots and overlays read back" (
@@ -20,7 +21,7 @@ test "any election's ballots and overlays read back" (
   districts: [Voters; 2],
   format: Format,
 ) {
-  expect_right_files(Election { ..samples.generated(rule, sizes, districts), page: format.page })
+  expect_right_files(Election { ..samples.generated(rule, sizes, districts), grid: format.grid })
 }
 
 test "each district's ballots and overlays read back on its own page" (
@@ -31,8 +32,8 @@ test "each district's ballots and overlays read back on its own page" (
   format: Format,
 ) {
   // With the same contests, only their pages keep the districts from sharing an overlay.
-  var sample = Election { ..samples.generated(rule, sizes, [voters; 3]), page: format.page }
-  for at, choice in choices { sample.districts[at].page = choice.page }
+  var sample = Election { ..samples.generated(rule, sizes, [voters; 3]), grid: format.grid }
+  for at, choice in choices { sample.districts[at].own_grid = choice.grid }
   expect_right_files(sample)
 }
 
@@ -51,25 +52,26 @@ test "a wide word of continued is refused just where a ballot would print it" (
 ) {
   rule = Rule { pace: :each_district, direction: :first_to_last }
   var sample = samples.generated(rule, sizes, districts.map(district => district.0))
-  sample.page = format.page
-  for at, (_, choice) in districts { sample.districts[at].page = choice.page }
+  sample.grid = format.grid
+  for at, (_, choice) in districts { sample.districts[at].own_grid = choice.grid }
 
   // A short word takes a line too, so it shows which ballots run to a second page.
   sample.continued = Wording { nation: "W", english: "More" }
   widths = samples.example_widths()
   files = files_of(sample, widths)
   spoiled = sample.districts.filter(district => {
-    page = model_page(sample, district)
-    long.letters * widths.bold["W"] * page.type_size * 100 > (page.paper.width - 9_600) * 2_048
+    grid = model_grid(sample, district)
+    long.letters * widths.bold["W"] * grid.type_size * 100 > (grid.paper.width - 9_600) * 2_048
       and names_in(files, "ballots/{district.id}").size > 1
   })
 
   word = "W".repeat(long.letters)
   sample.continued.nation = word
-  for page in sample.districts.map(district => model_page(sample, district)) {
-    on_page = spoiled.filter(district => model_page(sample, district) == page)
-    if on_page.is_empty() { continue }
-    owner = on_page.first_where(it => it.page is not none).map(it => "district {it.id}: ") else ""
+  for grid in sample.districts.map(district => model_grid(sample, district)) {
+    on_grid = spoiled.filter(district => model_grid(sample, district) == grid)
+    if on_grid.is_empty() { continue }
+    owner =
+      on_grid.first_where(it => it.own_grid is not none).map(it => "district {it.id}: ") else ""
     expect files_of(sample, widths) fails Mistake {
       message: "{owner}continued: \"{word}\" is too wide for its column: "
         + "use fewer columns or smaller type",
@@ -146,7 +148,7 @@ test "districts' pages change no order, tally number, tally sheet or warning" (
 ) {
   plain = samples.generated(rule, [sizes[0], sizes[1], sizes[2], sizes[3], sizes[4]], districts)
   var sample = copy plain
-  for at, choice in choices { sample.districts[at].page = choice.page }
+  for at, choice in choices { sample.districts[at].own_grid = choice.grid }
   before = files_of(plain)
   after = files_of(sample)
   for district in plain.districts {
@@ -164,10 +166,10 @@ test "there's room to write in a name at every type size" {
     [0, 2, 1, 1, 1],
     [Voters { contests: 7, ballots: 2 }],
   )
-  page = Grid { paper: :tabloid, columns: 1, type_size: each(6..=24) }
+  grid = Grid { paper: :tabloid, columns: 1, type_size: each(6..=24) }
   var sample = samples.with_write_ins(plain, [1, 2, 0, 0, 0])
-  expect_right_files(Election { ..sample, page })
-  sample.districts[0].page = OwnPage { ..samples.roomy, type_size: page.type_size }
+  expect_right_files(Election { ..sample, grid })
+  sample.districts[0].own_grid = OwnGrid { ..samples.roomy, type_size: grid.type_size }
   expect_right_files(sample)
 }
 
@@ -177,15 +179,15 @@ fn filling(word: Str, count: Int) -> Wording {
 }
 
 test "wording that fills its lines stays inside its box and the margins, in any font" {
-  format = each(Format.all).page
-  line = (format.paper.width - 9_600) / (format.type_size * 50)
-  column = line / format.columns
+  grid = each(Format.all).grid
+  line = (grid.paper.width - 9_600) / (grid.type_size * 50)
+  column = line / grid.columns
   var sample = samples.generated(
     samples.example().rotation,
     [0, 1, 2, 1, 1],
     [Voters { contests: 31, ballots: 2 }, Voters { contests: 2, ballots: 1 }],
   )
-  sample.page = format
+  sample.grid = grid
   sample.title = filling("Title", line)
   sample.districts[1].name = filling("Name", line)
   sample.continued = filling("More", line)
@@ -201,17 +203,17 @@ test "wording that fills its lines stays inside its box and the margins, in any 
 }
 
 test "every page setting is drawn right, or refused because a name has no room" {
-  page = Grid { paper: each(grid.Paper.all), columns: each(1..=4), type_size: each(6..=24) }
+  grid = Grid { paper: each(Paper.all), columns: each(1..=4), type_size: each(6..=24) }
   short = Wording { nation: "i\u{328}\u{301}", english: "l" }
-  var sample = samples.worded_in(short, 5, page)
+  var sample = samples.worded_in(short, 5, grid)
   for edit contest in sample.contests {
     contest.vote_for = 99
     contest.candidates.push(:same("l"))
   }
 
   // Columns are 9 points apart. The oval and the padding take 5 ems, and a bold l 702/2048 of one.
-  column = (page.paper.width - 9_600 - 900 * (page.columns - 1)) / page.columns
-  if (column - page.type_size * 500) * 2_048 >= 702 * page.type_size * 100 {
+  column = (grid.paper.width - 9_600 - 900 * (grid.columns - 1)) / grid.columns
+  if (column - grid.type_size * 500) * 2_048 >= 702 * grid.type_size * 100 {
     expect_right_files(sample)
   } else {
     expect files_of(sample) fails Mistake { .. }

@@ -63,17 +63,17 @@ pub spec fn has_write_ins_for(
   block: Block,
   contest: Contest,
   election: Election,
-  page: Grid,
+  grid: Grid,
 ) -> Bool {
   block.write_ins.size == (if contest.write_ins { contest.vote_for else 0 } else { 0 })
-    and every section in block.write_ins { is_write_in(section, election, page) }
+    and every section in block.write_ins { is_write_in(section, election, grid) }
 }
 
-spec fn is_write_in(section: Section, election: Election, page: Grid) -> Bool {
+spec fn is_write_in(section: Section, election: Election, grid: Grid) -> Bool {
   section.role == :write_in
     and election.write_in is some(wording)
     and spell(section.lines, in_both(wording))
-    and section.writing_rows * page.row_height() >= 1_800
+    and section.writing_rows * grid.row_height() >= 1_800
     and every line in section.lines { line.weight == :regular }
 }
 
@@ -85,33 +85,33 @@ pub spec fn names_each_oval(block: Block) -> Bool {
 }
 
 // True if each line ends short of its column's right edge, given where it starts.
-spec fn fit_across(sections: [Section], page: Grid, font: Font) -> Bool {
+spec fn fit_across(sections: [Section], grid: Grid, font: Font) -> Bool {
   every section in sections {
     indent = if section.role is :choice(_) | :write_in {
-      page.choice_indent()
+      grid.choice_indent()
     } else {
-      page.padding()
+      grid.padding()
     }
 
-    fit(section.lines, font, page.em(), page.column_width() - indent - page.padding())
+    fit(section.lines, font, grid.em(), grid.column_width() - indent - grid.padding())
   }
 }
 
-pub spec fn fits_a_column(block: Block, page: Grid, font: Font, body: Body) -> Bool {
-  fit_across(block.lead, page, font)
-    and fit_across(block.choices, page, font)
-    and fit_across(block.write_ins, page, font)
+pub spec fn fits_a_column(block: Block, grid: Grid, font: Font, body: Body) -> Bool {
+  fit_across(block.lead, grid, font)
+    and fit_across(block.choices, grid, font)
+    and fit_across(block.write_ins, grid, font)
     and 1 + (block.lead + block.choices + block.write_ins).sum(
       section => 1 + section.lines.size + section.writing_rows
     ) <= body.rows
 }
 
-pub fn for_instructions(instructions: Wording, page: Grid, font: Font, body: Body) -> Block {
+pub fn for_instructions(instructions: Wording, grid: Grid, font: Font, body: Body) -> Block {
   claim if succeeds {
-    are_passages_of(result.lead, instructions) and fits_a_column(result, page, font, body)
+    are_passages_of(result.lead, instructions) and fits_a_column(result, grid, font, body)
   }
 
-  block = Block { lead: passages(instructions, page, font) }
+  block = Block { lead: passages(instructions, grid, font) }
   check_height(block, body)
   block
 }
@@ -119,18 +119,18 @@ pub fn for_instructions(instructions: Wording, page: Grid, font: Font, body: Bod
 pub fn for_contest(
   election: Election,
   contest: Contest,
-  page: Grid,
+  grid: Grid,
   font: Font,
   body: Body,
 ) -> Block {
   claim if succeeds {
     is_worded_as(result, contest)
-      and has_write_ins_for(result, contest, election, page)
+      and has_write_ins_for(result, contest, election, grid)
       and names_each_oval(result)
-      and fits_a_column(result, page, font, body)
+      and fits_a_column(result, grid, font, body)
   }
 
-  column = in_column(page, font, page.padding())
+  column = in_column(grid, font, grid.padding())
   title = column.both(contest.title, font.bold, font.bold)
   instruction = column.both(contest.instruction, font.regular, font.regular)
   proof lines.spelled_in_turn(
@@ -140,9 +140,9 @@ pub fn for_contest(
     in_both(contest.instruction),
   )
   var lead: List<Section> = [Section { role: :heading, lines: title + instruction }]
-  if contest.question is some(question) { lead += passages(question, page, font) }
+  if contest.question is some(question) { lead += passages(question, grid, font) }
 
-  beside_oval = in_column(page, font, page.choice_indent())
+  beside_oval = in_column(grid, font, grid.choice_indent())
   var choices = List<Section>()
   for at, name in contest.choices() {
     choice = Section { role: :choice(at), lines: beside_oval.name(name) }
@@ -152,7 +152,7 @@ pub fn for_contest(
 
   var block = Block { lead, choices, vote_for: contest.vote_for }
   if contest.write_ins {
-    block.write_ins = List.filled(contest.write_in_lines(), write_in(election, page, font))
+    block.write_ins = List.filled(contest.write_in_lines(), write_in(election, grid, font))
   }
 
   check_height(block, body)
@@ -160,21 +160,21 @@ pub fn for_contest(
 }
 
 // Every name starts in bold, so wording that's all regular can't pass for one.
-fn write_in(election: Election, page: Grid, font: Font) -> Section {
+fn write_in(election: Election, grid: Grid, font: Font) -> Section {
   claim if succeeds {
-    is_write_in(result, election, page)
+    is_write_in(result, election, grid)
       and has_ink(result.lines[0].text)
-      and fit_across([result], page, font)
+      and fit_across([result], grid, font)
   }
 
   wording = election.write_in else panic("write-ins are refused without their wording")
-  beside_oval = in_column(page, font, page.choice_indent())
+  beside_oval = in_column(grid, font, grid.choice_indent())
   words = beside_oval.both(wording, font.regular, font.regular) catch mistake {
     fail mistake.at("write_in")
   }
 
   check_first_line("write_in", words)
-  Section { role: :write_in, lines: words, writing_rows: page.writing_rows() }
+  Section { role: :write_in, lines: words, writing_rows: grid.writing_rows() }
 }
 
 fn check_first_line(place: Str, beside_oval: [Line]) {
@@ -186,12 +186,12 @@ fn check_first_line(place: Str, beside_oval: [Line]) {
   }
 }
 
-fn passages(wording: Wording, page: Grid, font: Font) -> List<Section> {
+fn passages(wording: Wording, grid: Grid, font: Font) -> List<Section> {
   claim if succeeds {
-    are_passages_of(result, wording) and fit_across(result, page, font)
+    are_passages_of(result, wording) and fit_across(result, grid, font)
   }
 
-  column = in_column(page, font, page.padding())
+  column = in_column(grid, font, grid.padding())
   [wording.nation, wording.english].map(words => {
     Section { role: :passage, lines: column.wrap(words, font.regular) }
   })
@@ -207,6 +207,6 @@ fn check_height(block: Block, body: Body) {
   }
 }
 
-fn in_column(page: Grid, font: Font, indent: Int) -> Measure {
-  Measure { font, em: page.em(), width: page.column_width() - indent - page.padding() }
+fn in_column(grid: Grid, font: Font, indent: Int) -> Measure {
+  Measure { font, em: grid.em(), width: grid.column_width() - indent - grid.padding() }
 }

@@ -1,6 +1,6 @@
 // The election as the clerk describes it, and the checks that it has to pass.
 import json { Json }
-import ./grid { Columns, Grid, Paper, Points }
+import ./grid { Columns, Grid, Paper, TypeSize }
 import ./json_errors
 import ./mistake { Mistake }
 import ./rotation
@@ -33,29 +33,32 @@ pub data Contest {
 // More than this is a slip of the keyboard.
 pub type Ballots = Int where 1 <= it <= 1_000_000
 
-// The settings that a district gives in place of the election's.
-pub data OwnPage { paper: Paper? = none, columns: Columns? = none, type_size: Points? = none }
+// The settings that a district gives in place of the election's. The clerk's file calls a grid's
+// settings a `page`, but in the code `page` is always a page's number.
+pub data OwnGrid { paper: Paper? = none, columns: Columns? = none, type_size: TypeSize? = none }
 
 pub data District {
   id: DistrictId,
   name: Wording,
   contests: List<Id>,
   ballots: Ballots,
-  page: OwnPage? = none,
+  own_grid: OwnGrid? = none,
 }
+
+pub District is Json { own_grid as "page" }
 
 pub data Election {
   title: Wording,
   instructions: Wording,
   continued: Wording,         // This is at the foot of every page but the last.
   write_in: Wording? = none,  // This is beside the oval of every write-in line.
-  page: Grid = Grid {},
+  grid: Grid = Grid {},
   rotation: rotation.Rule,
   contests: List<Contest>,
   districts: List<District>,
 }
 
-pub Election is Json
+pub Election is Json { grid as "page" }
 
 // Returns what has a tally number, in the clerk's order.
 pub fn Contest.choices(self) -> List<Name> {
@@ -66,15 +69,15 @@ pub fn Contest.write_in_lines(self) -> Size {
   if @write_ins and @vote_for is some(limit) { limit } else { 0 }
 }
 
-// Returns the page that the district's ballots are set on.
-pub fn Election.page_of(self, district: District) -> Grid {
+// Returns the grid that the district's ballots are set on.
+pub fn Election.grid_of(self, district: District) -> Grid {
   // One district's large print is never another's.
-  claim if district.page is none { result == @page }
+  claim if district.own_grid is none { result == @grid }
 
   Grid {
-    paper: district.page?.paper else @page.paper,
-    columns: district.page?.columns else @page.columns,
-    type_size: district.page?.type_size else @page.type_size,
+    paper: district.own_grid?.paper else @grid.paper,
+    columns: district.own_grid?.columns else @grid.columns,
+    type_size: district.own_grid?.type_size else @grid.type_size,
   }
 }
 

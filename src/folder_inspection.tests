@@ -56,14 +56,14 @@ fn in_size(page: Page, size: Int) -> Text {
   joined(page.loose_texts.filter(text => text.size == size and text.width is not none))
 }
 
-// Starts from the election's page, and changes each setting that the district gives.
-pub fn model_page(sample: Election, district: District) -> Grid {
-  var page = sample.page
-  own = district.page else return page
-  if own.paper is some(paper) { page.paper = paper }
-  if own.columns is some(columns) { page.columns = columns }
-  if own.type_size is some(type_size) { page.type_size = type_size }
-  page
+// Starts from the election's grid, and changes each setting that the district gives.
+pub fn model_grid(sample: Election, district: District) -> Grid {
+  var grid = sample.grid
+  own = district.own_grid else return grid
+  if own.paper is some(paper) { grid.paper = paper }
+  if own.columns is some(columns) { grid.columns = columns }
+  if own.type_size is some(type_size) { grid.type_size = type_size }
+  grid
 }
 
 pub fn expect_right_files(sample: Election, widths: Widths = samples.example_widths()) {
@@ -73,7 +73,7 @@ pub fn expect_right_files(sample: Election, widths: Widths = samples.example_wid
   var page_count = 0
   for at, district in sample.districts {
     contests = sample.contests.filter(contest => district.contests.has(contest.id))
-    format = model_page(sample, district)
+    grid = model_grid(sample, district)
     tally_inspection.expect_sheets(files, sample, district, widths)
     for version, _ in plan.stacks[at] {
       number = plan.number(version)
@@ -84,7 +84,7 @@ pub fn expect_right_files(sample: Election, widths: Widths = samples.example_wid
       expect listed(files, number)
         == (districts_with(files, sample, number), ovals_on(pages, contests))
       for page in pages + overlays {
-        inspection.expect_paper(page, format.paper)
+        inspection.expect_paper(page, grid.paper)
         inspection.expect_true_to_font(page, widths)
       }
 
@@ -96,13 +96,13 @@ pub fn expect_right_files(sample: Election, widths: Widths = samples.example_wid
       }
 
       for done, page in pages {
-        inspection.expect_tidy(page, format)
+        inspection.expect_tidy(page, grid)
         foot = if done + 1 < pages.size { "{said(sample.continued)} " } else { "" }
         label = "{number} ({done + 1}/{pages.size}) {mark}"
         expect joined(page.loose_texts)
           == "{said(sample.title)} {said(district.name)} {foot}{label}"
-        expect in_size(page, format.type_size * 140) == said(sample.title)
-        expect in_size(page, format.type_size * 100) == "{said(district.name)} {foot}".trim()
+        expect in_size(page, grid.type_size * 140) == said(sample.title)
+        expect in_size(page, grid.type_size * 100) == "{said(district.name)} {foot}".trim()
       }
     }
   }

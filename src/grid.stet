@@ -10,9 +10,9 @@ pub table Paper | width: Int | height: Int {
 }
 
 pub type Columns = Int where 1 <= it <= 4
-pub type Points = Int where 6 <= it <= 24
+pub type TypeSize = Int where 6 <= it <= 24
 
-pub data Grid { paper: Paper = :letter, columns: Columns = 2, type_size: Points = 11 }
+pub data Grid { paper: Paper = :letter, columns: Columns = 2, type_size: TypeSize = 11 }
 
 pub Grid is Json
 

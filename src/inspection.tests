@@ -182,29 +182,29 @@ pub fn expect_contest(group: Group, contest: Contest, first: Int) {
 
 fn are_apart(a: Frame, b: Frame) -> Bool { a.right < b.left or a.bottom < b.top }
 
-pub fn expect_tidy(page: Page, format: Grid) {
-  row = format.type_size * 140
+pub fn expect_tidy(page: Page, grid: Grid) {
+  row = grid.type_size * 140
   for at, group in page.groups {
     frame = group.frame()
-    expect 4_800 <= frame.left and frame.right <= format.paper.width - 4_800
-    expect frame.width() == (format.paper.width - 8_700) / format.columns - 900
-    expect frame.bottom <= format.paper.height - 4_800
+    expect 4_800 <= frame.left and frame.right <= grid.paper.width - 4_800
+    expect frame.width() == (grid.paper.width - 8_700) / grid.columns - 900
+    expect frame.bottom <= grid.paper.height - 4_800
     expect page.groups[..at].all(earlier => are_apart(earlier.frame(), frame))
     expect page.loose_texts.all(text => text.y < frame.top or text.y - row > frame.bottom)
     for line, text in group.texts {
       expect frame.left < text.x and text.frame().right < frame.right
-      expect text.size == format.type_size * 100
+      expect text.size == grid.type_size * 100
       expect frame.top < text.y - row and text.y < frame.bottom
       expect line == 0 or group.texts[line - 1].y + row <= text.y
     }
 
     // An oval is as tall as the type, so that there's something to fill in.
     for oval in frames_of(group.shapes, :oval) {
-      expect oval.width() == format.type_size * 170 and oval.height() == format.type_size * 100
+      expect oval.width() == grid.type_size * 170 and oval.height() == grid.type_size * 100
     }
 
     for (x, y) in group.ovals() {
-      expect x == frame.left + format.type_size * 280 and (y - 4_800) % row == row / 2
+      expect x == frame.left + grid.type_size * 280 and (y - 4_800) % row == row / 2
     }
   }
 }

@@ -7,7 +7,7 @@ import ./typeset { Typeset, runs_on }
 import ./versions { Version }
 
 pub fn lay_out(set: Typeset, version: Version) -> Layout {
-  require set.grid == version.page
+  require set.grid == version.grid
   claim result.placed.size == 1 + version.listings.size
   claim result.placed[0].panel == Panel { contest: none, sections: set.instructions.lead }
   claim every at, listing in version.listings {

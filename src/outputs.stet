@@ -26,7 +26,7 @@ pub fn each_file<E>(
   save("print-order.txt", print_order.text(election, plan))
   save("proofreading.txt", proofreading.text(election, sets, plan, mark))
   for version in plan.versions {
-    set = sets[version.page]
+    set = sets[version.grid]
     laid_out = layout.lay_out(set, version)
     for page in 1..=laid_out.pages {
       label = Label { version: plan.number(version), page, pages: laid_out.pages, run_mark: mark }

@@ -57,7 +57,7 @@ test "files sort in the order of their versions, however many the run has" {
     Voters { contests: 1, ballots: 1 },
     Voters { contests: 6, ballots: 1 },
   ])
-  sample.page = Format.small.page
+  sample.grid = Format.small.grid
 
   // The second district's contests take 31 * 33 ballots to come round, so each is a new version.
   sample.contests[1] = samples.contest(1, 31)

@@ -46,17 +46,17 @@ fn contest(set: Typeset, placed: Placed, vote_for: Limit?) -> Html {
 }
 
 // The ring is outside the ballot's oval, so it hides none of what a voter filled in.
-fn marked_ring(page: Grid, placed: Placed, at: Int, mark: Str) -> Html {
-  ring = sheet.oval(page, placed, at, page.em() / 4, ink)
-  x = page.column_left(placed.at.column) + page.em() * 9 / 10
-  y = sheet.baseline(page.row_top(placed.text_row(at)), page.em())
-  "{ring}{sheet.own_text(mark, x, y, page.em() * 9 / 10, :bold, "middle")}"
+fn marked_ring(grid: Grid, placed: Placed, at: Int, mark: Str) -> Html {
+  ring = sheet.oval(grid, placed, at, grid.em() / 4, ink)
+  x = grid.column_left(placed.at.column) + grid.em() * 9 / 10
+  y = sheet.baseline(grid.row_top(placed.text_row(at)), grid.em())
+  "{ring}{sheet.own_text(mark, x, y, grid.em() * 9 / 10, :bold, "middle")}"
 }
 
 // A heading's lines may fill their box, so this stands on top of it, in the half row that's always
 // blank. It has no tails or accents, so even beside the smallest type there's room for 5 points.
-fn limit_text(page: Grid, placed: Placed, limit: Limit) -> Html {
-  x = page.column_left(placed.at.column) + page.column_width() - page.padding()
-  y = page.row_middle(placed.at.row) - page.em() / 9
-  sheet.own_text("max {limit}", x, y, max(page.em() * 7 / 10, 500), :bold, "end")
+fn limit_text(grid: Grid, placed: Placed, limit: Limit) -> Html {
+  x = grid.column_left(placed.at.column) + grid.column_width() - grid.padding()
+  y = grid.row_middle(placed.at.row) - grid.em() / 9
+  sheet.own_text("max {limit}", x, y, max(grid.em() * 7 / 10, 500), :bold, "end")
 }

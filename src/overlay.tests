@@ -6,7 +6,7 @@ import ./saved { files_of }
 
 test "tally numbers of two figures stay clear of the rings and the box" {
   var sample = samples.example()
-  sample.page = Format.small.page
+  sample.grid = Format.small.grid
   sample.contests[3] = Contest { ..samples.contest(3, 12), id: sample.contests[3].id }
   expect_right_files(sample)
 }

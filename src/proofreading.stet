@@ -27,7 +27,7 @@ pub fn text(election: Election, sets: Typesets, plan: Plan, run_mark: Str) -> Te
     "\n5. VERSIONS\nEach oval's row is counted by the marks in the side margins, from the top.\n"
   )
   for version in plan.versions {
-    out.add(version_text(election, sets[version.page], plan, version))
+    out.add(version_text(election, sets[version.grid], plan, version))
   }
 
   out
@@ -103,10 +103,10 @@ fn eligibility(election: Election) -> Text {
   var out = ""
   for district in election.districts {
     out.add("\n[ ] {district.id}: {one_line(:both(district.name))}\n")
-    if district.page is not none {
-      page = election.page_of(district)
-      columns = page.columns.with_noun("column", "columns")
-      out.add("      page: {page.paper.name}, {columns}, {page.type_size} points\n")
+    if district.own_grid is not none {
+      grid = election.grid_of(district)
+      columns = grid.columns.with_noun("column", "columns")
+      out.add("      page: {grid.paper.name}, {columns}, {grid.type_size} points\n")
     }
 
     for at in election.contests_of(district) { out.add("      {heading(election.contests[at])}\n") }

@@ -1,4 +1,4 @@
-import ./election { OwnPage }
+import ./election { OwnGrid }
 import ./samples
 
 fn list_for(sample: Election) -> Text {
@@ -109,13 +109,13 @@ test "it shows who votes on what, and how often each candidate is first" {
 
 test "a district that gives a page has all three settings under its name, and no other has" {
   var sample = samples.example()
-  sample.page.type_size = 10
+  sample.grid.type_size = 10
   (own, settings) = each(
     (samples.large_print, "letter, 1 column, 18 points"),
-    (OwnPage { paper: :a4 }, "a4, 2 columns, 10 points"),
-    (OwnPage {}, "letter, 2 columns, 10 points"),
+    (OwnGrid { paper: :a4 }, "a4, 2 columns, 10 points"),
+    (OwnGrid {}, "letter, 2 columns, 10 points"),
   )
-  sample.districts[3].page = own
+  sample.districts[3].own_grid = own
   list = list_for(sample)
   expect list.contains("/ Voters Living Away\n      page: {settings}\n      chair: ")
   expect list.count("page: ") == 1

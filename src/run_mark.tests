@@ -29,7 +29,7 @@ fn labels_in(files: Map<Text, Text>, folder: Str) -> Set<Text> {
 test "once another district gets large print, no new overlay has an old ballot's label" {
   var sample = samples.example()
   before = files_of(sample)
-  sample.districts[0].page = samples.large_print
+  sample.districts[0].own_grid = samples.large_print
   after = files_of(sample)
   label = label_on(before["ballots/away/version-013-page-1.svg"])
   expect not labels_in(after, "overlays").has(label)
@@ -37,8 +37,8 @@ test "once another district gets large print, no new overlay has an old ballot's
 
 // What a clerk might change between two runs.
 type Revision =
-  | page(Format)
-  | own_page(Choice)
+  | grid(Format)
+  | own_grid(Choice)
   | rule(Rule)
   | ballots(samples.FewBallots)
   | write_ins([WriteIns; 5])
@@ -55,8 +55,8 @@ type Revision =
 
 fn revise(edit sample: Election, edit widths: Widths, revision: Revision) {
   match revision {
-    :page(format) => sample.page = format.page
-    :own_page(choice) => sample.districts[0].page = choice.page
+    :grid(format) => sample.grid = format.grid
+    :own_grid(choice) => sample.districts[0].own_grid = choice.grid
     :rule(rule) => sample.rotation = rule
     :ballots(count) => sample.districts[0].ballots = count
     :write_ins(lines) => sample = samples.with_write_ins(sample, lines)

@@ -1,7 +1,7 @@
 // Elections for the tests.
 import json { Json }
 import unicode
-import ./election { Contest, District, Election, OwnPage }
+import ./election { Contest, District, Election, OwnGrid }
 import ./font { Font }
 import ./grid { Grid }
 import ./mistake { Mistake }
@@ -73,19 +73,19 @@ pub fn contest(at: Int, candidates: Size) -> Contest {
   }
 }
 
-pub fn one_district(contests: [Contest], page: Grid) -> Election {
+pub fn one_district(contests: [Contest], grid: Grid) -> Election {
   ids = contests.map(contest => contest.id)
   district = District { id: "d0", name: both("Name"), contests: ids, ballots: 1 }
-  Election { ..example(), page, contests: copy contests, districts: [district] }
+  Election { ..example(), grid, contests: copy contests, districts: [district] }
 }
 
 // One district's election, whose wording is all `short`. Each contest has one candidate.
-pub fn worded_in(short: Wording, contests: Size, page: Grid) -> Election {
+pub fn worded_in(short: Wording, contests: Size, grid: Grid) -> Election {
   listed = List.filled_by(contests, at => {
     Contest { id: "c{at}", title: short, instruction: short, candidates: [:both(short)] }
   })
 
-  Election { ..one_district(listed, page), title: short, instructions: short, continued: short }
+  Election { ..one_district(listed, grid), title: short, instructions: short, continued: short }
 }
 
 pub type WriteIns = Int where 0 <= it <= 2
@@ -101,7 +101,7 @@ pub fn with_write_ins(take sample: Election, lines: [WriteIns; 5]) -> Election {
   sample
 }
 
-pub table Format | page: Grid {
+pub table Format | grid: Grid {
   usual          | Grid {}
   narrow         | Grid { paper: :a4, columns: 3, type_size: 10 }
   large          | Grid { paper: :letter, columns: 1, type_size: 14 }
@@ -110,19 +110,19 @@ pub table Format | page: Grid {
 }
 
 // Any mix of these has room for a generated contest.
-pub table Choice | page: OwnPage? {
-  no_page        | none
-  no_settings    | OwnPage {}
-  large_print    | OwnPage { paper: :legal, columns: 1, type_size: 18 }
-  only_paper     | OwnPage { paper: :tabloid }
-  only_columns   | OwnPage { columns: 2 }
-  only_type_size | OwnPage { type_size: 10 }
+pub table Choice | grid: OwnGrid? {
+  no_grid        | none
+  no_settings    | OwnGrid {}
+  large_print    | OwnGrid { paper: :legal, columns: 1, type_size: 18 }
+  only_paper     | OwnGrid { paper: :tabloid }
+  only_columns   | OwnGrid { columns: 2 }
+  only_type_size | OwnGrid { type_size: 10 }
 }
 
-pub const large_print = OwnPage { columns: 1, type_size: 18 }
+pub const large_print = OwnGrid { columns: 1, type_size: 18 }
 
-// No other page holds as much.
-pub const roomy = OwnPage { paper: :tabloid, columns: 1, type_size: 6 }
+// No other grid holds as much.
+pub const roomy = OwnGrid { paper: :tabloid, columns: 1, type_size: 6 }
 
 fn district(at: Int, voters: Voters) -> District {
   District {

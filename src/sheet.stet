@@ -2,7 +2,7 @@
 import markup
 import ./flow { Placed }
 import ./font { Font, Weight }
-import ./grid { Grid, Paper, margin }
+import ./grid { Grid, Paper, line_height, margin }
 import ./lines { Line }
 import ./typeset { Typeset }
 
@@ -48,11 +48,11 @@ pub fn document(paper: Paper, font: Font, ink: Literal, parts: [Html]) -> Text {
 }
 
 // An overlay is lined up by these crosses. One has a ring, to show which way is up.
-pub fn corner_marks(page: Grid, ink: Literal) -> Html {
+pub fn corner_marks(grid: Grid, ink: Literal) -> Html {
   inset = 3_000
   var crosses = ""
-  for x in [inset, page.paper.width - inset] {
-    for y in [inset, page.paper.height - inset] {
+  for x in [inset, grid.paper.width - inset] {
+    for y in [inset, grid.paper.height - inset] {
       crosses.add("M{x - 800} {y}h1600M{x} {y - 800}v1600")
     }
   }
@@ -74,7 +74,7 @@ pub fn text(font: Font, lines: [Line], left: Int, top: Int, em: Int) -> Html {
   var drawn: Html = ""
   for at, line in lines {
     if line.text.is_empty() { continue }
-    y = baseline(top + at * grid.line_height(em), em)
+    y = baseline(top + at * line_height(em), em)
     weight = font_weight(line.weight)
     drawn.add("""
       <text x="{left}" y="{y}" font-size="{em}" font-weight="{weight}" textLength="{line.width * em / font.units_per_em}" lengthAdjust="spacingAndGlyphs" xml:space="preserve">{line.text}</text>
@@ -120,26 +120,26 @@ pub fn shading(left: Int, top: Int, width: Int, height: Int) -> Html {
 }
 
 // Draws the box around a panel.
-pub fn frame(page: Grid, placed: Placed, ink: Literal) -> Html {
-  top = page.row_middle(placed.at.row)
+pub fn frame(grid: Grid, placed: Placed, ink: Literal) -> Html {
+  top = grid.row_middle(placed.at.row)
   """
-    <rect x="{page.column_left(placed.at.column)}" y="{top}" width="{page.column_width()}" height="{page.row_middle(placed.end() - 1) - top}" fill="none" stroke="{ink}" stroke-width="100"/>
+    <rect x="{grid.column_left(placed.at.column)}" y="{top}" width="{grid.column_width()}" height="{grid.row_middle(placed.end() - 1) - top}" fill="none" stroke="{ink}" stroke-width="100"/>
 
     """
 }
 
 // Draws an oval on the grid, `extra` larger all round than the one that a voter fills in.
-pub fn oval(page: Grid, placed: Placed, at: Int, extra: Int, ink: Literal) -> Html {
+pub fn oval(grid: Grid, placed: Placed, at: Int, extra: Int, ink: Literal) -> Html {
   """
-    <ellipse cx="{page.oval_x(placed.at.column)}" cy="{page.row_middle(placed.text_row(at))}" rx="{page.em() * 85 / 100 + extra}" ry="{page.em() / 2 + extra}" fill="none" stroke="{ink}" stroke-width="90"/>
+    <ellipse cx="{grid.oval_x(placed.at.column)}" cy="{grid.row_middle(placed.text_row(at))}" rx="{grid.em() * 85 / 100 + extra}" ry="{grid.em() / 2 + extra}" fill="none" stroke="{ink}" stroke-width="90"/>
 
     """
 }
 
 // Draws a sheet's label in the bottom margin. It starts or ends at the middle of the page.
-pub fn label_text(page: Grid, label: Str, anchor: Literal) -> Html {
+pub fn label_text(grid: Grid, label: Str, anchor: Literal) -> Html {
   """
-    <text x="{page.paper.width / 2}" y="{page.paper.height - margin / 2}" font-size="1300" font-weight="700" text-anchor="{anchor}" xml:space="preserve">{label}</text>
+    <text x="{grid.paper.width / 2}" y="{grid.paper.height - margin / 2}" font-size="1300" font-weight="700" text-anchor="{anchor}" xml:space="preserve">{label}</text>
 
     """
 }

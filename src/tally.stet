@@ -43,10 +43,10 @@ pub const total_width = 4_800
 const limit_width = 6_000
 
 // The extra point here and in a row's height is for the rules around the space.
-pub fn strokes_width(page: Grid) -> Int { page.paper.width.ceil_div(3) + 100 }
+pub fn strokes_width(grid: Grid) -> Int { grid.paper.width.ceil_div(3) + 100 }
 
-pub fn name_width(page: Grid) -> Int {
-  page.full_width() - number_width - strokes_width(page) - total_width
+pub fn name_width(grid: Grid) -> Int {
+  grid.full_width() - number_width - strokes_width(grid) - total_width
 }
 
 pub fn Row.height(self, em: Int) -> Int {
@@ -84,14 +84,14 @@ spec fn counts_choices_of(table: Table, contest: Contest) -> Bool {
   }
 }
 
-// The election's ballots have to have been set, on whatever pages. Then some size fits, since at
+// The election's ballots have to have been set, on whatever grids. Then some size fits, since at
 // 1.5 points a name's cell holds more than any ballot's column, and a sheet over twice any ballot's
 // rows.
 pub fn set(election: Election, font: Font) -> Tally {
   claim result.tables.size == election.contests.size
   claim every at, table in result.tables { counts_choices_of(table, election.contests[at]) }
 
-  var em = min(election.page.em(), 1_200)
+  var em = min(election.grid.em(), 1_200)
   while em > 0 {
     if try_size(election, font, em) is some(tally) { return tally }
     em -= 50
@@ -108,21 +108,21 @@ fn try_size(election: Election, font: Font, em: Int) -> Tally? {
 
 // Each wording has the weights that it has on the ballot, since the clerk may give no other widths.
 fn set_in_size(election: Election, font: Font, em: Int) -> Tally {
-  page = election.page
-  across = Measure { font, em, width: page.full_width() }
+  grid = election.grid
+  across = Measure { font, em, width: grid.full_width() }
   title = across.bold_then_regular(election.title)
   district_names = election.districts.map(district => across.bold_then_regular(district.name))
   name_lines = district_names.map(name => name.size).max() else panic("an election has a district")
   top = margin + line_height(own_em) + (title.size + name_lines) * line_height(em)
-  tables = election.contests.map(contest => table_for(contest, page, font, em))
-  Tally { grid: page, em, top, title, district_names, tables }
+  tables = election.contests.map(contest => table_for(contest, grid, font, em))
+  Tally { grid, em, top, title, district_names, tables }
 }
 
-fn table_for(contest: Contest, page: Grid, font: Font, em: Int) -> Table {
+fn table_for(contest: Contest, grid: Grid, font: Font, em: Int) -> Table {
   claim if succeeds { counts_choices_of(result, contest) }
 
-  heading = Measure { font, em, width: page.full_width() - limit_width - padding }
-  cell = Measure { font, em, width: name_width(page) - 2 * padding }
+  heading = Measure { font, em, width: grid.full_width() - limit_width - padding }
+  cell = Measure { font, em, width: name_width(grid) - 2 * padding }
   var rows = List<Row>()
   for at, name in contest.choices() {
     invariant rows.size == at and every done, row in rows {

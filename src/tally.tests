@@ -1,3 +1,4 @@
+import ./grid { TypeSize }
 import ./samples
 import ./wording { Words }
 
@@ -11,8 +12,8 @@ test "a contest has rows for write-ins and a check only if the clerk asked for t
   expect purposes(tables[4]) == [:choice(0), :choice(1), :unused, :overvoted, :check(1)]
 }
 
-fn size_for(type_size: grid.Points, name: Str) -> Int {
-  var sample = Election { ..samples.example(), page: Grid { columns: 1, type_size } }
+fn size_for(type_size: TypeSize, name: Str) -> Int {
+  var sample = Election { ..samples.example(), grid: Grid { columns: 1, type_size } }
   sample.contests[1].candidates[0] = :same(Words(name))
   set(sample, samples.example_font()).em
 }

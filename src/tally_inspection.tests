@@ -112,7 +112,7 @@ pub fn expect_sheets(
   var pieces = List<Piece>()
   for number in 1..=count {
     page = readback.page(files["{folder}page-{number.zero_pad("{count}".size)}.svg"])
-    inspection.expect_size(page, sample.page.paper)
+    inspection.expect_size(page, sample.grid.paper)
     inspection.expect_true_to_font(page, widths)
     inspection.expect_clear(page, "#000", smallest)
     expect page.texts().all(text => text.width is not none or text.size == 1_100)

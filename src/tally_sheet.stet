@@ -26,10 +26,10 @@ pub fn draw(font: Font, sheets: Tally, district: Int, pages: [Page], number: Int
   sheet.document(sheets.grid.paper, font, "#000", parts)
 }
 
-fn contest(page: Grid, font: Font, table: Table, top: Int, em: Int) -> Html {
-  var drawn = heading(page, font, table, top, em), row_top = top + table.heading_height(em)
+fn contest(grid: Grid, font: Font, table: Table, top: Int, em: Int) -> Html {
+  var drawn = heading(grid, font, table, top, em), row_top = top + table.heading_height(em)
   for row in table.rows {
-    drawn.add(rules(page, row, row_top, row.height(em)))
+    drawn.add(rules(grid, row, row_top, row.height(em)))
     drawn.add(row_text(font, row, row_top, em))
     row_top += row.height(em)
   }
@@ -37,8 +37,8 @@ fn contest(page: Grid, font: Font, table: Table, top: Int, em: Int) -> Html {
   "<g>\n{drawn}</g>\n"
 }
 
-fn heading(page: Grid, font: Font, table: Table, top: Int, em: Int) -> Html {
-  (width, height) = (page.full_width(), table.heading_height(em))
+fn heading(grid: Grid, font: Font, table: Table, top: Int, em: Int) -> Html {
+  (width, height) = (grid.full_width(), table.heading_height(em))
   lines = table.title + table.instruction
   var drawn = sheet.shading(margin, top, width, height)
   drawn.add(box(margin, top, width, height))
@@ -51,10 +51,10 @@ fn heading(page: Grid, font: Font, table: Table, top: Int, em: Int) -> Html {
   drawn
 }
 
-fn rules(page: Grid, row: Row, top: Int, height: Int) -> Html {
-  if row.purpose is :check(_) { return box(margin, top, page.full_width(), height) }
+fn rules(grid: Grid, row: Row, top: Int, height: Int) -> Html {
+  if row.purpose is :check(_) { return box(margin, top, grid.full_width(), height) }
   var drawn: Html = "", left = margin
-  for width in [number_width, tally.name_width(page), tally.strokes_width(page), total_width] {
+  for width in [number_width, tally.name_width(grid), tally.strokes_width(grid), total_width] {
     drawn.add(box(left, top, width, height))
     left += width
   }

@@ -1,5 +1,6 @@
 // These tests read the finished tally sheets back.
-import ./election { Contest, District, Election, OwnPage }
+import ./election { Contest, District, Election, OwnGrid }
+import ./grid { Paper }
 import ./samples { Widths, WriteIns, one_district }
 import ./saved { files_of, names_in }
 import ./tally_inspection
@@ -30,8 +31,8 @@ test "ten tally sheets are numbered from 01" {
 }
 
 // Each line is one word of letters that are an em wide, and has as many as `width` has room for.
-fn slab(page: Grid, width: Int, more_lines: Int) -> Wording {
-  count = width / page.em()
+fn slab(grid: Grid, width: Int, more_lines: Int) -> Wording {
+  count = width / grid.em()
   Wording {
     nation: "A".repeat(count),
     english: "B".repeat(count) + "\n{"B".repeat(count)}".repeat(more_lines),
@@ -44,20 +45,20 @@ fn slab_widths() -> Widths {
 }
 
 test "whatever fills a ballot fits its tally sheets, with widths for none of the program's words" {
-  page = Grid { paper: each(grid.Paper.all), columns: 1, type_size: each(6, 7, 11, 24) }
+  grid = Grid { paper: each(Paper.all), columns: 1, type_size: each(6, 7, 11, 24) }
 
   // With narrow words, only their height can make the type shrink.
-  width = each(page.full_width(), 6 * page.em())
-  short = slab(page, page.em(), 0)
-  var sample = samples.worded_in(short, 1, page)
+  width = each(grid.full_width(), 6 * grid.em())
+  short = slab(grid, grid.em(), 0)
+  var sample = samples.worded_in(short, 1, grid)
   sample.contests[0].vote_for = 99
   sample.districts[0].name = short
-  spare = page.rows() - 16
+  spare = grid.rows() - 16
   match each("title", "district", "heading", "name") {
-    "title" => sample.title = slab(page, width * 10 / 14, spare * 10 / 14)
-    "district" => sample.districts[0].name = slab(page, width, spare)
-    "heading" => sample.contests[0].title = slab(page, width - 2 * page.padding(), spare)
-    else => sample.contests[0].candidates = [:both(slab(page, width - 5 * page.em(), spare))]
+    "title" => sample.title = slab(grid, width * 10 / 14, spare * 10 / 14)
+    "district" => sample.districts[0].name = slab(grid, width, spare)
+    "heading" => sample.contests[0].title = slab(grid, width - 2 * grid.padding(), spare)
+    else => sample.contests[0].candidates = [:both(slab(grid, width - 5 * grid.em(), spare))]
   }
 
   _ = expect_tally_sheets(sample, slab_widths())
@@ -68,18 +69,18 @@ test "a name and a contest that each fill a page of their own still fit the elec
   wide = Grid { paper: :tabloid, columns: 1, type_size: 6 }
   short = slab(wide, wide.em(), 0)
   name = slab(wide, wide.full_width() - 5 * wide.em(), wide.rows() - 16)
-  page = Grid { paper: each(grid.Paper.all), columns: 4, type_size: 24 }
-  var sample = samples.worded_in(short, 2, page)
+  grid = Grid { paper: each(Paper.all), columns: 4, type_size: 24 }
+  var sample = samples.worded_in(short, 2, grid)
   sample.contests[0].candidates = [:same("A")]
   sample.contests[1] = Contest { ..sample.contests[1], vote_for: 99, candidates: [:both(name)] }
   sample.districts = [
-    District { id: "d0", name: short, contests: ["c1"], ballots: 1, page: samples.roomy },
+    District { id: "d0", name: short, contests: ["c1"], ballots: 1, own_grid: samples.roomy },
     District {
       id: "d1",
       name: slab(wide, wide.full_width(), wide.rows() - 15),
       contests: ["c0"],
       ballots: 1,
-      page: OwnPage { ..samples.roomy, columns: 2 },
+      own_grid: OwnGrid { ..samples.roomy, columns: 2 },
     },
   ]
   files = files_of(sample, slab_widths())

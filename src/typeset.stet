@@ -1,4 +1,4 @@
-// Sets an election's wording in lines, once for all the versions that share a page. Whatever can't
+// Sets an election's wording in lines, once for all the versions that share a grid. Whatever can't
 // fit where it's printed is refused here, before anything is printed or saved.
 import ./block {
   Block, are_passages_of, fits_a_column, has_write_ins_for, is_worded_as, names_each_oval,
@@ -6,12 +6,12 @@ import ./block {
 import ./election { Contest, District, Election }
 import ./flow { Panel, filled, height }
 import ./font { Font }
-import ./grid { Body, Grid }
+import ./grid { Body, Grid, line_height }
 import ./lines { Line, spell }
 import ./measure { Measure, fit, in_both }
 import ./mistake { Mistake }
 
-// What's printed on one kind of page. Its districts and contests go by their positions in the
+// What's printed on one grid. Its districts and contests go by their positions in the
 // election.
 pub data Typeset {
   grid: Grid,
@@ -24,10 +24,10 @@ pub data Typeset {
   contests: Map<Int, Block>,
 }
 
-// There's one for each page that some district uses.
+// There's one for each grid that some district uses.
 pub type Typesets = Map<Grid, Typeset>
 
-pub fn title_em(page: Grid) -> Int { page.em() * 14 / 10 }
+pub fn title_em(grid: Grid) -> Int { grid.em() * 14 / 10 }
 
 // True if the instructions and these contests need more columns than a page has.
 pub spec fn runs_on(set: Typeset, contests: [Int]) -> Bool {
@@ -40,34 +40,34 @@ spec fn contest_height(set: Typeset, contest: Int) -> Int {
   height(block.lead + block.choices + block.write_ins)
 }
 
-spec fn is_printed_on(election: Election, page: Grid, contest: Contest) -> Bool {
+spec fn is_printed_on(election: Election, grid: Grid, contest: Contest) -> Bool {
   any district in election.districts {
-    election.page_of(district) == page and district.contests.has(contest.id)
+    election.grid_of(district) == grid and district.contests.has(contest.id)
   }
 }
 
 pub fn typeset(election: Election, font: Font) -> Typesets {
-  // Each district's own page is set, and what's claimed of `set_on` holds for it.
+  // Each district's grid is set, and what's claimed of `set_on` holds for it.
   claim if succeeds {
-    every district in election.districts { result.has(election.page_of(district)) }
+    every district in election.districts { result.has(election.grid_of(district)) }
   }
 
   claim if succeeds {
-    every page, set in result {
-      set_on(election, page, font) succeeds and identical(set, set_on(election, page, font))
+    every grid, set in result {
+      set_on(election, grid, font) succeeds and identical(set, set_on(election, grid, font))
     }
   }
 
   var sets: Typesets = Map()
   for district in election.districts {
-    page = election.page_of(district)
-    if not sets.has(page) { sets[page] = set_on(election, page, font) }
+    grid = election.grid_of(district)
+    if not sets.has(grid) { sets[grid] = set_on(election, grid, font) }
   }
 
   sets
 }
 
-fn set_on(election: Election, page: Grid, font: Font) -> Typeset {
+fn set_on(election: Election, grid: Grid, font: Font) -> Typeset {
   // Each place gets the clerk's wording for it.
   claim if succeeds {
     spell(result.title, in_both(election.title))
@@ -85,20 +85,20 @@ fn set_on(election: Election, page: Grid, font: Font) -> Typeset {
     every at, block in result.contests {
       election.contests.get(at) is some(contest)
         and is_worded_as(block, contest)
-        and has_write_ins_for(block, contest, election, page)
+        and has_write_ins_for(block, contest, election, grid)
     }
   }
 
-  // A page has the names and the contests of its own districts, and no others.
+  // A grid has the names and the contests of its own districts, and no others.
   claim if succeeds {
     every at, district in election.districts {
-      result.district_names.has(at) == (election.page_of(district) == page)
+      result.district_names.has(at) == (election.grid_of(district) == grid)
     }
   }
 
   claim if succeeds {
     every at, contest in election.contests {
-      result.contests.has(at) == is_printed_on(election, page, contest)
+      result.contests.has(at) == is_printed_on(election, grid, contest)
     }
   }
 
@@ -108,38 +108,38 @@ fn set_on(election: Election, page: Grid, font: Font) -> Typeset {
 
   // No line is wider than its place, at the size that it's meant for, and no block is too tall.
   claim if succeeds {
-    result.grid == page
+    result.grid == grid
       and identical(result.font, font)
-      and fit(result.title, font, title_em(page), page.full_width())
-      and every _, name in result.district_names { fit(name, font, page.em(), page.full_width()) }
+      and fit(result.title, font, title_em(grid), grid.full_width())
+      and every _, name in result.district_names { fit(name, font, grid.em(), grid.full_width()) }
   }
 
   // Only a ballot with a second page prints `continued`.
   claim if succeeds {
     every district in election.districts {
-      if election.page_of(district) == page and runs_on(result, election.contests_of(district)) {
-        fit(result.continued, font, page.em(), page.full_width())
+      if election.grid_of(district) == grid and runs_on(result, election.contests_of(district)) {
+        fit(result.continued, font, grid.em(), grid.full_width())
       }
     }
   }
 
   claim if succeeds {
-    fits_a_column(result.instructions, page, font, result.body)
-      and every _, block in result.contests { fits_a_column(block, page, font, result.body) }
+    fits_a_column(result.instructions, grid, font, result.body)
+      and every _, block in result.contests { fits_a_column(block, grid, font, result.body) }
   }
 
   // The columns start below the title and any district's name, and end above the `continued` lines.
   claim if succeeds {
-    result.body.first_row + result.body.rows + result.continued.size <= page.rows()
+    result.body.first_row + result.body.rows + result.continued.size <= grid.rows()
       and every _, name in result.district_names {
-        result.title.size * grid.line_height(title_em(page))
-          <= (result.body.first_row - name.size) * page.row_height()
+        result.title.size * line_height(title_em(grid))
+          <= (result.body.first_row - name.size) * grid.row_height()
       }
   }
 
-  districts = districts_on(election, page)
-  across = Measure { font, em: page.em(), width: page.full_width() }
-  title = Measure { ..across, em: title_em(page) }.bold_then_regular(election.title) catch mistake {
+  districts = districts_on(election, grid)
+  across = Measure { font, em: grid.em(), width: grid.full_width() }
+  title = Measure { ..across, em: title_em(grid) }.bold_then_regular(election.title) catch mistake {
     fail blame(mistake.at("title"), districts)
   }
 
@@ -151,23 +151,23 @@ fn set_on(election: Election, page: Grid, font: Font) -> Typeset {
     fail blame(mistake.at("continued"), districts)
   }
 
-  // Every header on this page takes the same rows, so that its districts can share an overlay.
-  title_rows = (title.size * grid.line_height(title_em(page))).ceil_div(page.row_height())
-  name_rows = district_names.map((_, name) => name.size).max() else panic("a page has a district")
+  // Every header on this grid takes the same rows, so that its districts can share an overlay.
+  title_rows = (title.size * line_height(title_em(grid))).ceil_div(grid.row_height())
+  name_rows = district_names.map((_, name) => name.size).max() else panic("a grid has a district")
   first_row = title_rows + name_rows
-  body = Body { first_row, rows: page.rows() - first_row - continued.size }
+  body = Body { first_row, rows: grid.rows() - first_row - continued.size }
   if body.rows <= 0 {
     message = `the title, district name and "continued" wording fill the whole page`
     tallest = districts.filter((at, _) => district_names[at].size == name_rows)
     fail blame(Mistake { message }, tallest)
   }
 
-  instructions = block.for_instructions(election.instructions, page, font, body) catch mistake {
+  instructions = block.for_instructions(election.instructions, grid, font, body) catch mistake {
     fail blame(mistake.at("instructions"), districts)
   }
 
-  contests = contests_for(election, districts, page, font, body)
-  set = Typeset { grid: page, font, body, title, district_names, continued, instructions, contests }
+  contests = contests_for(election, districts, grid, font, body)
+  set = Typeset { grid, font, body, title, district_names, continued, instructions, contests }
   check_continued(election, districts, set, across)
   set
 }
@@ -175,9 +175,9 @@ fn set_on(election: Election, page: Grid, font: Font) -> Typeset {
 // Some of the election's districts, by their positions in it, and in the clerk's order.
 type Districts = Map<Int, District>
 
-fn districts_on(election: Election, page: Grid) -> Districts {
+fn districts_on(election: Election, grid: Grid) -> Districts {
   claim every at, district in election.districts {
-    result.has(at) == (election.page_of(district) == page)
+    result.has(at) == (election.grid_of(district) == grid)
   }
 
   claim every at, district in result {
@@ -186,7 +186,7 @@ fn districts_on(election: Election, page: Grid) -> Districts {
 
   var districts: Districts = Map()
   for at, district in election.districts {
-    if election.page_of(district) == page { districts[at] = district }
+    if election.grid_of(district) == grid { districts[at] = district }
   }
 
   districts
@@ -196,7 +196,7 @@ fn districts_on(election: Election, page: Grid) -> Districts {
 // print the wording. If they all follow the election's, none is named.
 fn blame(mistake: Mistake, printing: Districts) -> Mistake {
   for _, district in printing {
-    if district.page is not none { return mistake.at("district {district.id}") }
+    if district.own_grid is not none { return mistake.at("district {district.id}") }
   }
 
   mistake
@@ -229,7 +229,7 @@ fn names_for(districts: Districts, across: Measure) -> Map<Int, List<Line>> {
 fn contests_for(
   election: Election,
   districts: Districts,
-  page: Grid,
+  grid: Grid,
   font: Font,
   body: Body,
 ) -> Map<Int, Block> {
@@ -243,16 +243,16 @@ fn contests_for(
     every at, block in result {
       election.contests.get(at) is some(contest)
         and is_worded_as(block, contest)
-        and has_write_ins_for(block, contest, election, page)
+        and has_write_ins_for(block, contest, election, grid)
         and names_each_oval(block)
-        and fits_a_column(block, page, font, body)
+        and fits_a_column(block, grid, font, body)
     }
   }
 
   var blocks = Map<Int, Block>()
   for at, contest in election.contests {
     if not districts.any((_, district) => district.contests.has(contest.id)) { continue }
-    blocks[at] = block.for_contest(election, contest, page, font, body) catch mistake {
+    blocks[at] = block.for_contest(election, contest, grid, font, body) catch mistake {
       voting = districts.filter((_, district) => district.contests.has(contest.id))
       fail blame(mistake.at("contest {contest.id}"), voting)
     }

@@ -1,5 +1,5 @@
 import ./block { Section, rows_of }
-import ./election { OwnPage }
+import ./election { OwnGrid }
 import ./samples
 import ./wording { Name, Wording, Words }
 
@@ -28,7 +28,7 @@ test "a contest's title is bold in both languages, and each name starts in bold"
 fn with_lines_in_name(count: Int) -> Election {
   var sample = samples.example()
   sample.contests[1].candidates = [Name.same("A\n".repeat(count - 1) + "A")]
-  sample.page = Grid {}
+  sample.grid = Grid {}
   sample
 }
 
@@ -94,7 +94,7 @@ table Oversized | text: Str {
 
 test "a district's name and contests needn't fit the election's page, and take no room on it" {
   var sample = samples.example()
-  usual = typeset(sample, samples.example_font())[sample.page]
+  usual = typeset(sample, samples.example_font())[sample.grid]
   words = Words(each(Oversized.all).text)
   match each("name", "candidate", "write_in") {
     "name" => sample.districts[2].name.english = words
@@ -103,14 +103,14 @@ test "a district's name and contests needn't fit the election's page, and take n
   }
 
   expect typeset(sample, samples.example_font()) fails Mistake { .. }
-  sample.districts[2].page = samples.roomy
-  expect typeset(sample, samples.example_font())[sample.page].body == usual.body
+  sample.districts[2].own_grid = samples.roomy
+  expect typeset(sample, samples.example_font())[sample.grid].body == usual.body
 }
 
 test "nothing has to fit the election's page if no district uses it" {
-  var sample = Election { ..samples.example(), page: Grid { columns: 4, type_size: 24 } }
+  var sample = Election { ..samples.example(), grid: Grid { columns: 4, type_size: 24 } }
   sample.title.english = Words(each(Oversized.all).text)
-  for edit district in sample.districts { district.page = samples.roomy }
+  for edit district in sample.districts { district.own_grid = samples.roomy }
   expect typeset(sample, samples.example_font()).size == 1
 }
 
@@ -118,7 +118,7 @@ test "what doesn't fit a district's page is refused as on the election's, with t
   // On letter paper, the long name sends hills's ballot on to a second page.
   var sample = Election {
     ..with_lines_in_name(20),
-    page: Grid { paper: :tabloid, columns: 1, type_size: 6 },
+    grid: Grid { paper: :tabloid, columns: 1, type_size: 6 },
   }
 
   words = Wording { nation: "A", english: Words(each(Oversized.all).text) }
@@ -133,8 +133,8 @@ test "what doesn't fit a district's page is refused as on the election's, with t
   }
 
   expect verdict_on(sample) == "accepted"
-  usual = verdict_on(Election { ..sample, page: Grid {} }).trim_prefix("district hills: ")
-  sample.districts[2].page = OwnPage { paper: :letter, columns: 2, type_size: 11 }
+  usual = verdict_on(Election { ..sample, grid: Grid {} }).trim_prefix("district hills: ")
+  sample.districts[2].own_grid = OwnGrid { paper: :letter, columns: 2, type_size: 11 }
   expect verdict_on(sample) == "district hills: {usual}"
 }
 
@@ -149,21 +149,21 @@ test "of the districts that share a page, a refusal names one that gives it and 
   // Now away and hills come first, and only lake and river print it.
   sample.districts.reverse()
   usual = verdict_on(sample)
-  sample.districts[0].page = OwnPage {}
+  sample.districts[0].own_grid = OwnGrid {}
   expect verdict_on(sample) == usual
-  sample.districts[3].page = OwnPage {}
+  sample.districts[3].own_grid = OwnGrid {}
   expect verdict_on(sample) == "district river: {usual}"
-  sample.districts[2].page = OwnPage {}
+  sample.districts[2].own_grid = OwnGrid {}
   expect verdict_on(sample) == "district lake: {usual}"
 }
 
 test "a word of continued that's too wide, and is never printed, takes a line of its own" {
-  var sample = Election { ..samples.example(), page: Grid { paper: :tabloid } }
+  var sample = Election { ..samples.example(), grid: Grid { paper: :tabloid } }
   word = Oversized.wide.text.repeat(2)
   sample.continued = Wording { nation: "a b {word} c d", english: "{word} {word}" }
-  set = typeset(sample, samples.example_font())[sample.page]
+  set = typeset(sample, samples.example_font())[sample.grid]
   expect set.continued.map(line => line.text) == ["a b", word, "c d", word, word]
-  expect set.body.first_row + set.body.rows + 5 == sample.page.rows()
+  expect set.body.first_row + set.body.rows + 5 == sample.grid.rows()
 }
 
 test "a character of continued needs a width even if it's never printed" {
@@ -184,8 +184,8 @@ test "of two mistakes in one wording, the nation's language has the one that's r
 test "a wide word of continued is refused after its page's other mistakes, and before the next's" {
   var sample = samples.example()
   sample.continued.nation = Words(Oversized.wide.text)
-  sample.page = Grid { columns: 1 }
-  sample.districts[3].page = samples.roomy
+  sample.grid = Grid { columns: 1 }
+  sample.districts[3].own_grid = samples.roomy
   sample.districts[3].name.english = "Ꮎ"
   expect verdict_on(sample).starts_with("continued: \"{Oversized.wide.text}\" is too wide")
   sample.contests[4].answers[0].nation = "Ꮎ"

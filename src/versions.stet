@@ -8,14 +8,14 @@ part proofs/versions
 // A contest, by its position in the election, and the choice that's listed first in it.
 pub data Listing { contest: Int, first: Int }
 
-// Ballots can only share an overlay if they're set on the same page.
-pub data Version { page: Grid, listings: List<Listing> }
+// Ballots can only share an overlay if they're set on the same grid.
+pub data Version { grid: Grid, listings: List<Listing> }
 
 // How many copies of each version a district needs, in the order of their first use.
 pub type Stack = Map<Version, Int>
 
 pub data Plan {
-  versions: Set<Version>,  // Districts share a version if its page and listings are the same.
+  versions: Set<Version>,  // Districts share a version if its grid and listings are the same.
   stacks: List<Stack>,     // There's one for each district.
 }
 
@@ -168,9 +168,9 @@ fn stack_for(election: Election, district: Int) -> Stack {
   claim result.values().sum() == ballots
   claim every _, copies in result { copies >= 1 }
 
-  // Each ballot is on its district's page, so districts whose pages differ share no overlay.
+  // Each ballot is on its district's grid, so districts whose grids differ share no overlay.
   claim every version, _ in result {
-    version.page == election.page_of(election.districts[district])
+    version.grid == election.grid_of(election.districts[district])
   }
 
   // Each ballot carries exactly its district's contests.
@@ -198,8 +198,8 @@ fn stack_for(election: Election, district: Int) -> Stack {
 
   contests = election.contests_of(election.districts[district])
   firsts = contests.map(contest => firsts_for(election, district, contest))
-  page = election.page_of(election.districts[district])
-  stack = gather(page, contests, firsts, election.districts[district].ballots)
+  grid = election.grid_of(election.districts[district])
+  stack = gather(grid, contests, firsts, election.districts[district].ballots)
   prove if election.rotation.pace == :each_district {
     every version, _ in stack {
       every slot, listing in version.listings {
@@ -261,20 +261,20 @@ pub proof fn write_ins_move_no_name(one: Election, other: Election, district: In
   claim firsts_for(one, district, contest) == firsts_for(other, district, contest)
 }
 
-// Who is first on a ballot depends on no page: not its district's, another's or the election's.
+// Who is first on a ballot depends on no grid: not its district's, another's or the election's.
 pub proof fn pages_move_no_name(one: Election, other: Election, district: Int, contest: Int) {
   require 0 <= district < one.districts.size, 0 <= contest < one.contests.size
   require one.rotation == other.rotation, identical(one.contests, other.contests)
   require one.districts.size == other.districts.size
   require every at, each in one.districts {
-    identical(other.districts[at], District { ..each, page: other.districts[at].page })
+    identical(other.districts[at], District { ..each, own_grid: other.districts[at].own_grid })
   }
 
   claim firsts_for(one, district, contest) == firsts_for(other, district, contest)
 }
 
 // Counts the ballots that are alike. `firsts` has a list for each of `contests`.
-fn gather(page: Grid, contests: [Int], firsts: [List<Int>], ballots: Size) -> Stack {
+fn gather(grid: Grid, contests: [Int], firsts: [List<Int>], ballots: Size) -> Stack {
   require firsts.size == contests.size, firsts.all(each_ballot => each_ballot.size == ballots)
   claim result.values().sum() == ballots
   claim every _, copies in result { copies >= 1 }
@@ -302,7 +302,7 @@ fn gather(page: Grid, contests: [Int], firsts: [List<Int>], ballots: Size) -> St
       Listing { contest: contests[slot], first: firsts[slot][ballot] }
     })
 
-    stack.get_or_insert(Version { page, listings }, 0) += 1
+    stack.get_or_insert(Version { grid, listings }, 0) += 1
   }
 
   stack

@@ -1,4 +1,4 @@
-import ./election { OwnPage }
+import ./election { OwnGrid }
 import ./rotation { Rule }
 import ./samples { Candidates, Voters }
 
@@ -82,14 +82,14 @@ test "districts with the same contests share their versions" {
 test "they share them only if their pages are the same, whoever gave the settings" {
   var sample = samples.example()
   (river, lake, is_shared) = each(
-    (OwnPage { columns: 2 }, OwnPage { paper: :letter, type_size: 11 }, true),
-    (samples.large_print, OwnPage { ..samples.large_print, paper: :letter }, true),
-    (OwnPage {}, OwnPage { paper: :legal }, false),
-    (OwnPage {}, OwnPage { columns: 1 }, false),
-    (OwnPage {}, OwnPage { type_size: 12 }, false),
+    (OwnGrid { columns: 2 }, OwnGrid { paper: :letter, type_size: 11 }, true),
+    (samples.large_print, OwnGrid { ..samples.large_print, paper: :letter }, true),
+    (OwnGrid {}, OwnGrid { paper: :legal }, false),
+    (OwnGrid {}, OwnGrid { columns: 1 }, false),
+    (OwnGrid {}, OwnGrid { type_size: 12 }, false),
   )
-  sample.districts[0].page = river
-  sample.districts[1].page = lake
+  sample.districts[0].own_grid = river
+  sample.districts[1].own_grid = lake
   planned = plan(sample)
   expect planned.stacks[1].map((version, _) => planned.number(version))
     == if is_shared { [1, 2, 3, 4, 5, 6] } else { [7, 8, 9, 10, 11, 12] }
