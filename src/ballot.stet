@@ -54,7 +54,7 @@ fn panel(set: Typeset, placed: Placed) -> Html {
   for at, section in placed.panel.sections {
     top = grid.row_middle(placed.text_row(at) - 1)
     drawn.add(
-      "<path d=\"M{left} {top}h{grid.column_width()}\" stroke=\"#000\" stroke-width=\"35\"/>\n"
+      "<path d=\"M{left} {top}h{grid.column_width()}\" stroke=\"{ink}\" stroke-width=\"35\"/>\n"
     )
     match section.role {
       :heading =>
@@ -78,5 +78,5 @@ fn writing_line(grid: Grid, placed: Placed, at: Int) -> Html {
   left = grid.column_left(placed.at.column) + grid.choice_indent()
   foot = grid.row_top(placed.text_row(at) + section.lines.size + section.writing_rows)
   width = grid.column_width() - grid.choice_indent() - grid.padding()
-  "<path d=\"M{left} {foot}h{width}\" stroke=\"#000\" stroke-width=\"70\"/>\n"
+  "<path d=\"M{left} {foot}h{width}\" stroke=\"{ink}\" stroke-width=\"70\"/>\n"
 }

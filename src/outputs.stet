@@ -8,7 +8,7 @@ import ./print_order
 import ./proofreading
 import ./run_mark
 import ./sheet { Label }
-import ./tally
+import ./tally { Tally }
 import ./tally_layout
 import ./tally_sheet
 import ./typeset { Typesets }
@@ -39,13 +39,13 @@ pub fn each_file<E>(
     }
   }
 
-  sheets = tally.set(election, font)
+  tally = Tally(election, font)
   for at, district in election.districts {
-    tables = election.contests_of(district).map(contest => sheets.tables[contest])
-    pages = tally_layout.flow(tables, sheets.em, sheets.room())
-    for page in 1..=pages.size {
-      name = sheet.page_file_name(page, pages.size)
-      save("tally/{district.id}/{name}", tally_sheet.draw(font, sheets, at, pages, page))
+    tables = election.contests_of(district).map(contest => tally.tables[contest])
+    sheets = tally_layout.flow(tables, tally.em, tally.room())
+    for page in 1..=sheets.size {
+      name = sheet.page_file_name(page, sheets.size)
+      save("tally/{district.id}/{name}", tally_sheet.draw(font, tally, at, sheets, page))
     }
   }
 }

@@ -10,13 +10,13 @@ import ./versions { Plan, Version }
 import ./wording { Name, Wording }
 
 // Something to tick off, with its text in each language.
-data Entry { label: Text, parts: List<Text> }
+data Entry { description: Text, parts: List<Text> }
 
 pub fn text(election: Election, sets: Typesets, plan: Plan, run_mark: Str) -> Text {
   entries = all_wording(election)
   var out = "PROOFREADING LIST\nrun mark: {run_mark}\n\n1. WORDING\n"
   for entry in entries {
-    out.add("\n[ ] {entry.label}\n")
+    out.add("\n[ ] {entry.description}\n")
     for part in entry.parts { out.add("      {part.replace("\n", "\n      ")}\n") }
   }
 
@@ -33,8 +33,8 @@ pub fn text(election: Election, sets: Typesets, plan: Plan, run_mark: Str) -> Te
   out
 }
 
-fn entry_for(label: Str, wording: Wording) -> Entry {
-  Entry { label, parts: [wording.nation, wording.english] }
+fn entry_for(description: Str, wording: Wording) -> Entry {
+  Entry { description, parts: [wording.nation, wording.english] }
 }
 
 fn all_wording(election: Election) -> List<Entry> {
@@ -53,7 +53,7 @@ fn all_wording(election: Election) -> List<Entry> {
     entries.push(entry_for("{contest.id}: instruction", contest.instruction))
     if contest.vote_for is some(limit) {
       ending = if contest.write_ins { ", with write-ins" } else { "" }
-      entries.push(Entry { label: "{contest.id}: vote for {limit}{ending}", parts: [] })
+      entries.push(Entry { description: "{contest.id}: vote for {limit}{ending}", parts: [] })
     }
 
     if contest.question is some(question) {
@@ -61,7 +61,10 @@ fn all_wording(election: Election) -> List<Entry> {
     }
 
     for at, name in contest.choices() {
-      entries.push(Entry { label: "{contest.id}: tally number {at + 1}", parts: name.parts() })
+      entries.push(Entry {
+        description: "{contest.id}: tally number {at + 1}",
+        parts: name.parts(),
+      })
     }
   }
 

@@ -45,7 +45,7 @@ test "every accented word in the file is spelled out" {
 test "words that look alike are spelled out side by side" {
   entries = [
     Entry {
-      label: "",
+      description: "",
       parts: ["t\u{2bc}\u{e1}, plain z\u{e9}", "t\u{2019}a\u{301} t\u{2bc}\u{e1}"],
     },
   ]
@@ -86,7 +86,7 @@ test "a word is spelled out just if it has a character that could be taken for a
     if spelled.contains("U+") { expected.add(spelled) }
   }
 
-  listed = spellings([Entry { label: "", parts: typed }])
+  listed = spellings([Entry { description: "", parts: typed }])
     .lines()
     .map(line => line.words().list()[3..].join(" "))
   expect listed.sorted() == expected.into_list().sorted()

@@ -42,7 +42,10 @@ pub const number_width = 3_000
 pub const total_width = 4_800
 const limit_width = 6_000
 
-// The extra point here and in a row's height is for the rules around the space.
+// No row or heading is shorter: 24 points to make strokes in, and one for the rules around them.
+const least_height = 2_500
+
+// The extra point is for the rules around the space.
 pub fn strokes_width(grid: Grid) -> Int { grid.paper.width.ceil_div(3) + 100 }
 
 pub fn name_width(grid: Grid) -> Int {
@@ -52,11 +55,11 @@ pub fn name_width(grid: Grid) -> Int {
 pub fn Row.height(self, em: Int) -> Int {
   // The check's numbers are written above its blanks.
   if @purpose is :check(_) { return 3_600 }
-  max(2_500, @name.size * line_height(em) + padding)
+  max(least_height, @name.size * line_height(em) + padding)
 }
 
 pub fn Table.heading_height(self, em: Int) -> Int {
-  max(2_500, (@title.size + @instruction.size) * line_height(em) + padding)
+  max(least_height, (@title.size + @instruction.size) * line_height(em) + padding)
 }
 
 pub fn Table.height(self, em: Int) -> Int {
@@ -87,7 +90,7 @@ spec fn counts_choices_of(table: Table, contest: Contest) -> Bool {
 // The election's ballots have to have been set, on whatever grids. Then some size fits, since at
 // 1.5 points a name's cell holds more than any ballot's column, and a sheet over twice any ballot's
 // rows.
-pub fn set(election: Election, font: Font) -> Tally {
+pub fn Tally.new(election: Election, font: Font) -> Tally {
   claim result.tables.size == election.contests.size
   claim every at, table in result.tables { counts_choices_of(table, election.contests[at]) }
 
@@ -102,12 +105,12 @@ pub fn set(election: Election, font: Font) -> Tally {
 
 // Returns none if a word is too wide or a row too tall.
 fn try_size(election: Election, font: Font, em: Int) -> Tally? {
-  tally = set_in_size(election, font, em) catch Mistake(_) { return none }
+  tally = tally_in_size(election, font, em) catch Mistake(_) { return none }
   if tally.tables.all(table => table.can_run_on(em, tally.room())) { tally } else { none }
 }
 
 // Each wording has the weights that it has on the ballot, since the clerk may give no other widths.
-fn set_in_size(election: Election, font: Font, em: Int) -> Tally {
+fn tally_in_size(election: Election, font: Font, em: Int) -> Tally {
   grid = election.grid
   across = Measure { font, em, width: grid.full_width() }
   title = across.bold_then_regular(election.title)

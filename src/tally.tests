@@ -5,7 +5,7 @@ import ./wording { Words }
 fn purposes(table: Table) -> List<Purpose> { table.rows.map(row => row.purpose) }
 
 test "a contest has rows for write-ins and a check only if the clerk asked for them" {
-  tables = set(samples.example(), samples.example_font()).tables
+  tables = Tally(samples.example(), samples.example_font()).tables
   expect purposes(tables[1]) == [:choice(0), :choice(1), :unused, :overvoted]
   expect purposes(tables[3])[2..]
     == [:write_in, :write_in, :write_in, :unused, :overvoted, :check(1)]
@@ -15,7 +15,7 @@ test "a contest has rows for write-ins and a check only if the clerk asked for t
 fn size_for(type_size: TypeSize, name: Str) -> Int {
   var sample = Election { ..samples.example(), grid: Grid { columns: 1, type_size } }
   sample.contests[1].candidates[0] = :same(Words(name))
-  set(sample, samples.example_font()).em
+  Tally(sample, samples.example_font()).em
 }
 
 // A name has 223 points, and a bold W is 2,259/2,048 of an em.

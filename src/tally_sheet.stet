@@ -1,29 +1,34 @@
-// Draws one page of a district's tally sheets.
+// Draws one of a district's tally sheets.
 import markup
 import ./font { Font }
 import ./grid { Grid, line_height, margin }
 import ./sheet
-import ./tally { Row, Table, Tally, number_width, own_em, padding, total_width }
-import ./tally_layout { Page }
+import ./tally {
+  Row, Table, Tally, gap_above_table, name_width, number_width, own_em, padding, strokes_width,
+  total_width,
+}
+import ./tally_layout { Sheet }
 
-// `number` counts from 1.
-pub fn draw(font: Font, sheets: Tally, district: Int, pages: [Page], number: Int) -> Text {
+const ink: Literal = "#000"
+
+// `page` counts from 1.
+pub fn draw(font: Font, tally: Tally, district: Int, sheets: [Sheet], page: Int) -> Text {
   y = sheet.baseline(margin, own_em)
-  right = margin + sheets.grid.full_width()
-  header = sheets.title + sheets.district_names[district]
+  right = margin + tally.grid.full_width()
+  header = tally.title + tally.district_names[district]
   var parts: List<Html> = [
     "<rect width=\"100%\" height=\"100%\" fill=\"#fff\"/>\n",
     sheet.own_text("Tally sheet", margin, y, own_em, :bold, "start"),
-    sheet.own_text("page {number} of {pages.size}", right, y, own_em, :regular, "end"),
-    sheet.text(font, header, margin, margin + line_height(own_em), sheets.em),
+    sheet.own_text("page {page} of {sheets.size}", right, y, own_em, :regular, "end"),
+    sheet.text(font, header, margin, margin + line_height(own_em), tally.em),
   ]
-  var top = sheets.top
-  for table in pages[number - 1] {
-    parts.push(contest(sheets.grid, font, table, top + tally.gap_above_table, sheets.em))
-    top += table.height(sheets.em)
+  var top = tally.top
+  for table in sheets[page - 1] {
+    parts.push(contest(tally.grid, font, table, top + gap_above_table, tally.em))
+    top += table.height(tally.em)
   }
 
-  sheet.document(sheets.grid.paper, font, "#000", parts)
+  sheet.document(tally.grid.paper, font, ink, parts)
 }
 
 fn contest(grid: Grid, font: Font, table: Table, top: Int, em: Int) -> Html {
@@ -54,7 +59,7 @@ fn heading(grid: Grid, font: Font, table: Table, top: Int, em: Int) -> Html {
 fn rules(grid: Grid, row: Row, top: Int, height: Int) -> Html {
   if row.purpose is :check(_) { return box(margin, top, grid.full_width(), height) }
   var drawn: Html = "", left = margin
-  for width in [number_width, tally.name_width(grid), tally.strokes_width(grid), total_width] {
+  for width in [number_width, name_width(grid), strokes_width(grid), total_width] {
     drawn.add(box(left, top, width, height))
     left += width
   }
@@ -99,7 +104,7 @@ fn own_baseline(top: Int, height: Int) -> Int {
 
 fn box(left: Int, top: Int, width: Int, height: Int) -> Html {
   """
-    <rect x="{left}" y="{top}" width="{width}" height="{height}" fill="none" stroke="#000" stroke-width="50"/>
+    <rect x="{left}" y="{top}" width="{width}" height="{height}" fill="none" stroke="{ink}" stroke-width="50"/>
 
     """
 }
